@@ -1,0 +1,36 @@
+// Exact lengths, and where the flat sheet's paper goes when the card is folded.
+//
+// On the flat sheet, `x` runs right from the center line, and `y` runs down from the spine, so the
+// wall is where y is negative and the floor is where it's positive. In the open card, `x` is the
+// same, `out` is the distance from the wall, and `up` is the distance from the floor.
+
+// Millimeters. A scene gives two places, so the third keeps half of any width exact.
+pub type Mm = Decimal(3)
+
+// A length as people write it, such as 12 or 12.5.
+pub fn show(length: Mm) -> Text { length.text().without_trailing_zeros() }
+
+// A point of the open card, seen from the side.
+pub data Spot { out: Mm, up: Mm }
+
+// Every piece of the open card is parallel to the wall, at some depth, or to the floor, at some
+// height.
+pub type Plane = upright(depth: Mm) | level(height: Mm)
+
+pub const wall: Plane = :upright(0)
+pub const floor: Plane = :level(0)
+
+// Where the sheet's paper at `y` stands, if it's part of this plane. Paper doesn't stretch, so
+// going down the sheet means going just as far down or out in the open card.
+pub fn Plane.spot(self, y: Mm) -> Spot {
+  claim result.out - result.up == y
+
+  match self {
+    :upright(depth) => Spot { out: depth, up: depth - y }
+    :level(height) => Spot { out: height + y, up: height }
+  }
+}
+
+expect show(12.5) == "12.5" and show(100) == "100" and show(0) == "0" and show(-0.125) == "-0.125"
+expect Plane.upright(30).spot(-10) == Spot { out: 30, up: 40 }
+expect Plane.level(40).spot(-10) == Spot { out: 30, up: 40 }
