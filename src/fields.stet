@@ -1,0 +1,56 @@
+// The settings on one line of a scene, such as `width 40 height 25 mirrored`, in any order.
+import ./geometry { Mm, show }
+import ./scenes { Length }
+
+// Ten meters is beyond any sheet of paper, and keeps sums of lengths far from overflowing.
+const longest: Mm = 10_000
+
+type Hundredths = Decimal(2)
+
+pub data BadLine { message: Text }
+
+pub fn bad_line(message: Str) -> BadLine { BadLine { message } }
+
+pub type Fields { values: Map<Text, Text> }
+
+// Each of `keys` is followed by its value, and each of `flags` stands alone.
+pub fn Fields.read(words: [Str], keys: [Str], flags: [Str]) -> Fields {
+  var values = Map<Text, Text>(), at = 0
+  while at < words.size {
+    word = words[at]
+    if values.has(word) { fail bad_line("{word} is given twice") }
+    if flags.has(word) {
+      values[word] = ""
+      at += 1
+    } else if keys.has(word) {
+      values[word] = words.get(at + 1) else fail bad_line("{word} needs a value")
+      at += 2
+    } else {
+      fail bad_line("\"{word}\" isn't one of: {(keys + flags).join(", ")}")
+    }
+  }
+
+  Fields { values }
+}
+
+pub fn Fields.has(self, key: Str) -> Bool { @values.has(key) }
+
+pub fn Fields.word(self, key: Str) -> Text {
+  @values.get(key) else fail bad_line("{key} is missing")
+}
+
+// A distance in either direction.
+pub fn Fields.offset(self, key: Str) -> Mm {
+  word = @word(key)
+  typed = Hundredths.read(word)
+    else fail bad_line("{key} must be in mm, with at most two decimal places, not \"{word}\"")
+  if Mm.from_decimal(typed, :down) is some(offset) and -longest <= offset <= longest {
+    return offset
+  }
+
+  fail bad_line("{key} can't be more than {show(longest)} mm")
+}
+
+pub fn Fields.length(self, key: Str) -> Length {
+  Length.of(@offset(key)) else fail bad_line("{key} must be more than 0")
+}

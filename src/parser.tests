@@ -1,0 +1,64 @@
+const card_line = "card width 200 height 100\n"
+
+fn mistake(text: Str) -> Text {
+  _ = parse(text) catch e { return e.message }
+  "accepted"
+}
+
+test "settings come in any order, among comments and blank lines" {
+  scene = parse(
+    "\u{feff}# A hut\r\n\r\ntitle My  hut\nblock hut depth 5 x -3 height 9.5 width 0.01"
+      + " # tiny\ncard height 100 width 200 thinnest 1.5"
+  )
+  expect scene.title == "My hut"
+  expect scene.card == Card { width: 200, height: 100, thinnest: 1.5 }
+  expect scene.blocks
+    == [Block { name: "hut", left: -3.005, right: -2.995, bottom: 0, top: 9.5, depth: 5 }]
+}
+
+test "a block on another is measured from the middle of its top" {
+  scene = parse(
+    card_line + """
+      block hall x 20 width 60 height 30 depth 20
+      block tower on hall x -5 width 10 height 25 depth 10
+      """
+  )
+  expect scene.blocks[1]
+    == Block { name: "tower", left: 10, right: 20, bottom: 30, top: 55, depth: 10 }
+}
+
+test "what stands on a mirrored block is mirrored with it" {
+  scene = parse(
+    card_line + """
+      block wing x 50 width 40 height 30 depth 20 mirrored
+      block chimney on wing x 10 width 4 height 5 depth 5
+      """
+  )
+  expect scene.blocks.map(block => block.left) == [30, -70, 58, -62]
+}
+
+test "a mistake says what's wrong, and on which line" {
+  (line, message) = each(
+    ("roof", `"roof" isn't one of: title, card, block`),
+    ("block", "a block needs a name"),
+    ("card width 1 height 1", "the card is given twice"),
+    ("block a width 5 height 5", "depth is missing"),
+    ("block a width", "width needs a value"),
+    ("block a width 5 width 6", "width is given twice"),
+    ("block a wide 5", `"wide" isn't one of: on, x, width, height, depth, mirrored`),
+    ("block a width 0", "width must be more than 0"),
+    ("block a width -5", "width must be more than 0"),
+    ("block a width 10000.01", "width can't be more than 10000 mm"),
+    ("block a width 90000000000000000", "width can't be more than 10000 mm"),
+    ("block a width 5cm", `width must be in mm, with at most two decimal places, not "5cm"`),
+    ("block a width 1.005", `width must be in mm, with at most two decimal places, not "1.005"`),
+    ("block a on a width 5 height 5 depth 5", `there's no block called "a" above this line`),
+  )
+  expect mistake(card_line + line) == "line 2: {message}"
+}
+
+expect mistake("") == "the scene needs a line such as: card width 180 height 120"
+expect mistake("title a\ntitle b") == "line 2: the title is given twice"
+
+expect mistake("block a width 5 height 5 depth 5\nblock a")
+  == `line 2: there's already a block called "a"`

@@ -1,0 +1,16 @@
+// A scene, with everything in its final place.
+import ./geometry { Mm }
+
+pub type Length = Mm where it > 0
+
+// The size of the closed card, which is half of the sheet, and the thinnest paper that survives.
+pub data Card { width: Length, height: Length, thinnest: Length }
+
+// How far each side of the card is from its center line.
+pub fn Card.side(self) -> Mm { @width.div(2, :down) }
+
+// A block reaches back to the wall. Mirrored copies share a name.
+pub data Block { name: Text, left: Mm, right: Mm, bottom: Mm, top: Mm, depth: Length }
+  where left < right and 0 <= bottom < top
+
+pub data Scene { title: Text, card: Card, blocks: List<Block> }
