@@ -2,7 +2,9 @@
 import cli
 import io
 import printf
+import ./design
 import ./parser { Mistake }
+import ./problems { Refusal }
 
 // Turns a scene of blocks into the cuts and folds of a pop-up card.
 data Options {
@@ -13,7 +15,8 @@ Options is cli.Cli { scene as "SCENE" }
 
 fn run(options: Options) {
   scene = parser.parse(io.read_text(options.scene.path()))
-  Console.print(printf.replace_control_chars(scene.title))
+  planned = design.plan(scene)
+  Console.print(printf.replace_control_chars(planned.scene.title))
 }
 
 fn complain(exit_code: u8, messages: [Text]) -> u8 {
@@ -25,6 +28,7 @@ fn main() -> u8 {
   options = cli.read<Options>("popup") catch e { return cli.report(e) }
   run(options) catch failure {
     return match failure {
+      Refusal(refusal) => complain(1, refusal.messages())
       Mistake(mistake) => complain(2, [mistake.message])
       io.Error(e) => complain(3, ["{e.unquoted()}"])
     }

@@ -32,3 +32,10 @@ test "a file that can't be read exits with 3" with scenarios {
       == CommandResult { exit_code: 3, stderr: "popup: lost: no such file or folder\n" }
   })
 }
+
+test "a refused scene exits with 1" with scenarios {
+  with_scene(hut + "block shed x 45 width 20 height 10 depth 10", () => {
+    stderr = "popup: block \"shed\" would stick 5 mm out of the side of the card\n"
+    expect run_command("scene") == CommandResult { exit_code: 1, stderr }
+  })
+}

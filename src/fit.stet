@@ -1,0 +1,85 @@
+// Checks that each block fits in the closed card, and has something to stand on.
+import ./geometry { Mm }
+import ./problems { Problem }
+import ./scenes { Block, Card }
+
+// In the closed card, a block's front and top lie end to end, reaching away from the spine.
+pub spec fn fits(block: Block, card: Card) -> Bool {
+  block.top + block.depth <= card.height
+    and -card.side() <= block.left
+    and block.right <= card.side()
+}
+
+pub spec fn says_it_sticks_out(problem: Problem, block: Block) -> Bool {
+  problem is :sticks_out(name, _) | :off_the_side(name, _) and name == block.name
+}
+
+pub fn misfit(block: Block, card: Card) -> Problem? {
+  claim (result is none) == fits(block, card)
+  claim if result is some(problem) { says_it_sticks_out(problem, block) }
+
+  past_the_end = block.top + block.depth - card.height
+  past_the_side = max(-block.left, block.right) - card.side()
+  if past_the_end > 0 { return :sticks_out(block.name, past_the_end) }
+  if past_the_side > 0 { return :off_the_side(block.name, past_the_side) }
+  none
+}
+
+// Whether, at `x`, the foot of the block's front is on the floor, or on or inside another block.
+pub spec fn stands_at(block: Block, blocks: [Block], x: Mm) -> Bool {
+  block.bottom == 0 or any base in blocks {
+    base.left <= x < base.right
+      and base.bottom < block.bottom <= base.top
+      and base.depth >= block.depth
+  }
+}
+
+// The leftmost x at which a block has nothing to stand on. Blocks that touch can share its weight.
+pub fn first_overhang(block: Block, blocks: [Block]) -> Mm? {
+  claim if result is some(x) {
+    block.left <= x < block.right and not stands_at(block, blocks, x)
+  }
+
+  claim if result is none {
+    every x: Mm {
+      if block.left <= x < block.right { stands_at(block, blocks, x) }
+    }
+  }
+
+  if block.bottom == 0 { return none }
+  bases =
+    blocks.filter(base => base.bottom < block.bottom <= base.top and base.depth >= block.depth)
+  var held_to = block.left
+  while held_to < block.right {
+    base = bases.first_where(each => each.left <= held_to < each.right) else return held_to
+    held_to = base.right
+  }
+
+  none
+}
+
+pub fn block_problems(blocks: [Block], card: Card) -> List<Problem> {
+  claim every block in blocks {
+    fits(block, card) or any problem in result { says_it_sticks_out(problem, block) }
+  }
+
+  claim if result.is_empty() {
+    every block in blocks { stands(block, blocks) }
+  }
+
+  claim if blocks.all(block => fits(block, card) and stands(block, blocks)) { result.is_empty() }
+
+  var found = List<Problem>()
+  for block in blocks {
+    if misfit(block, card) is some(problem) { found.push(problem) }
+    if first_overhang(block, blocks) is some(x) { found.push(:overhangs(block.name, x)) }
+  }
+
+  found
+}
+
+pub spec fn stands(block: Block, blocks: [Block]) -> Bool {
+  every x: Mm {
+    if block.left <= x < block.right { stands_at(block, blocks, x) }
+  }
+}

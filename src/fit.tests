@@ -1,0 +1,39 @@
+import ./helpers { refusals }
+
+const hall = "block hall width 60 height 40 depth 30\n"
+
+test "a block may reach the edge of the closed card, but not pass it" {
+  expect refusals("block tower width 20 height 70 depth 30") == []
+  expect refusals("block tower width 20 height 70.01 depth 30")
+    == [`block "tower" would stick 0.01 mm out of the closed card: make it lower or shallower`]
+}
+
+test "a stacked block's height counts from the floor" {
+  expect refusals(hall + "block spire on hall width 10 height 55 depth 10")
+    == [`block "spire" would stick 5 mm out of the closed card: make it lower or shallower`]
+}
+
+test "every block that's off the side is named, once" {
+  expect refusals("""
+    block edge x 90 width 20 height 10 depth 10
+    block west x -95 width 20 height 10 depth 10
+    block twin x 92 width 20 height 10 depth 10 mirrored
+    """)
+    == [
+      `block "west" would stick 5 mm out of the side of the card`,
+      `block "twin" would stick 2 mm out of the side of the card`,
+    ]
+}
+
+test "a block that's deeper or wider than its base is left hanging" {
+  (size, x) = each(("width 20 depth 31", -10), ("x 25 width 20 depth 10", 30))
+  expect refusals(hall + "block loft on hall height 10 {size}")
+    == ["block \"loft\" is left hanging from x {x}: nothing under it is as deep as it is"]
+}
+
+test "a block may span two that touch, but not a gap" {
+  loft = "block loft on hall x 30 width 30 height 10 depth 10\n"
+  expect refusals(hall + loft + "block annex x 40 width 20 height 40 depth 20") == []
+  expect refusals(hall + loft + "block annex x 45 width 20 height 40 depth 20")
+    == [`block "loft" is left hanging from x 30: nothing under it is as deep as it is`]
+}

@@ -1,0 +1,24 @@
+// The reasons why a scene can't be made, in the card maker's words.
+import ./geometry { Mm, show }
+
+pub type Problem =
+  | sticks_out(block: Text, excess: Mm)
+  | off_the_side(block: Text, excess: Mm)
+  | overhangs(block: Text, x: Mm)
+
+pub data Refusal { problems: List<Problem> }
+
+pub fn Problem.message(self) -> Text {
+  match self {
+    :sticks_out(block, excess) => "block \"{block}\" would stick {show(excess)} mm out of the closed card: make it lower or shallower"
+    :off_the_side(block, excess) =>
+      "block \"{block}\" would stick {show(excess)} mm out of the side of the card"
+    :overhangs(block, x) =>
+      "block \"{block}\" is left hanging from x {show(x)}: nothing under it is as deep as it is"
+  }
+}
+
+// Mirrored copies often have the same problem, which is only told once.
+pub fn Refusal.messages(self) -> List<Text> {
+  Set.of(@problems.map(problem => problem.message())).keys()
+}
