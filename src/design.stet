@@ -1,9 +1,12 @@
 // Works out a whole card from its scene, or refuses it.
 import ./fit { fits, says_it_sticks_out, stands }
+import ./lines { Line }
 import ./problems { Problem, Refusal }
 import ./scenes { Scene }
+import ./sheets { Sheet }
+import ./strips { Strip, fill_the_sheet, follow_the_blocks }
 
-pub data Design { scene: Scene }
+pub data Design { scene: Scene, strips: List<Strip>, sheet: Sheet, lines: List<Line> }
 
 pub fn plan(scene: Scene) -> Design {
   claim every block in scene.blocks {
@@ -17,8 +20,13 @@ pub fn plan(scene: Scene) -> Design {
     every block in scene.blocks { stands(block, scene.blocks) }
   }
 
+  claim if succeeds { fill_the_sheet(result.strips, scene.card) }
+  claim if succeeds { follow_the_blocks(result.strips, scene.blocks) }
+
   refuse_any(fit.block_problems(scene.blocks, scene.card))
-  Design { scene }
+  divided = strips.divide(scene.blocks, scene.card)
+  sheet = Sheet(divided)
+  Design { scene, strips: divided, lines: lines.find(sheet), sheet }
 }
 
 fn refuse_any(take found: List<Problem>) {

@@ -10,6 +10,19 @@ pub type Mm = Decimal(3)
 // A length as people write it, such as 12 or 12.5.
 pub fn show(length: Mm) -> Text { length.text().without_trailing_zeros() }
 
+// Sorts positions, and drops the repeats.
+pub fn in_order(positions: [Mm]) -> List<Mm> {
+  claim every j in 0..result.size {
+    every i in 0..j { result[i] < result[j] }
+  }
+
+  claim every position: Mm { result.has(position) == positions.has(position) }
+
+  var ordered = positions.sorted()
+  ordered.dedup()
+  ordered
+}
+
 // A point of the open card, seen from the side.
 pub data Spot { out: Mm, up: Mm }
 

@@ -35,7 +35,7 @@ spec fn stays_inside(face: Face, half: Mm) -> Bool {
 }
 
 // Whether some of the face is buried inside the block.
-spec fn passes_through(face: Face, step: Step) -> Bool {
+pub spec fn passes_through(face: Face, step: Step) -> Bool {
   match face.plane {
     :upright(depth) => depth < step.depth and depth - face.end < step.height
     :level(height) => height < step.height and height + face.start < step.depth
@@ -43,7 +43,7 @@ spec fn passes_through(face: Face, step: Step) -> Bool {
 }
 
 // Whether all of the face lies on the block's front or top.
-spec fn lies_on(face: Face, step: Step) -> Bool {
+pub spec fn lies_on(face: Face, step: Step) -> Bool {
   match face.plane {
     :upright(depth) => depth == step.depth and depth - face.start <= step.height
     :level(height) => height == step.height and height + face.end <= step.depth

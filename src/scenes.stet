@@ -7,7 +7,11 @@ pub type Length = Mm where it > 0
 pub data Card { width: Length, height: Length, thinnest: Length }
 
 // How far each side of the card is from its center line.
-pub fn Card.side(self) -> Mm { @width.div(2, :down) }
+pub fn Card.side(self) -> Mm {
+  claim 0 <= @width - result * 2 <= 0.001
+
+  @width.div(2, :down)
+}
 
 // A block reaches back to the wall. Mirrored copies share a name.
 pub data Block { name: Text, left: Mm, right: Mm, bottom: Mm, top: Mm, depth: Length }

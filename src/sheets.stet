@@ -1,0 +1,48 @@
+// The flat sheet, as a grid with a line wherever anything begins or ends. Each cell goes to just
+// one place in the open card. Cells don't know their blocks, so blocks that are flush merge.
+import ./geometry { Mm, Plane, in_order }
+import ./strips { Strip }
+
+pub type Cell = paper(Plane) | hole
+
+pub type Sheet { pub readonly xs: List<Mm>, pub readonly ys: List<Mm>, columns: List<List<Cell>> }
+
+pub fn Sheet.new(strips: [Strip]) -> Sheet {
+  var sides = List<Mm>(), folds = List<Mm>()
+  for strip in strips {
+    sides += [strip.left, strip.right]
+    for face in strip.profile.faces { folds += [face.start, face.end] }
+  }
+
+  xs = in_order(sides)
+  ys = in_order(folds)
+  columns = xs[..xs.size - 1].map(x => {
+    strip = strips[strips.partition_point(each => each.right <= x)]
+    ys[..ys.size - 1].map(y => Cell.paper(strip.profile.plane_at(y)))
+  })
+
+  Sheet { xs, ys, columns }
+}
+
+// All around the sheet is a hole, so its outline is a cut like any other.
+pub fn Sheet.cell(self, column: Int, row: Int) -> Cell {
+  if 0 <= column < @xs.size - 1 and 0 <= row < @ys.size - 1 { @columns[column][row] } else { :hole }
+}
+
+pub data Run<T> { value: T, start: Mm, end: Mm }
+
+// Joins neighboring cells of a row or a column that have the same value, and leaves out those that
+// have none. Cell i lies between edges i and i + 1.
+pub fn runs<T: Equal + Plain>(edges: [Mm], value_at: fn(Int) -> T?) -> List<Run<T>> {
+  var joined = List<Run<T>>()
+  for i in 0..edges.size - 1 {
+    value = value_at(i) else continue
+    if edit joined.last() is some(last) and last.end == edges[i] and last.value == value {
+      last.end = edges[i + 1]
+    } else {
+      joined.push(Run { value, start: edges[i], end: edges[i + 1] })
+    }
+  }
+
+  joined
+}
