@@ -5,18 +5,41 @@ import printf
 import ./design
 import ./parser { Mistake }
 import ./problems { Refusal }
+import ./summary
+import ./template
 
 // Turns a scene of blocks into the cuts and folds of a pop-up card.
 data Options {
-  scene: cli.File,  // a text file that describes the card
+  scene: cli.File,    // a text file that describes the card
+  folder: cli.File?,  // where to save the pictures; without it, the scene is only checked
 }
 
-Options is cli.Cli { scene as "SCENE" }
+Options is cli.Cli { scene as "SCENE", folder as "FOLDER" }
 
 fn run(options: Options) {
-  scene = parser.parse(io.read_text(options.scene.path()))
-  planned = design.plan(scene)
-  Console.print(printf.replace_control_chars(planned.scene.title))
+  // A refused scene writes nothing.
+  claim before io.save(_, _, _) { design.plan returned _ }
+  claim before io.make_folders(_, _) { design.plan returned _ }
+
+  source = options.scene.path()
+  planned = design.plan(parser.parse(io.read_text(source)))
+  var report = summary.describe(planned)
+  if options.folder?.path() is some(folder) {
+    pictures = [("template.svg", template.draw(planned))]
+    for (name, _) in pictures {
+      if io.is_same_file(source, "{folder}/{name}") {
+        fail Mistake { message: "{name} would overwrite the scene" }
+      }
+    }
+
+    io.make_folders(folder)
+    for (name, picture) in pictures {
+      io.save("{folder}/{name}", picture)
+      report.push("Saved {name}")
+    }
+  }
+
+  for line in report { Console.print(printf.replace_control_chars(line)) }
 }
 
 fn complain(exit_code: u8, messages: [Text]) -> u8 {

@@ -1,10 +1,16 @@
 // These tests run the real command on a simulated machine.
-import server/scenarios { CommandResult, run_command }
+import server/scenarios { CommandResult, read_file, run_command, write_file }
 
 const hut = """
   title Hut
   card width 100 height 80
   block hut width 40 height 30 depth 20
+
+  """
+
+const hut_summary = """
+  Hut: a sheet of 100 x 160 mm
+  2 cuts, 1 outward and 4 inward folds
 
   """
 
@@ -14,7 +20,7 @@ fn with_scene(text: Str, commands: fn()) {
 
 test "a good scene is summed up" with scenarios {
   with_scene(hut, () => {
-    expect run_command("scene") == CommandResult { stdout: "Hut\n" }
+    expect run_command("scene") == CommandResult { stdout: hut_summary }
   })
 }
 
@@ -33,9 +39,27 @@ test "a file that can't be read exits with 3" with scenarios {
   })
 }
 
-test "a refused scene exits with 1" with scenarios {
+test "a refused scene exits with 1, and writes nothing" with scenarios {
   with_scene(hut + "block shed x 45 width 20 height 10 depth 10", () => {
     stderr = "popup: block \"shed\" would stick 5 mm out of the side of the card\n"
-    expect run_command("scene") == CommandResult { exit_code: 1, stderr }
+    expect run_command("scene out") == CommandResult { exit_code: 1, stderr }
+    expect read_file("out/template.svg") is none
+  })
+}
+
+test "the pictures are saved in the folder" with scenarios {
+  with_scene(hut, () => {
+    expect run_command("scene out")
+      == CommandResult { stdout: hut_summary + "Saved template.svg\n" }
+    expect read_file("out/template.svg") == template.draw(design.plan(parser.parse(hut)))
+  })
+}
+
+test "the scene is never overwritten" with scenarios {
+  with_scene(hut, () => {
+    write_file("template.svg", hut)
+    expect run_command("template.svg .")
+      == CommandResult { exit_code: 2, stderr: "popup: template.svg would overwrite the scene\n" }
+    expect read_file("template.svg") == hut
   })
 }

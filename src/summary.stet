@@ -1,0 +1,16 @@
+// What the command prints about a card that can be made.
+import ./design { Design }
+import ./geometry { show }
+import ./lines { Kind }
+
+pub fn describe(planned: Design) -> List<Text> {
+  card = planned.scene.card
+  cuts = count(planned, :cut) - 4  // The sheet's outline doesn't count.
+  [
+    "{planned.scene.title}: a sheet of {show(card.width)} x {show(card.height * 2)} mm",
+    "{cuts.with_noun("cut", "cuts")}, {count(planned, :outward)} outward and "
+      + count(planned, :inward).with_noun("inward fold", "inward folds"),
+  ]
+}
+
+fn count(planned: Design, kind: Kind) -> Int { planned.lines.count(line => line.kind == kind) }

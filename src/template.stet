@@ -1,0 +1,67 @@
+// Draws the full-size cutting template, with its key below the sheet.
+import markup
+import ./design { Design }
+import ./geometry { Mm, show }
+import ./lines { Kind }
+import ./svg
+
+const margin: Mm = 8
+const key_width: Mm = 130
+const key_height: Mm = 20
+
+table Pen | kind: Kind | color: Str | dashes: Str       | label: Str {
+  inward  | :inward    | "#1565c0"  | "1.2 0.8"         | "fold inward (valley)"
+  outward | :outward   | "#d32f2f"  | "2.2 0.6 0.4 0.6" | "fold outward (mountain)"
+  cut     | :cut       | "#000000"  | "none"            | "cut"
+}
+
+// Each pen has its own path, and the cuts come last, so that a cutting machine scores first.
+pub fn draw(planned: Design) -> Text {
+  card = planned.scene.card
+  width = show(max(card.width, key_width) + margin * 2)
+  height = show(card.height * 2 + key_height + margin * 2)
+  corner = "{show(-card.side() - margin)} {show(-card.height - margin)}"
+  var layers = List<Html>()
+  for pen in Pen.all {
+    layers.push("<g id=\"{pen.name}\">{stroke(pen, svg.lines_path(planned, pen.kind))}</g>\n")
+  }
+
+  picture: Html = """
+    <svg xmlns="http://www.w3.org/2000/svg" width="{width}mm" height="{height}mm"
+      viewBox="{corner} {width} {height}">
+    <title>{planned.scene.title}: cutting template</title>
+    {layers}<g id="key" transform="translate({show(-card.side())} {show(card.height)})"
+      font-family="sans-serif" font-size="2.8" fill="#444444">
+    {key(planned)}</g>
+    </svg>
+
+    """
+  picture.xml()
+}
+
+fn stroke(pen: Pen, path: Str) -> Html {
+  """
+    <path fill="none" stroke="{pen.color}" stroke-width="0.2" stroke-dasharray="{pen.dashes}"
+      d="{path}"/>
+    """
+}
+
+fn key(planned: Design) -> Html {
+  card = planned.scene.card
+  var samples = List<Html>()
+  for row, pen in Pen.all {
+    y = 8 + row * 5
+    samples.push("""
+      {stroke(pen, "M80,{y - 1} h12")}<text x="94" y="{y}">{pen.label}</text>
+
+      """)
+  }
+
+  """
+    <text y="8" font-size="4" font-weight="bold">{planned.scene.title}</text>
+    <text y="13">{show(card.width)} x {show(card.height)} mm closed. Print at 100%.</text>
+    <path fill="none" stroke="#444444" stroke-width="0.2" d="M0,16 v2 h50 v-2"/>
+    <text x="52" y="18">50 mm</text>
+    {samples}
+    """
+}
