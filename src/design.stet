@@ -24,8 +24,10 @@ pub fn plan(scene: Scene) -> Design {
   claim if succeeds { follow_the_blocks(result.strips, scene.blocks) }
 
   refuse_any(fit.block_problems(scene.blocks, scene.card))
+  refuse_any(fit.window_problems(scene.windows, scene.blocks))
+
   divided = strips.divide(scene.blocks, scene.card)
-  sheet = Sheet(divided)
+  sheet = Sheet(divided, scene.windows)
   Design { scene, strips: divided, lines: lines.find(sheet), sheet }
 }
 

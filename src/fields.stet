@@ -5,6 +5,9 @@ import ./scenes { Length }
 // Ten meters is beyond any sheet of paper, and keeps sums of lengths far from overflowing.
 const longest: Mm = 10_000
 
+// No more than this many of the shortest length fit in the longest.
+const most = 1_000_000
+
 type Hundredths = Decimal(2)
 
 pub data BadLine { message: Text }
@@ -53,4 +56,11 @@ pub fn Fields.offset(self, key: Str) -> Mm {
 
 pub fn Fields.length(self, key: Str) -> Length {
   Length.of(@offset(key)) else fail bad_line("{key} must be more than 0")
+}
+
+// How many there are of something, which is 1 unless the line says otherwise.
+pub fn Fields.count(self, key: Str) -> Int {
+  if not @has(key) { return 1 }
+  if @word(key).to_int() is some(count) and 1 <= count <= most { return count }
+  fail bad_line("{key} must be a whole number from 1 to {most}")
 }

@@ -1,7 +1,8 @@
-// Checks that each block fits in the closed card, and has something to stand on.
+// Checks that each block fits in the closed card and has something to stand on, and that each
+// window is in view.
 import ./geometry { Mm }
 import ./problems { Problem }
-import ./scenes { Block, Card }
+import ./scenes { Block, Card, Window }
 
 // In the closed card, a block's front and top lie end to end, reaching away from the spine.
 pub spec fn fits(block: Block, card: Card) -> Bool {
@@ -82,4 +83,18 @@ pub spec fn stands(block: Block, blocks: [Block]) -> Bool {
   every x: Mm {
     if block.left <= x < block.right { stands_at(block, blocks, x) }
   }
+}
+
+// The paper behind a block is used for that block's own top and front, so it can't have a window.
+pub fn window_problems(windows: [Window], blocks: [Block]) -> List<Problem> {
+  windows.filter_map(window => {
+    block = try blocks.first_where(each => hides(each, window))
+    Problem.hides_window(block.name, window.line)
+  })
+}
+
+fn hides(block: Block, window: Window) -> Bool {
+  block.depth > window.depth
+    and max(block.left, window.left) < min(block.right, window.right)
+    and max(block.bottom, window.bottom) < min(block.top, window.top)
 }

@@ -37,3 +37,10 @@ test "a block may span two that touch, but not a gap" {
   expect refusals(hall + loft + "block annex x 45 width 20 height 40 depth 20")
     == [`block "loft" is left hanging from x 30: nothing under it is as deep as it is`]
 }
+
+test "a window may sit on a porch's roof, but not behind it" {
+  porch = hall + "block porch width 20 height 10 depth 40\n"
+  expect refusals(porch + "window on hall up 10 width 10 height 10") == []
+  expect refusals(porch + "window on hall up 9 width 10 height 10")
+    == [`block "porch" stands in front of a window from line 4`]
+}

@@ -34,3 +34,20 @@ test "the cut between blocks of one depth stops where their fronts join" {
   expect planned.lines.filter(line => line.x1 == 0 and line.x2 == 0)
     == [Line { kind: :cut, x1: 0, y1: -30, x2: 0, y2: 10 }]
 }
+
+test "a door is cut out, and interrupts the fold at its foot" {
+  planned = design_of("block hut width 40 height 30 depth 20\nwindow on hut width 10 height 15")
+  expect planned.lines.filter(line => line.y2 == 20 and line.y1 >= 5) == [
+    Line { kind: :inward, x1: -20, y1: 20, x2: -5, y2: 20 },
+    Line { kind: :cut, x1: -5, y1: 20, x2: 5, y2: 20 },
+    Line { kind: :inward, x1: 5, y1: 20, x2: 20, y2: 20 },
+    Line { kind: :cut, x1: -5, y1: 5, x2: -5, y2: 20 },
+    Line { kind: :cut, x1: 5, y1: 5, x2: 5, y2: 20 },
+  ]
+}
+
+test "windows that touch or overlap make one hole" {
+  hut = "block hut width 40 height 30 depth 20\nwindow on hut up 5 height 10"
+  expect design_of("{hut} {each("x 5 width 10", "x 4 width 12")} mirrored").lines
+    == design_of("{hut} width 20").lines
+}

@@ -1,37 +1,41 @@
 // Reads a scene from its text. README.md describes the format.
 import ./fields { BadLine, Fields, bad_line }
 import ./geometry { Mm }
-import ./scenes { Block, Card, Length, Scene }
+import ./scenes { Block, Card, Length, Scene, Window }
 
 const default_thinnest: Length = 2
 
 pub data Mistake { message: Text }
 
-// What a line's `x` is measured from: the middle of the card's floor, or of a block's top.
-// `direction` is -1 on a mirrored copy, so that all that's on it is mirrored too.
-data Anchor { center: Mm = 0, top: Mm = 0, direction: Int = 1 }
+// What a line's `x` is measured from: the middle of the card, or of a block. `direction` is -1 on a
+// mirrored copy, so that all that's on it is mirrored too.
+data Origin { x: Mm = 0, direction: Int = 1 }
+
+// One copy of a named block.
+data Placed { block: Block, origin: Origin }
 
 type Draft {
   title: Text? = none,
   card: Card? = none,
-  blocks: List<Block> = [],
-  anchors: Map<Text, List<Anchor>> = Map(),  // There's one for each copy of a named block.
+  blocks: Map<Text, List<Placed>> = Map(),
+  windows: List<Window> = [],
 }
 
 pub fn parse(text: Str) -> Scene {
   var draft = Draft {}
   for index, line in text.trim_prefix("\u{feff}").lines() {
-    draft.add_line(line) catch BadLine(bad) {
+    draft.add_line(index + 1, line) catch BadLine(bad) {
       fail Mistake { message: "line {index + 1}: {bad.message}" }
     }
   }
 
   card = draft.card
     else fail Mistake { message: "the scene needs a line such as: card width 180 height 120" }
-  Scene { title: draft.title else "Pop-up card", card, blocks: draft.blocks }
+  blocks = draft.blocks.values().flat_map(copies => copies.map(placed => placed.block))
+  Scene { title: draft.title else "Pop-up card", card, blocks, windows: draft.windows }
 }
 
-fn Draft.add_line(edit self, line: Str) {
+fn Draft.add_line(edit self, number: Int, line: Str) {
   (content, _) = line.cut('#')
   words = content.words().list()
   match words {
@@ -40,7 +44,8 @@ fn Draft.add_line(edit self, line: Str) {
     ["card", ..] => @set_card(words[1..])
     ["block"] => fail bad_line("a block needs a name")
     ["block", name, ..] => @add_block(name, words[2..])
-    [other, ..] => fail bad_line("\"{other}\" isn't one of: title, card, block")
+    ["window", ..] => @add_windows(number, words[1..])
+    [other, ..] => fail bad_line("\"{other}\" isn't one of: title, card, block, window")
   }
 }
 
@@ -57,35 +62,85 @@ fn Draft.set_card(edit self, words: [Str]) {
 }
 
 fn Draft.add_block(edit self, name: Str, words: [Str]) {
-  if @anchors.has(name) { fail bad_line("there's already a block called \"{name}\"") }
+  if @blocks.has(name) { fail bad_line("there's already a block called \"{name}\"") }
   given = Fields.read(words, ["on", "x", "width", "height", "depth"], ["mirrored"])
-  half_width = given.length("width").div(2, :down)
+  width = given.length("width")
   height = given.length("height")
   depth = given.length("depth")
-  bases: List<Anchor> = if given.has("on") { @anchors_of(given.word("on")) } else { [Anchor {}] }
-
-  var copies = List<Anchor>()
-  for place in places(bases, given) {
-    top = place.top + height
-    left = place.center - half_width
-    right = place.center + half_width
-    @blocks.push(Block { name, left, right, bottom: place.top, top, depth })
-    copies.push(Anchor { ..place, top })
+  bases: List<(Origin, Mm)> = if given.has("on") {
+    @copies_of(given.word("on")).map(base => (base.origin, base.block.top))
+  } else {
+    [(Origin {}, 0)]
   }
 
-  @anchors[name] = copies
+  var copies = List<Placed>()
+  for (base, bottom) in bases {
+    for origin in base.moved_by(given) {
+      left = origin.x - width.div(2, :down)
+      block = Block { name, left, right: left + width, bottom, top: bottom + height, depth }
+      copies.push(Placed { block, origin })
+    }
+  }
+
+  @blocks[name] = copies
 }
 
-fn Draft.anchors_of(self, name: Str) -> List<Anchor> {
-  @anchors.get(name) else fail bad_line("there's no block called \"{name}\" above this line")
+// One line makes a grid of windows, which is centered on its `x`.
+fn Draft.add_windows(edit self, line: Int, words: [Str]) {
+  keys = ["on", "x", "up", "width", "height", "across", "rows", "gap"]
+  given = Fields.read(words, keys, ["mirrored"])
+  fronts = @copies_of(given.word("on"))
+  across = Series.read(given, "across", "width")
+  rows = Series.read(given, "rows", "height")
+  up: Mm = if given.has("up") { given.offset("up") } else { 0 }
+
+  for Placed { block, origin } in fronts {
+    for center in origin.moved_by(given) {
+      first = center.x - across.span().div(2, :down)
+      sill = block.bottom + up
+      is_within_sides = block.left <= first and first + across.span() <= block.right
+      if not is_within_sides or up < 0 or sill + rows.span() > block.top {
+        fail bad_line("a window runs off the front of \"{block.name}\"")
+      }
+
+      for (bottom, top) in rows.starting_at(sill) {
+        for (left, right) in across.starting_at(first) {
+          @windows.push(Window { line, left, right, bottom, top, depth: block.depth })
+        }
+      }
+    }
+  }
 }
 
-// Moves each base sideways by the line's `x`, and the other way too if the line says `mirrored`.
-fn places(bases: [Anchor], given: Fields) -> List<Anchor> {
+fn Draft.copies_of(self, name: Str) -> List<Placed> {
+  @blocks.get(name) else fail bad_line("there's no block called \"{name}\" above this line")
+}
+
+// Moves sideways by the line's `x`, and the other way too if the line says `mirrored`.
+fn Origin.moved_by(self, given: Fields) -> List<Origin> {
   x: Mm = if given.has("x") { given.offset("x") } else { 0 }
   sides: List<Int> = if given.has("mirrored") and x != 0 { [1, -1] } else { [1] }
-  bases.flat_map(base => sides.map(side => {
-    direction = base.direction * side
-    Anchor { ..base, center: base.center + x * direction, direction }
-  }))
+  sides.map(side => Origin { x: @x + x * (@direction * side), direction: @direction * side })
+}
+
+// Evenly spaced openings, side by side or one above another.
+data Series { count: Int, size: Mm, gap: Mm }
+
+fn Series.read(given: Fields, count_key: Str, size_key: Str) -> Series {
+  count = given.count(count_key)
+  Series {
+    count,
+    size: given.length(size_key),
+    gap: if count > 1 { given.length("gap") } else { 0 },
+  }
+}
+
+fn Series.span(self) -> Mm { (@size + @gap) * @count - @gap }
+
+// Where each opening begins and ends.
+fn Series.starting_at(self, first: Mm) -> List<(Mm, Mm)> {
+  List.filled_by(@count, i => {
+    start = first + (@size + @gap) * i
+    (start, start + @size)
+  })
 }

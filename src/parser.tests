@@ -37,9 +37,30 @@ test "what stands on a mirrored block is mirrored with it" {
   expect scene.blocks.map(block => block.left) == [30, -70, 58, -62]
 }
 
+const hall = card_line + "block hall x 10 width 60 height 30 depth 20\n"
+
+test "a grid of windows is centered on its x, and mirrored about its block" {
+  scene = parse(hall + "window on hall x 15 up 3 width 4 height 6 across 2 rows 2 gap 2 mirrored")
+  expect scene.windows[0] == Window { line: 3, left: 20, right: 24, bottom: 3, top: 9, depth: 20 }
+  expect scene.windows.map(window => window.left) == [20, 26, 20, 26, -10, -4, -10, -4]
+  expect scene.windows.map(window => window.bottom) == [3, 3, 11, 11, 3, 3, 11, 11]
+}
+
+test "a window has to be on its block's front" {
+  place =
+    each("x 25.01", "x -25.01", "up -1", "up 20.01", "rows 3 gap 1", "across 1000000 gap 10000")
+  expect mistake(hall + "window on hall width 10 height 10 {place}")
+    == `line 3: a window runs off the front of "hall"`
+}
+
+expect mistake(hall + "window on hall width 5 height 5 across 2") == "line 3: gap is missing"
+
+expect mistake(hall + "window on hall width 5 height 5 rows 0")
+  == "line 3: rows must be a whole number from 1 to 1000000"
+
 test "a mistake says what's wrong, and on which line" {
   (line, message) = each(
-    ("roof", `"roof" isn't one of: title, card, block`),
+    ("roof", `"roof" isn't one of: title, card, block, window`),
     ("block", "a block needs a name"),
     ("card width 1 height 1", "the card is given twice"),
     ("block a width 5 height 5", "depth is missing"),

@@ -5,6 +5,7 @@ pub type Problem =
   | sticks_out(block: Text, excess: Mm)
   | off_the_side(block: Text, excess: Mm)
   | overhangs(block: Text, x: Mm)
+  | hides_window(block: Text, line: Int)
 
 pub data Refusal { problems: List<Problem> }
 
@@ -15,6 +16,7 @@ pub fn Problem.message(self) -> Text {
       "block \"{block}\" would stick {show(excess)} mm out of the side of the card"
     :overhangs(block, x) =>
       "block \"{block}\" is left hanging from x {show(x)}: nothing under it is as deep as it is"
+    :hides_window(block, line) => "block \"{block}\" stands in front of a window from line {line}"
   }
 }
 

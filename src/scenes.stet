@@ -17,4 +17,11 @@ pub fn Card.side(self) -> Mm {
 pub data Block { name: Text, left: Mm, right: Mm, bottom: Mm, top: Mm, depth: Length }
   where left < right and 0 <= bottom < top
 
-pub data Scene { title: Text, card: Card, blocks: List<Block> }
+// A hole in the front of a block. `line` is the line of the scene that asked for it.
+pub data Window { line: Int, left: Mm, right: Mm, bottom: Mm, top: Mm, depth: Length }
+  where left < right and 0 <= bottom < top
+
+// Where a height on the window's front is on the sheet.
+pub fn Window.y(self, up: Mm) -> Mm { @depth - up }
+
+pub data Scene { title: Text, card: Card, blocks: List<Block>, windows: List<Window> }

@@ -1,28 +1,53 @@
 // The flat sheet, as a grid with a line wherever anything begins or ends. Each cell goes to just
 // one place in the open card. Cells don't know their blocks, so blocks that are flush merge.
 import ./geometry { Mm, Plane, in_order }
+import ./scenes { Window }
 import ./strips { Strip }
 
 pub type Cell = paper(Plane) | hole
 
 pub type Sheet { pub readonly xs: List<Mm>, pub readonly ys: List<Mm>, columns: List<List<Cell>> }
 
-pub fn Sheet.new(strips: [Strip]) -> Sheet {
-  var sides = List<Mm>(), folds = List<Mm>()
+pub fn Sheet.new(strips: [Strip], windows: [Window]) -> Sheet {
+  var sides = List<Mm>(), levels = List<Mm>()
   for strip in strips {
     sides += [strip.left, strip.right]
-    for face in strip.profile.faces { folds += [face.start, face.end] }
+    for face in strip.profile.faces { levels += [face.start, face.end] }
+  }
+
+  for window in windows {
+    sides += [window.left, window.right]
+    levels += [window.y(window.top), window.y(window.bottom)]
   }
 
   xs = in_order(sides)
-  ys = in_order(folds)
+  ys = in_order(levels)
   columns = xs[..xs.size - 1].map(x => {
     strip = strips[strips.partition_point(each => each.right <= x)]
     ys[..ys.size - 1].map(y => Cell.paper(strip.profile.plane_at(y)))
   })
 
-  Sheet { xs, ys, columns }
+  var sheet = Sheet { xs, ys, columns }
+  for window in windows { sheet.cut_out(window) }
+  sheet
 }
+
+fn Sheet.cut_out(edit self, window: Window) {
+  for column in @column_at(window.left)..@column_at(window.right) {
+    for row in @row_at(window.y(window.top))..@row_at(window.y(window.bottom)) {
+      edit cell = @columns[column][row]
+      if cell is :paper(plane) and plane != :upright(window.depth) {
+        panic("a window that's in view takes paper only from its own front")
+      }
+
+      cell = :hole
+    }
+  }
+}
+
+// The column, or the row, that begins at a line of the grid.
+fn Sheet.column_at(self, x: Mm) -> Int { @xs.partition_point(each => each < x) }
+fn Sheet.row_at(self, y: Mm) -> Int { @ys.partition_point(each => each < y) }
 
 // All around the sheet is a hole, so its outline is a cut like any other.
 pub fn Sheet.cell(self, column: Int, row: Int) -> Cell {
