@@ -1,6 +1,8 @@
 // Works out a whole card from its scene, or refuses it.
+import ./attachment
 import ./fit { fits, says_it_sticks_out, stands }
 import ./lines { Line }
+import ./panels { Panels }
 import ./problems { Problem, Refusal }
 import ./scenes { Scene }
 import ./sheets { Sheet }
@@ -28,6 +30,9 @@ pub fn plan(scene: Scene) -> Design {
 
   divided = strips.divide(scene.blocks, scene.card)
   sheet = Sheet(divided, scene.windows)
+  pieces = Panels.of(sheet)
+  refuse_any(attachment.find_problems(pieces, scene.blocks))
+
   Design { scene, strips: divided, lines: lines.find(sheet), sheet }
 }
 

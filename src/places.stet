@@ -1,0 +1,32 @@
+// Names a point of the sheet by where the card maker would find it in the open card.
+import ./geometry { Mm, Plane, floor, show, wall }
+import ./scenes { Block }
+
+// The paper just below and to the right of a point on the sheet.
+pub data Place { plane: Plane, x: Mm, y: Mm }
+
+// Such as: the front of "hall"
+pub fn Place.part(self, blocks: [Block]) -> Text {
+  if @plane == wall { return "the wall" }
+  if @plane == floor { return "the floor" }
+  owner = blocks.first_where(block => @is_on(block)) else panic("raised paper lies on a block")
+  side = if @plane is :upright(_) { "front" } else { "top" }
+  "the {side} of \"{owner.name}\""
+}
+
+fn Place.is_on(self, block: Block) -> Bool {
+  spot = @plane.spot(@y)
+  block.left <= @x < block.right and match @plane {
+    :upright(depth) => depth == block.depth and block.bottom < spot.up <= block.top
+    :level(height) => height == block.top and spot.out < block.depth
+  }
+}
+
+// Such as: x -5, 20 mm up
+pub fn Place.position(self) -> Text {
+  spot = @plane.spot(@y)
+  match @plane {
+    :upright(_) => "x {show(@x)}, {show(spot.up)} mm up"
+    :level(_) => "x {show(@x)}, {show(spot.out)} mm out"
+  }
+}
