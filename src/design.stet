@@ -7,6 +7,7 @@ import ./problems { Problem, Refusal }
 import ./scenes { Scene }
 import ./sheets { Sheet }
 import ./strips { Strip, fill_the_sheet, follow_the_blocks }
+import ./thinness
 
 pub data Design { scene: Scene, strips: List<Strip>, sheet: Sheet, lines: List<Line> }
 
@@ -31,7 +32,9 @@ pub fn plan(scene: Scene) -> Design {
   divided = strips.divide(scene.blocks, scene.card)
   sheet = Sheet(divided, scene.windows)
   pieces = Panels.of(sheet)
-  refuse_any(attachment.find_problems(pieces, scene.blocks))
+  refuse_any(
+    attachment.find_problems(pieces, scene.blocks) + thinness.find_problems(sheet, pieces, scene)
+  )
 
   Design { scene, strips: divided, lines: lines.find(sheet), sheet }
 }

@@ -68,14 +68,19 @@ pub fn Panels.floor(self) -> Size {
   @at(0, @rows.size - 1) else panic("the sheet ends with the floor")
 }
 
+// The fold along a cell's top edge, if it has one.
+pub fn Panels.hinge_above(self, column: Int, row: Int) -> Hinge? {
+  upper = try @at(column, row - 1)
+  lower = try @at(column, row)
+  if upper == lower { none } else { Hinge { upper, lower } }
+}
+
 // Each pair is listed once, from the top of the sheet down.
 pub fn Panels.hinges(self) -> List<Hinge> {
   var found = Set<Hinge>()
   for row, labels in @rows {
-    for column, label in labels {
-      if @at(column, row - 1) is some(upper) and label is some(lower) and upper != lower {
-        found.add(Hinge { upper, lower })
-      }
+    for column in 0..labels.size {
+      if @hinge_above(column, row) is some(hinge) { found.add(hinge) }
     }
   }
 

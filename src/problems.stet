@@ -8,6 +8,7 @@ pub type Problem =
   | hides_window(block: Text, line: Int)
   | no_spine
   | cut_off(piece: Text, position: Text, lost: Text)
+  | too_thin(piece: Text, position: Text, size: Mm, limit: Mm)
 
 pub data Refusal { problems: List<Problem> }
 
@@ -22,6 +23,8 @@ pub fn Problem.message(self) -> Text {
     :no_spine => "the blocks cover the whole spine, so the card wouldn't open: leave room at a side"
     :cut_off(piece, position, lost) =>
       "{piece} is left hanging at {position}: windows cut it off from {lost}"
+    :too_thin(piece, position, size, limit) =>
+      "{piece} is too thin at {position}: {show(size)} mm, where it needs {show(limit)}"
   }
 }
 

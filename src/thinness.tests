@@ -1,0 +1,48 @@
+import ./design
+import ./helpers { refusals }
+import ./parser
+
+const hut = "block hut width 40 height 30 depth 20\n"
+
+test "the bar between two windows may be as thin as the limit, and no thinner" {
+  windows = hut + "window on hut up 5 width 10 height 10 across 2"
+  expect refusals("{windows} gap 2") == []
+  expect refusals("{windows} gap 1.98")
+    == [`the front of "hut" is too thin at x -0.99, 15 mm up: 1.98 mm, where it needs 2`]
+}
+
+test "the card sets the limit" {
+  scene = parser.parse("card width 100 height 100 thinnest 1\nblock post width 1 height 9 depth 9")
+  expect design.plan(scene).strips.size == 3
+}
+
+test "a window can't be too near a fold" {
+  expect refusals(hut + "window on hut up 1 width 10 height 10")
+    == [`the front of "hut" is too thin at x -5, 1 mm up: 1 mm, where it needs 2`]
+}
+
+test "a step can't be too shallow to fold" {
+  expect refusals(hut + "block sill width 10 height 10 depth 21")
+    == [`the top of "sill" is too thin at x -5, 20 mm out: 1 mm, where it needs 2`]
+}
+
+test "blocks that nearly touch leave a sliver of wall and floor" {
+  expect refusals("block twin x 10.5 width 20 height 10 depth 10 mirrored") == [
+    "the wall is too thin at x -0.5, 10 mm up: 1 mm, where it needs 2",
+    "the floor is too thin at x -0.5, 0 mm out: 1 mm, where it needs 2",
+  ]
+}
+
+test "paper is measured diagonally between the corners of windows" {
+  (x, corner) = each(("10.9", "5.9"), ("-10.9", "-5.9"))
+  first = hut + "window on hut up 5 width 10 height 5\n"
+  expect refusals(first + "window on hut x {x} up 11.2 width 10 height 5")
+    == ["the front of \"hut\" is too thin at x {corner}, 11.2 mm up: 1.5 mm, where it needs 2"]
+  expect refusals(first + "window on hut x {x} up 11.8 width 10 height 5") == []
+}
+
+test "a wide roof can't hang by a short fold" {
+  porch = hut + "block porch width 10 height 10 depth 30\n"
+  expect refusals(porch + "window on hut x 1 up 10 width 10 height 5")
+    == [`the top of "porch" is too thin at x -5, 20 mm out: 1 mm, where it needs 2`]
+}
