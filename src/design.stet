@@ -4,7 +4,7 @@ import ./fit { fits, says_it_sticks_out, stands }
 import ./lines { Line }
 import ./panels { Panels }
 import ./problems { Problem, Refusal }
-import ./scenes { Scene }
+import ./scenes { Scene, Window }
 import ./sheets { Sheet }
 import ./strips { Strip, fill_the_sheet, follow_the_blocks }
 import ./thinness
@@ -30,13 +30,23 @@ pub fn plan(scene: Scene) -> Design {
   refuse_any(fit.window_problems(scene.windows, scene.blocks))
 
   divided = strips.divide(scene.blocks, scene.card)
-  sheet = Sheet(divided, scene.windows)
+  sheet = cut_windows(divided, scene.windows)
   pieces = Panels.of(sheet)
   refuse_any(
     attachment.find_problems(pieces, scene.blocks) + thinness.find_problems(sheet, pieces, scene)
   )
 
   Design { scene, strips: divided, lines: lines.find(sheet), sheet }
+}
+
+fn cut_windows(divided: [Strip], windows: [Window]) -> Sheet {
+  var sheet = Sheet(divided, windows), crowded = List<Problem>()
+  for window in windows {
+    if not sheet.cut_curve(window) { crowded.push(:crowded_curve(window.line)) }
+  }
+
+  refuse_any(crowded)
+  sheet
 }
 
 fn refuse_any(take found: List<Problem>) {

@@ -1,4 +1,4 @@
-// Finds the cuts and folds, which lie wherever neighboring cells of the sheet differ.
+// Finds the straight cuts and the folds, which lie wherever neighboring cells of the sheet differ.
 import ./geometry { Mm, Plane }
 import ./sheets { Cell, Sheet, runs }
 
@@ -28,15 +28,17 @@ pub fn find(sheet: Sheet) -> List<Line> {
   found
 }
 
+fn are_divided(a: Cell, b: Cell) -> Bool { a != b and a != :curve and b != :curve }
+
 // The line across the sheet at `y`, between a cell and the one below it.
 fn across(upper: Cell, lower: Cell, y: Mm) -> Kind? {
-  if upper == lower { return none }
+  if not are_divided(upper, lower) { return none }
   if (upper, lower) is (:paper(above), :paper(below)) { fold(above, below, y) } else { :cut }
 }
 
 // The line down the sheet between two cells. A fold that way would stop the card from closing.
 fn down(left: Cell, right: Cell) -> Kind? {
-  if left == right { none } else { :cut }
+  if are_divided(left, right) { :cut } else { none }
 }
 
 fn fold(above: Plane, below: Plane, y: Mm) -> Kind {

@@ -1,7 +1,7 @@
 // Reads a scene from its text. README.md describes the format.
 import ./fields { BadLine, Fields, bad_line }
-import ./geometry { Mm }
-import ./scenes { Block, Card, Length, Scene, Window }
+import ./geometry { Mm, show }
+import ./scenes { Block, Card, Length, Scene, Shape, Window }
 
 const default_thinnest: Length = 2
 
@@ -88,7 +88,8 @@ fn Draft.add_block(edit self, name: Str, words: [Str]) {
 // One line makes a grid of windows, which is centered on its `x`.
 fn Draft.add_windows(edit self, line: Int, words: [Str]) {
   keys = ["on", "x", "up", "width", "height", "across", "rows", "gap"]
-  given = Fields.read(words, keys, ["mirrored"])
+  given = Fields.read(words, keys, Shape.all.map(shape => shape.name) + ["mirrored"])
+  shape = read_shape(given)
   fronts = @copies_of(given.word("on"))
   across = Series.read(given, "across", "width")
   rows = Series.read(given, "rows", "height")
@@ -105,11 +106,29 @@ fn Draft.add_windows(edit self, line: Int, words: [Str]) {
 
       for (bottom, top) in rows.starting_at(sill) {
         for (left, right) in across.starting_at(first) {
-          @windows.push(Window { line, left, right, bottom, top, depth: block.depth })
+          @add_window(Window { line, shape, left, right, bottom, top, depth: block.depth })
         }
       }
     }
   }
+}
+
+fn read_shape(given: Fields) -> Shape {
+  match Shape.all.filter(shape => given.has(shape.name)) {
+    [] => :square
+    [shape] => shape
+    else => fail bad_line("a window can only have one shape")
+  }
+}
+
+fn Draft.add_window(edit self, window: Window) {
+  if window.shape != :round and window.spring() <= window.bottom {
+    fail bad_line(
+      "the window must be taller than its arch, which is {show(window.top - window.spring())} mm"
+    )
+  }
+
+  @windows.push(window)
 }
 
 fn Draft.copies_of(self, name: Str) -> List<Placed> {

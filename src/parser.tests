@@ -41,7 +41,8 @@ const hall = card_line + "block hall x 10 width 60 height 30 depth 20\n"
 
 test "a grid of windows is centered on its x, and mirrored about its block" {
   scene = parse(hall + "window on hall x 15 up 3 width 4 height 6 across 2 rows 2 gap 2 mirrored")
-  expect scene.windows[0] == Window { line: 3, left: 20, right: 24, bottom: 3, top: 9, depth: 20 }
+  expect scene.windows[0]
+    == Window { line: 3, shape: :square, left: 20, right: 24, bottom: 3, top: 9, depth: 20 }
   expect scene.windows.map(window => window.left) == [20, 26, 20, 26, -10, -4, -10, -4]
   expect scene.windows.map(window => window.bottom) == [3, 3, 11, 11, 3, 3, 11, 11]
 }
@@ -57,6 +58,11 @@ expect mistake(hall + "window on hall width 5 height 5 across 2") == "line 3: ga
 
 expect mistake(hall + "window on hall width 5 height 5 rows 0")
   == "line 3: rows must be a whole number from 1 to 1000000"
+
+expect mistake(hall + "window on hall round arched") == "line 3: a window can only have one shape"
+
+expect mistake(hall + "window on hall width 10 height 8 pointed")
+  == "line 3: the window must be taller than its arch, which is 8 mm"
 
 test "a mistake says what's wrong, and on which line" {
   (line, message) = each(

@@ -17,9 +17,22 @@ pub fn Card.side(self) -> Mm {
 pub data Block { name: Text, left: Mm, right: Mm, bottom: Mm, top: Mm, depth: Length }
   where left < right and 0 <= bottom < top
 
+pub type Shape = square | arched | pointed | round
+
 // A hole in the front of a block. `line` is the line of the scene that asked for it.
-pub data Window { line: Int, left: Mm, right: Mm, bottom: Mm, top: Mm, depth: Length }
+pub data Window { line: Int, shape: Shape, left: Mm, right: Mm, bottom: Mm, top: Mm, depth: Length }
   where left < right and 0 <= bottom < top
+
+// The height at which the window's straight sides end, and its curve begins.
+pub fn Window.spring(self) -> Mm {
+  width = @right - @left
+  match @shape {
+    :square => @top
+    :arched => @top - width.div(2, :down)
+    :pointed => @top - (width * 4).div(5, :down)
+    :round => @bottom
+  }
+}
 
 // Where a height on the window's front is on the sheet.
 pub fn Window.y(self, up: Mm) -> Mm { @depth - up }

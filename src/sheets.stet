@@ -4,10 +4,13 @@ import ./geometry { Mm, Plane, in_order }
 import ./scenes { Window }
 import ./strips { Strip }
 
-pub type Cell = paper(Plane) | hole
+// `curve` is the box around the curved part of a window. The checks count all of it as a hole, and
+// the window draws its own cut there.
+pub type Cell = paper(Plane) | hole | curve
 
 pub type Sheet { pub readonly xs: List<Mm>, pub readonly ys: List<Mm>, columns: List<List<Cell>> }
 
+// This leaves the curves of windows for `cut_curve`.
 pub fn Sheet.new(strips: [Strip], windows: [Window]) -> Sheet {
   var sides = List<Mm>(), levels = List<Mm>()
   for strip in strips {
@@ -17,7 +20,7 @@ pub fn Sheet.new(strips: [Strip], windows: [Window]) -> Sheet {
 
   for window in windows {
     sides += [window.left, window.right]
-    levels += [window.y(window.top), window.y(window.bottom)]
+    levels += [window.y(window.top), window.y(window.spring()), window.y(window.bottom)]
   }
 
   xs = in_order(sides)
@@ -28,13 +31,13 @@ pub fn Sheet.new(strips: [Strip], windows: [Window]) -> Sheet {
   })
 
   var sheet = Sheet { xs, ys, columns }
-  for window in windows { sheet.cut_out(window) }
+  for window in windows { sheet.cut_straight_part(window) }
   sheet
 }
 
-fn Sheet.cut_out(edit self, window: Window) {
+fn Sheet.cut_straight_part(edit self, window: Window) {
   for column in @column_at(window.left)..@column_at(window.right) {
-    for row in @row_at(window.y(window.top))..@row_at(window.y(window.bottom)) {
+    for row in @row_at(window.y(window.spring()))..@row_at(window.y(window.bottom)) {
       edit cell = @columns[column][row]
       if cell is :paper(plane) and plane != :upright(window.depth) {
         panic("a window that's in view takes paper only from its own front")
@@ -43,6 +46,26 @@ fn Sheet.cut_out(edit self, window: Window) {
       cell = :hole
     }
   }
+}
+
+// Returns false unless the curve has its own front's paper all around it. Where a curve touches any
+// other line, the paper between them tapers to nothing.
+pub fn Sheet.cut_curve(edit self, window: Window) -> Bool {
+  if window.shape == :square { return true }
+  (left, right) = (@column_at(window.left), @column_at(window.right))
+  (top, bottom) = (@row_at(window.y(window.top)), @row_at(window.y(window.spring())))
+  rows_below = if window.shape == :round { 1 } else { 0 }
+  for column in left - 1..right + 1 {
+    for row in top - 1..bottom + rows_below {
+      if @cell(column, row) != :paper(:upright(window.depth)) { return false }
+    }
+  }
+
+  for column in left..right {
+    for row in top..bottom { @columns[column][row] = :curve }
+  }
+
+  true
 }
 
 // The column, or the row, that begins at a line of the grid.

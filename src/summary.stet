@@ -5,7 +5,8 @@ import ./lines { Kind }
 
 pub fn describe(planned: Design) -> List<Text> {
   card = planned.scene.card
-  cuts = count(planned, :cut) - 4  // The sheet's outline doesn't count.
+  curves = planned.scene.windows.count(window => window.shape != :square)
+  cuts = count(planned, :cut) + curves - 4  // The sheet's outline doesn't count.
   [
     "{planned.scene.title}: a sheet of {show(card.width)} x {show(card.height * 2)} mm",
     "{cuts.with_noun("cut", "cuts")}, {count(planned, :outward)} outward and "

@@ -2,13 +2,41 @@
 import ./design { Design }
 import ./geometry { Mm, show }
 import ./lines { Kind }
+import ./scenes { Window }
 
 fn point(x: Mm, y: Mm) -> Text { "{show(x)},{show(y)}" }
 
 // Every cut, or every fold in one direction.
 pub fn lines_path(planned: Design, kind: Kind) -> Text {
-  planned.lines
+  straight = planned.lines
     .filter(line => line.kind == kind)
     .map(line => "M{point(line.x1, line.y1)} L{point(line.x2, line.y2)}")
-    .join(" ")
+  curved: List<Text> = if kind == :cut { planned.scene.windows.filter_map(curve_path) } else { [] }
+  (curved + straight).join(" ")
+}
+
+// The curved part of a window, clockwise from its left side.
+fn curve_path(window: Window) -> Text? {
+  Window { left, right, .. } = window
+  width = right - left
+  radius = width.div(2, :down)
+  top = window.y(window.top)
+  spring = window.y(window.spring())
+  match window.shape {
+    :square => none
+    :arched => "M{point(left, spring)} {arc(radius, radius, right, spring)}"
+    :pointed => {
+      rise = arc(width, width, left + radius, top)
+      "M{point(left, spring)} {rise} {arc(width, width, right, spring)}"
+    }
+    :round => {
+      half = (spring - top).div(2, :down)
+      y = top + half
+      "M{point(left, y)} {arc(radius, half, right, y)} {arc(radius, half, left, y)}"
+    }
+  }
+}
+
+fn arc(x_radius: Mm, y_radius: Mm, x: Mm, y: Mm) -> Text {
+  "A{point(x_radius, y_radius)} 0 0 1 {point(x, y)}"
 }

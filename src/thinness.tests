@@ -46,3 +46,23 @@ test "a wide roof can't hang by a short fold" {
   expect refusals(porch + "window on hut x 1 up 10 width 10 height 5")
     == [`the top of "porch" is too thin at x -5, 20 mm out: 1 mm, where it needs 2`]
 }
+
+test "a curve can't touch a fold, an edge or another window" {
+  window = each(
+    "up 20 arched",
+    "x 15 pointed",
+    "up 0 round",
+    "up 5 x 5 round mirrored",
+    "up 5 arched\nwindow on hut up 15 width 4 height 4",
+    "up 5 round\nwindow on hut up 8 width 4 height 4",
+  )
+  expect refusals("{hut}window on hut width 10 height 10 {window}")
+    == ["a curved window from line 3 touches a cut or a fold, which leaves paper too thin"]
+}
+
+test "the paper over an arch is measured from its crown" {
+  door = "{hut}window on hut width 10 {each("arched", "pointed")}"
+  expect refusals("{door} height 28") == []
+  expect refusals("{door} height 29")
+    == [`the front of "hut" is too thin at x -5, 30 mm up: 1 mm, where it needs 2`]
+}
