@@ -9,7 +9,7 @@ import ./sheets { Sheet }
 import ./strips { Strip, fill_the_sheet, follow_the_blocks }
 import ./thinness
 
-pub data Design { scene: Scene, strips: List<Strip>, sheet: Sheet, lines: List<Line> }
+pub data Design { scene: Scene, strips: List<Strip>, lines: List<Line> }
 
 pub fn plan(scene: Scene) -> Design {
   claim every block in scene.blocks {
@@ -36,7 +36,7 @@ pub fn plan(scene: Scene) -> Design {
     attachment.find_problems(pieces, scene.blocks) + thinness.find_problems(sheet, pieces, scene)
   )
 
-  Design { scene, strips: divided, lines: lines.find(sheet), sheet }
+  Design { scene, strips: divided, lines: lines.find(sheet) }
 }
 
 fn cut_windows(divided: [Strip], windows: [Window]) -> Sheet {

@@ -4,6 +4,7 @@ import io
 import printf
 import ./design
 import ./parser { Mistake }
+import ./preview
 import ./problems { Refusal }
 import ./summary
 import ./template
@@ -25,7 +26,7 @@ fn run(options: Options) {
   planned = design.plan(parser.parse(io.read_text(source)))
   var report = summary.describe(planned)
   if options.folder?.path() is some(folder) {
-    pictures = [("template.svg", template.draw(planned))]
+    pictures = [("template.svg", template.draw(planned)), ("preview.svg", preview.draw(planned))]
     for (name, _) in pictures {
       if io.is_same_file(source, "{folder}/{name}") {
         fail Mistake { message: "{name} would overwrite the scene" }

@@ -50,8 +50,9 @@ test "a refused scene exits with 1, and writes nothing" with scenarios {
 test "the pictures are saved in the folder" with scenarios {
   with_scene(hut, () => {
     expect run_command("scene out")
-      == CommandResult { stdout: hut_summary + "Saved template.svg\n" }
+      == CommandResult { stdout: hut_summary + "Saved template.svg\nSaved preview.svg\n" }
     expect read_file("out/template.svg") == template.draw(design.plan(parser.parse(hut)))
+    expect read_file("out/preview.svg") == preview.draw(design.plan(parser.parse(hut)))
   })
 }
 

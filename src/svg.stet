@@ -6,6 +6,23 @@ import ./scenes { Window }
 
 fn point(x: Mm, y: Mm) -> Text { "{show(x)},{show(y)}" }
 
+pub fn polygon(corners: [(Mm, Mm)]) -> Text { "M{corners.map(((x, y)) => point(x, y)).join(" ")}Z" }
+
+pub fn rectangle(left: Mm, top: Mm, right: Mm, bottom: Mm) -> Text {
+  polygon([(left, top), (right, top), (right, bottom), (left, bottom)])
+}
+
+// The whole outline of every window. All go clockwise, so those that overlap are filled as one.
+pub fn windows_path(windows: [Window]) -> Text { windows.map(window_outline).join(" ") }
+
+fn window_outline(window: Window) -> Text {
+  sill = window.y(window.bottom)
+  curve =
+    curve_path(window) else return rectangle(window.left, window.y(window.top), window.right, sill)
+  if window.shape == :round { return "{curve}Z" }
+  "{curve} L{point(window.right, sill)} {point(window.left, sill)}Z"
+}
+
 // Every cut, or every fold in one direction.
 pub fn lines_path(planned: Design, kind: Kind) -> Text {
   straight = planned.lines

@@ -1,0 +1,121 @@
+// Draws the card standing open, from above and to the right. Each face is the template's own
+// drawing, trimmed to that face and turned into its plane.
+import markup
+import vectors { Vec2, vec2 }
+import ./design { Design }
+import ./geometry { Mm, Plane, floor, show, wall }
+import ./profiles { Face }
+import ./scenes { Block, Card }
+import ./strips { Strip }
+import ./svg
+
+// Where a millimeter in each direction of the open card goes in the picture.
+const rightward: Vec2<F64> = vec2(0.94, 0.128)
+const outward: Vec2<F64> = vec2(-0.342, 0.352)
+const upward: Vec2<F64> = vec2(0.0, -0.927)
+
+// Faces overlap by this much, so that the background doesn't show through their seams.
+const overlap: Mm = 0.15
+
+fn project(plane: Plane, x: Mm, y: Mm) -> Vec2<F64> {
+  spot = plane.spot(y)
+  rightward.scale(F64(x)) + outward.scale(F64(spot.out)) + upward.scale(F64(spot.up))
+}
+
+fn pair(point: Vec2<F64>) -> Text { "{point.x.to_fixed(3)} {point.y.to_fixed(3)}" }
+
+// The transform that takes the sheet's coordinates to the picture's.
+fn matrix(plane: Plane) -> Text {
+  origin = project(plane, 0, 0)
+  "matrix({pair(rightward)} {pair(project(plane, 0, 1) - origin)} {pair(origin)})"
+}
+
+// The picture's top left corner and its size.
+fn frame(card: Card) -> (Vec2<F64>, Vec2<F64>) {
+  (side, half) = (card.side(), card.height)
+  low = project(wall, -side, -half).min(project(floor, -side, half))
+  high = project(wall, side, -half).max(project(floor, side, half))
+  margin = vec2(0.05, 0.05).scale((high - low).max_abs_component())
+  (low - margin, high - low + margin.scale(2.0))
+}
+
+pub fn draw(planned: Design) -> Text {
+  // No face hides another in its own strip, and the strips on the right are nearer.
+  var faces = List<Html>()
+  for strip in planned.strips {
+    for face in strip.profile.faces {
+      faces.push(draw_face(faces.size, strip, face, planned.scene.blocks))
+    }
+  }
+
+  card = planned.scene.card
+  (corner, size) = frame(card)
+  folds = "{svg.lines_path(planned, :inward)} {svg.lines_path(planned, :outward)}"
+  picture: Html = """
+    <svg xmlns="http://www.w3.org/2000/svg" viewBox="{pair(corner)} {pair(size)}"
+      style="background: #131f36">
+    <title>{planned.scene.title}: the card standing open</title>
+    <defs>
+    <radialGradient id="room" r="0.75">
+      <stop offset="0" stop-color="#33527d"/><stop offset="1" stop-color="#131f36"/>
+    </radialGradient>
+    <mask id="paper">
+      <path fill="white" d="{svg.rectangle(-card.side(), -card.height, card.side(), card.height)}"/>
+      <path fill="black" d="{svg.windows_path(planned.scene.windows)}"/>
+    </mask>
+    <g id="lines" fill="none" stroke-width="0.16">
+      <path stroke="#a3957a" d="{folds}"/>
+      <path stroke="#7d725e" d="{svg.lines_path(planned, :cut)}"/>
+    </g>
+    </defs>
+    <rect transform="translate({pair(corner)}) scale({pair(size)})" width="1" height="1"
+      fill="url(#room)"/>
+    {faces}</svg>
+
+    """
+  picture.xml()
+}
+
+table paper_color(plane: Plane) -> Str {
+  :upright(0) => "#ddd2bb"
+  :upright(_) => "#f6ecd6"
+  :level(0)   => "#ebe3d1"
+  :level(_)   => "#fffdf6"
+}
+
+fn draw_face(number: Int, strip: Strip, face: Face, blocks: [Block]) -> Html {
+  area = svg.rectangle(
+    strip.left - overlap,
+    face.start - overlap,
+    strip.right + overlap,
+    face.end + overlap,
+  )
+  shadows = blocks.filter_map(block => shadow(block, strip, face)).join(" ")
+  """
+    <clipPath id="face{number}"><path d="{area}"/></clipPath>
+    <g transform="{matrix(face.plane)}" clip-path="url(#face{number})">
+      <g mask="url(#paper)">
+        <path fill="{paper_color(face.plane)}" d="{area}"/>
+        <path fill="#3b3350" opacity="0.25" d="{shadows}"/>
+      </g>
+      <use href="#lines"/>
+    </g>
+
+    """
+}
+
+// The shadow that a block would cast on a face to its right, if it were solid. The light comes from
+// the upper left, and falls as steeply on the floor as on the wall.
+fn shadow(block: Block, strip: Strip, face: Face) -> Text? {
+  // `lift` is how far the block stands off the plane. Its side meets the plane from `root` to
+  // `tip`.
+  (lift, root, tip) = match face.plane {
+    :upright(depth) => (block.depth - depth, depth, depth - block.top)
+    :level(height) => (block.top - height, -height, block.depth - height)
+  }
+
+  near = block.right
+  far = near + (lift * 2).div(5, :down)
+  if near > strip.left or far <= strip.left { return none }
+  svg.polygon([(near, root), (near, tip), (far, block.depth - block.top), (far, root)])
+}
