@@ -32,7 +32,7 @@ pub fn draw(planned: Design) -> Text {
     <title>{planned.scene.title}: cutting template</title>
     {layers}<g id="key" transform="translate({show(-card.side())} {show(card.height)})"
       font-family="sans-serif" font-size="2.8" fill="#444444">
-    {key(planned)}</g>
+    {key(planned.scene.title)}</g>
     </svg>
 
     """
@@ -46,22 +46,20 @@ fn stroke(pen: Pen, path: Str) -> Html {
     """
 }
 
-fn key(planned: Design) -> Html {
-  card = planned.scene.card
+fn key(title: Str) -> Html {
   var samples = List<Html>()
-  for row, pen in Pen.all {
-    y = 8 + row * 5
+  for column, pen in Pen.all {
+    x = column * 48
     samples.push("""
-      {stroke(pen, "M80,{y - 1} h12")}<text x="94" y="{y}">{pen.label}</text>
+      {stroke(pen, "M{x},12 h10")}<text x="{x + 12}" y="13">{pen.label}</text>
 
       """)
   }
 
   """
-    <text y="8" font-size="4" font-weight="bold">{planned.scene.title}</text>
-    <text y="13">{show(card.width)} x {show(card.height)} mm closed. Print at 100%.</text>
-    <path fill="none" stroke="#444444" stroke-width="0.2" d="M0,16 v2 h50 v-2"/>
-    <text x="52" y="18">50 mm</text>
-    {samples}
+    <text y="7" font-size="4" font-weight="bold">{title}</text>
+    {samples}<path fill="none" stroke="#444444" stroke-width="0.2" d="M0,17 v2 h50 v-2"/>
+    <text x="52" y="19">Print at 100%, so that this bar is 50 mm long.</text>
+
     """
 }
