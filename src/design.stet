@@ -1,5 +1,6 @@
 // Works out a whole card from its scene, or refuses it.
 import ./attachment
+import ./bracing
 import ./fit { fits, says_it_sticks_out, stands }
 import ./lines { Line }
 import ./panels { Panels }
@@ -9,7 +10,7 @@ import ./sheets { Sheet }
 import ./strips { Strip, fill_the_sheet, follow_the_blocks }
 import ./thinness
 
-pub data Design { scene: Scene, strips: List<Strip>, lines: List<Line> }
+pub data Design { scene: Scene, strips: List<Strip>, lines: List<Line>, loose_blocks: List<Text> }
 
 pub fn plan(scene: Scene) -> Design {
   claim every block in scene.blocks {
@@ -36,7 +37,8 @@ pub fn plan(scene: Scene) -> Design {
     attachment.find_problems(pieces, scene.blocks) + thinness.find_problems(sheet, pieces, scene)
   )
 
-  Design { scene, strips: divided, lines: lines.find(sheet) }
+  loose_blocks = bracing.loose_blocks(pieces, scene.blocks)
+  Design { scene, strips: divided, lines: lines.find(sheet), loose_blocks }
 }
 
 fn cut_windows(divided: [Strip], windows: [Window]) -> Sheet {

@@ -9,9 +9,14 @@ pub data Place { plane: Plane, x: Mm, y: Mm }
 pub fn Place.part(self, blocks: [Block]) -> Text {
   if @plane == wall { return "the wall" }
   if @plane == floor { return "the floor" }
-  owner = blocks.first_where(block => @is_on(block)) else panic("raised paper lies on a block")
   side = if @plane is :upright(_) { "front" } else { "top" }
-  "the {side} of \"{owner.name}\""
+  "the {side} of \"{@owner(blocks)}\""
+}
+
+// The name of the block that raises this paper, which can't be the wall or the floor.
+pub fn Place.owner(self, blocks: [Block]) -> Text {
+  block = blocks.first_where(each => @is_on(each)) else panic("raised paper lies on a block")
+  block.name
 }
 
 fn Place.is_on(self, block: Block) -> Bool {

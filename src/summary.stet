@@ -7,11 +7,18 @@ pub fn describe(planned: Design) -> List<Text> {
   card = planned.scene.card
   curves = planned.scene.windows.count(window => window.shape != :square)
   cuts = count(planned, :cut) + curves - 4  // The sheet's outline doesn't count.
-  [
+  var report: List<Text> = [
     "{planned.scene.title}: a sheet of {show(card.width)} x {show(card.height * 2)} mm",
     "{cuts.with_noun("cut", "cuts")}, {count(planned, :outward)} outward and "
       + count(planned, :inward).with_noun("inward fold", "inward folds"),
   ]
+
+  if not planned.loose_blocks.is_empty() {
+    names = planned.loose_blocks.map(name => "\"{name}\"").join(", ")
+    report.push("Only their creases keep these square, so fold them firmly: {names}")
+  }
+
+  report
 }
 
 fn count(planned: Design, kind: Kind) -> Int { planned.lines.count(line => line.kind == kind) }
