@@ -39,13 +39,31 @@ fn frame(card: Card) -> (Vec2<F64>, Vec2<F64>) {
   (low - margin, high - low + margin.scale(2.0))
 }
 
-pub fn draw(planned: Design) -> Text {
-  // No face hides another in its own strip, and the strips on the right are nearer.
-  var faces = List<Html>()
-  for strip in planned.strips {
+// A face, across all of the neighboring strips that share it.
+data Tile { face: Face, left: Mm, right: Mm }
+
+// Lists the tiles from the farthest to the nearest, which is from left to right. No face hides
+// another in its own strip, so a tile can be drawn with the first strip that has it.
+fn tiles_of(strips: [Strip]) -> List<Tile> {
+  var tiles = List<Tile>(), latest = Map<Face, Size>()
+  for strip in strips {
     for face in strip.profile.faces {
-      faces.push(draw_face(faces.size, strip, face, planned.scene.blocks))
+      if latest.get(face) is some(at) and tiles[at].right == strip.left {
+        tiles[at].right = strip.right
+      } else {
+        latest[face] = tiles.size
+        tiles.push(Tile { face, left: strip.left, right: strip.right })
+      }
     }
+  }
+
+  tiles
+}
+
+pub fn draw(planned: Design) -> Text {
+  var faces = List<Html>()
+  for number, tile in tiles_of(planned.strips) {
+    faces.push(draw_tile(number, tile, planned.scene.blocks))
   }
 
   card = planned.scene.card
@@ -83,14 +101,10 @@ table paper_color(plane: Plane) -> Str {
   :level(_)   => "#fffdf6"
 }
 
-fn draw_face(number: Int, strip: Strip, face: Face, blocks: [Block]) -> Html {
-  area = svg.rectangle(
-    strip.left - overlap,
-    face.start - overlap,
-    strip.right + overlap,
-    face.end + overlap,
-  )
-  shadows = blocks.filter_map(block => shadow(block, strip, face)).join(" ")
+fn draw_tile(number: Int, tile: Tile, blocks: [Block]) -> Html {
+  Tile { face, left, right } = tile
+  area = svg.rectangle(left - overlap, face.start - overlap, right + overlap, face.end + overlap)
+  shadows = blocks.filter_map(block => shadow(block, tile)).join(" ")
   """
     <clipPath id="face{number}"><path d="{area}"/></clipPath>
     <g transform="{matrix(face.plane)}" clip-path="url(#face{number})">
@@ -104,18 +118,20 @@ fn draw_face(number: Int, strip: Strip, face: Face, blocks: [Block]) -> Html {
     """
 }
 
-// The shadow that a block would cast on a face to its right, if it were solid. The light comes from
+// The shadow that a block would cast on a tile to its right, if it were solid. The light comes from
 // the upper left, and falls as steeply on the floor as on the wall.
-fn shadow(block: Block, strip: Strip, face: Face) -> Text? {
+fn shadow(block: Block, tile: Tile) -> Text? {
   // `lift` is how far the block stands off the plane. Its side meets the plane from `root` to
   // `tip`.
-  (lift, root, tip) = match face.plane {
+  (lift, root, tip) = match tile.face.plane {
     :upright(depth) => (block.depth - depth, depth, depth - block.top)
     :level(height) => (block.top - height, -height, block.depth - height)
   }
 
   near = block.right
   far = near + (lift * 2).div(5, :down)
-  if near > strip.left or far <= strip.left { return none }
+  reaches_tile =
+    near <= tile.left < far and tile.face.start < max(root, tip) and tile.face.end > min(root, tip)
+  if not reaches_tile { return none }
   svg.polygon([(near, root), (near, tip), (far, block.depth - block.top), (far, root)])
 }

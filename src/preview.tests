@@ -29,3 +29,9 @@ test "a window is see-through" {
   expect draw(design_of(hut + "window on hut width 10 height 15 arched"))
     .contains(`<path fill="black" d="M-5,10 A5,5 0 0 1 5,10 L5,20 -5,20Z"/>`)
 }
+
+test "a face that runs under other blocks is drawn once" {
+  planned = design_of(hut + "block chimney on hut x 10 width 4 height 5 depth 10 mirrored")
+  fronts = tiles_of(planned.strips).filter(tile => tile.face.plane == :upright(20))
+  expect fronts.map(tile => (tile.left, tile.right)) == [(-20, 20)]
+}
