@@ -64,3 +64,33 @@ test "the scene is never overwritten" with scenarios {
     expect read_file("template.svg") == hut
   })
 }
+
+const town_hall: [u8] = embed "../examples/town-hall.card"
+
+test "the town hall can be made, with every step braced" with scenarios {
+  with_scene(town_hall.utf8_lossy(), () => {
+    stdout = "Town hall: a sheet of 180 x 240 mm\n221 cuts, 12 outward and 36 inward folds\n"
+    expect run_command("scene") == CommandResult { stdout }
+  })
+}
+
+test "a scene with typos is drawn or explained, and never crashes" (typos: [(u16, u8); 2]) {
+  var damaged = copy town_hall
+  digits = List.filled_by(damaged.size, i => i).filter(i => damaged[i].is_digit())
+  keys = "0123456789.-# \n"
+  for (place, key) in typos {
+    damaged[digits[Int(place) % digits.size]] = keys[Int(key) % keys.size]
+  }
+
+  planned = design.plan(parser.parse(damaged.utf8_lossy())) catch failure {
+    match failure {
+      Refusal(refusal) => expect not refusal.messages().is_empty()
+      Mistake(mistake) => expect mistake.message.starts_with("line ")
+    }
+
+    return
+  }
+
+  expect template.draw(planned).ends_with("</svg>\n")
+  expect preview.draw(planned).ends_with("</svg>\n")
+}
