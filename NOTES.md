@@ -6,6 +6,8 @@
 - The spec doesn't say what to do about a hanging or thin part. The scene is refused and nothing is
   written, since a template that tears wastes an evening of cutting.
 - The spec doesn't say how thin is too thin. It's under 2 mm, unless the scene says otherwise.
+- Should steps of the same width be refused? Opening the card doesn't pull them square, though firm
+  creases keep them so. Such stairs are common, so they're made, with a note that names them.
 
 ## Rules that must always hold
 1. Every raised piece stays attached to the sheet, at both the wall and the floor.
@@ -15,3 +17,21 @@
 5. What rises is the building that I described, with no cut or fold between blocks that are flush.
 6. No paper is left too thin to survive.
 7. The template is full size, and a refused scene writes nothing.
+
+## Other rules
+- A length has at most two decimal places and is at most 10 m. `across` and `rows` go up to a million.
+- A block's name is one word, and no two lines may give the same one.
+- Every block reaches back to the wall. A stacked block may span several blocks, if each is at least
+  as deep as it is.
+- A block may reach the side of the card, but some of the spine has to be left.
+- A window has to lie within its own block's front. One that doesn't is a mistake in the scene.
+- Square windows may overlap each other, or touch a fold or an edge. A curve can't touch anything.
+- An arch is half as high as it's wide, or four fifths if it's pointed. Its window has to be taller.
+- Thin paper is measured to the box around a curve, which errs toward refusing. A fold that's shorter
+  than the limit is too thin as well. Each flat piece reports only its thinnest place.
+- Problems come in rounds: blocks, hidden windows, crowded curves, and then hanging and thin paper.
+- Positions in messages are in the open card, with x measured from its middle.
+- The count of cuts has one for each straight line or curve, and leaves out the sheet's four sides.
+- The template's page is the sheet plus a margin of 8 mm and a key of 130 x 20 mm. It's never scaled
+  or split to fit a printer.
+- The folder is made if it's missing, and pictures in it are replaced, unless one is the scene itself.
