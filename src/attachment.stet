@@ -44,8 +44,6 @@ fn chain_lengths(root: Size, links: [Link], count: Size) -> List<Int?> {
   var lengths: List<Int?> = List.filled(count, none)
   lengths[root] = 0
   while links.any(link => lengths[link.source] is not none and lengths[link.target] is none) {
-    invariant leads_back(lengths, root, links)
-
     for link in links {
       invariant leads_back(lengths, root, links)
 

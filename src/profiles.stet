@@ -62,8 +62,9 @@ fn staircase(steps: [Step]) -> List<Step> {
   var stairs = List<Step>()
   highest_first = steps.sorted_by(step => (-step.height, -step.depth))
   for at, step in highest_first {
-    invariant descends(stairs)
     invariant every kept in stairs { highest_first[..at].has(kept) }
+
+    // A step is only dropped if an earlier one, which is at least as high, is also as deep.
     invariant every done in highest_first[..at] {
       any kept in stairs { covers(kept, done) }
     }

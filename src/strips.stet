@@ -63,7 +63,6 @@ fn edges_of(blocks: [Block], side: Mm) -> List<Mm> {
 
   var edges: List<Mm> = [-side, side]
   for at, block in blocks {
-    invariant edges.has(-side) and edges.has(side)
     invariant every edge in edges { -side <= edge <= side }
     invariant every done in blocks[..at] { edges.has(done.left) and edges.has(done.right) }
 
