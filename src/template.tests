@@ -1,4 +1,7 @@
+import ./design
 import ./helpers { design_of }
+import ./parser
+import ./pictures { Element, Point, elements, length, lengths }
 
 test "one unit of the template is one millimeter" {
   picture = draw(design_of(""))
@@ -15,4 +18,113 @@ test "a title can't break the picture" {
   picture = draw(design_of("title Tom & <Jo>\u{1}\u{ffff}"))
   expect picture.contains("Tom &amp; &lt;Jo&gt;")
   expect not picture.contains("\u{1}") and not picture.contains("\u{ffff}")
+}
+
+type Hundredths = Int where 200 <= it <= 1_000_000
+
+test "any card prints at full size, with the whole sheet and its key on the page" (
+  width: Hundredths,
+  height: Hundredths,
+) {
+  (side, half) = (Mm.units(width * 5), Mm.units(height * 10))
+  scene = parser.parse("card width {show(side * 2)} height {show(half)}")
+  drawn = elements(draw(design.plan(scene)))
+  page = drawn[0]
+  [left, top, across, down] = lengths(page.get("viewbox")) else panic("a box has four numbers")
+  expect page.get("width") == "{show(across)}mm" and page.get("height") == "{show(down)}mm"
+
+  for path in drawn.filter(each => each.tag.name == "path") {
+    for point in points_on_page(path) {
+      expect left < point.x < left + across and top < point.y < top + down
+
+      // The key is kept off the sheet, where it would look like a cut or a fold.
+      expect (point.x.abs() <= side and point.y.abs() <= half) != path.is_in("key")
+    }
+  }
+
+  outline = points_on_page(layer(drawn, "cut"))
+  expect outline.has(Point { x: -side, y: -half }) and outline.has(Point { x: side, y: half })
+}
+
+// The ends of a path's strokes. A group may move them, but nothing may scale them.
+fn points_on_page(path: Element) -> List<Point> {
+  var points = path.figures().flat_map(figure => figure.flat_map(each => [each.from, each.to]))
+  for transform in path.all_of("transform") {
+    expect transform.starts_with("translate(")
+    [x, y] = lengths(transform) else panic("a move has two numbers")
+    points = points.map(point => Point { x: point.x + x, y: point.y + y })
+  }
+
+  points
+}
+
+fn hut() -> List<Element> {
+  elements(draw(design_of("block hut width 40 height 30 depth 20")))
+}
+
+fn layer(drawn: [Element], id: Str) -> Element {
+  [path] = drawn.filter(each => each.is_in(id)) else panic("a layer is one path")
+  path
+}
+
+// The path that a label of the key is about, which ends just to its left.
+fn beside_label(drawn: [Element], words: Str) -> Element {
+  [label] = drawn.filter(each => each.is_in("key") and each.text == words)
+    else panic("the key should say {words} once")
+  (x, y) = (length(label.get("x")), length(label.get("y")))
+  [path] = drawn.filter(each => {
+    each.is_in("key") and each.figures().any(figure => {
+      figure.any(part => 0 < x - part.to.x < 4 and 0 <= y - part.to.y < 2)
+    })
+  }) else panic("one line should be beside {words}")
+
+  path
+}
+
+test "the key's bar is as long as it says" {
+  xs = points_on_page(beside_label(hut(), "Print at 100%, so that this bar is 50 mm long."))
+    .map(point => point.x)
+    .sorted()
+  expect xs[xs.size - 1] - xs[0] == 50
+}
+
+// Everything about a path but where it goes.
+fn style(path: Element) -> List<(Text, Text)> {
+  path.tag.attributes.filter(((name, _)) => name != "d")
+}
+
+// design.tests checks that the card rises if each layer is cut or folded as its name says.
+test "the key shows each layer's line beside what to do there" {
+  (id, words) =
+    each(("cut", "cut"), ("inward", "fold inward (valley)"), ("outward", "fold outward (mountain)"))
+  drawn = hut()
+  expect style(beside_label(drawn, words)) == style(layer(drawn, id))
+}
+
+test "only cuts are solid, and each layer has its own color and its own dashes" {
+  drawn = hut()
+  paths = ["cut", "inward", "outward"].map(id => layer(drawn, id))
+  expect paths[0].get("stroke-dasharray") == "none"
+  for fold in paths[1..] {
+    expect lengths(fold.get("stroke-dasharray")).all(dash => 0.3 <= dash <= 3)
+  }
+
+  // A cutting machine goes by the color, and someone with a black and white print by the dashes.
+  for name in ["stroke", "stroke-dasharray"] {
+    expect Set.of(paths.map(path => path.get(name))).size == 3
+  }
+
+  for path in paths {
+    expect path.get("fill") == "none" and 0.1 <= length(path.get("stroke-width")) <= 0.5
+    red_green_blue = path.get("stroke").trim_prefix("#").bytes.chunks(2).list()
+    expect red_green_blue.any(part => part.parse_digits(16) is some(level) and level < 128)
+  }
+}
+
+test "nothing but the three layers is drawn on the sheet, and the cuts come last" {
+  drawn = hut().filter(each => not each.is_in("key"))
+  expect drawn.map(each => each.tag.name)
+    == ["svg", "title", "g", "path", "g", "path", "g", "path", "g"]
+  expect drawn.filter(each => each.tag.name == "g").map(each => each.get("id"))
+    == ["inward", "outward", "cut", "key"]
 }

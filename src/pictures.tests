@@ -1,0 +1,95 @@
+// Reads an SVG picture back, so that tests can ask what it shows. It knows only the parts of SVG
+// that the program draws with, and panics at any other.
+import html { Tag }
+import ./geometry { Mm }
+
+// `parents` has the elements around this one, from the outermost in. Names are in lower case.
+pub data Element { tag: Tag, parents: List<Tag>, text: Text = "" }
+
+// Every element, in the order that they're drawn.
+pub fn elements(picture: Str) -> List<Element> {
+  var found = List<Element>(), open = List<Size>()
+  for token in html.tokens(picture) {
+    match token {
+      :start(tag) => {
+        found.push(Element { tag, parents: open.map(at => found[at].tag) })
+        if not tag.is_self_closing { open.push(found.size - 1) }
+      }
+      :end(name) => expect open.pop() is some(at) and found[at].tag.name == name
+      :text(text) => if open.last() is some(at) { found[at].text.add(text) }
+      :comment(_) => {}
+    }
+  }
+
+  expect open.is_empty()
+  found
+}
+
+pub fn Element.get(self, name: Str) -> Text { @tag.get(name) else "" }
+
+pub fn Element.is_in(self, id: Str) -> Bool { @parents.any(parent => parent.get("id") == id) }
+
+// The values that this element and those around it give to an attribute, from the outermost in.
+pub fn Element.all_of(self, name: Str) -> List<Text> {
+  (@parents + [@tag]).filter_map(tag => Text(try tag.get(name)))
+}
+
+pub fn length(word: Str) -> Mm { Mm.read(word) else panic("{word} isn't a length") }
+
+// The numbers in a list such as "1 2" or "translate(1 2)".
+pub fn lengths(text: Str) -> List<Mm> {
+  (before, inside) = text.cut('(')
+  (inside?.trim_suffix(")") else before).words().map(length)
+}
+
+pub data Point { x: Mm, y: Mm }
+pub data Stroke { from: Point, to: Point }
+
+// The strokes of a path. A new figure begins each time that the pen is lifted.
+pub fn Element.figures(self) -> List<List<Stroke>> {
+  var figures = List<List<Stroke>>(), pen = Point { x: 0, y: 0 }, start = pen
+  for (command, numbers) in commands(@get("d")) {
+    match (command, numbers[..]) {
+      ('M', [x, y]) => {
+        figures.push([])
+        start = Point { x, y }
+        pen = start
+        continue
+      }
+      else => {}
+    }
+
+    to = match (command, numbers[..]) {
+      ('L', [x, y]) => Point { x, y }
+      ('h', [x]) => Point { ..pen, x: pen.x + x }
+      ('v', [y]) => Point { ..pen, y: pen.y + y }
+      ('Z', []) => start
+      else => panic("can't draw {command} {numbers}")
+    }
+
+    figures[figures.size - 1].push(Stroke { from: pen, to })
+    pen = to
+  }
+
+  figures
+}
+
+// Splits path data into commands. A further point after an M or an L is another L.
+fn commands(path: Str) -> List<(Char, List<Mm>)> {
+  var spaced = "", found = List<(Char, List<Mm>)>()
+  for c in path.chars {
+    spaced.add(if c is 'A'..='Z' | 'a'..='z' { " {c} " } else if c == ',' { " " } else { "{c}" })
+  }
+
+  for word in spaced.words() {
+    if word[0].is_letter() {
+      found.push((Char(word[0]), []))
+      continue
+    }
+
+    if found.last() is some(('M' | 'L', [_, _])) { found.push(('L', [])) }
+    found[found.size - 1].1.push(length(word))
+  }
+
+  found
+}
