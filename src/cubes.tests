@@ -1,18 +1,20 @@
-// A slow model of a card, built from 1 mm cubes. It calls none of the program's code.
+// A slow model of a card, built from cubes. It calls none of the program's code.
 
-pub const side = 8
-pub const half = 16
+// Here x runs from the card's left side. The width is odd, so that a card's middle is halfway
+// across a cube, and the smallest cubes have sides with three decimal places.
+pub const card_width = 21
+pub const half = 20
 
 pub data Cuboid { left: Int, right: Int, bottom: Int, top: Int, depth: Int }
 
 // A window is the front of a cuboid.
-pub data Model { blocks: List<Cuboid> = [], windows: List<Cuboid> = [] }
+pub data Model { thinnest: Int, blocks: List<Cuboid> = [], windows: List<Cuboid> = [] }
 
-// A square millimeter of the open card, placed by its top edge, or its back edge if it's level.
+// A cube-sized square of the open card, placed by its top edge, or its back edge if it's level.
 pub data Patch { x: Int, out: Int, up: Int, is_upright: Bool }
 
-pub const first_patch = Patch { x: -side, out: 0, up: half, is_upright: true }
-const last_patch = Patch { x: -side, out: half - 1, up: 0, is_upright: false }
+pub const first_patch = Patch { x: 0, out: 0, up: half, is_upright: true }
+const last_patch = Patch { x: 0, out: half - 1, up: 0, is_upright: false }
 
 pub fn Patch.beside(self, step: Int) -> Patch { Patch { ..self, x: @x + step } }
 
@@ -32,7 +34,7 @@ fn Model.is_solid(self, x: Int, out: Int, up: Int) -> Bool {
 // The fronts and tops of cubes that are open to the air.
 fn Model.surface(self) -> Set<Patch> {
   var patches = Set<Patch>()
-  for x in -side..side {
+  for x in 0..card_width {
     for out in 0..half {
       for up in 0..half {
         if @is_solid(x, out, up) { continue }
@@ -61,9 +63,9 @@ fn Model.holes(self) -> Set<Patch> {
 pub fn Model.paper(self) -> Set<Patch> { @surface().difference(@holes()) }
 
 // `thinnest` is 1, which any whole patch meets, or 2.
-pub fn Model.can_be_made(self, thinnest: Int) -> Bool {
+pub fn Model.can_be_made(self) -> Bool {
   for block in @blocks {
-    if block.top + block.depth > half or block.left < -side or block.right > side { return false }
+    if block.top + block.depth > half or block.left < 0 or block.right > card_width { return false }
     for x in block.left..block.right {
       if not @is_solid(x, block.depth - 1, block.bottom - 1) { return false }
     }
@@ -74,7 +76,7 @@ pub fn Model.can_be_made(self, thinnest: Int) -> Bool {
     and paper.any(patch => patch.out == 0 and patch.up == 0)
     and reached(paper, first_patch, 1) == paper
     and reached(paper, last_patch, -1) == paper
-    and (thinnest == 1 or not paper.any(patch => is_thin(paper, patch)))
+    and (@thinnest == 1 or not paper.any(patch => is_thin(paper, patch)))
 }
 
 // All the paper that's joined to `start`, crossing folds only in the direction of `step`.

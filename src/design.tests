@@ -1,21 +1,30 @@
 // Cuts and folds the saved template as a card maker would, and compares it with the model.
 import random
-import ./cubes { Cuboid, Model, Patch, first_patch, half, side }
-import ./parser { Mistake }
+import ./cubes { Model, Patch, card_width, first_patch, half }
+import ./geometry { Mm }
+import ./parser
+import ./pictures { Point, elements }
+import ./sketches { Grain, Sketch }
 import ./template
 
-// A millimeter of line, from (x, y) on the sheet to the right or downward.
+// One cube's length of line, from (x, y) on the sheet to the right or downward.
 data Edge { x: Int, y: Int, is_across: Bool }
 
+// Where a point of the picture is, in cubes. It has to be exactly on a corner of one.
+fn in_cubes(point: Point, grain: Mm) -> (Int, Int) {
+  from_left = point.x + (grain * card_width).div(2, :down)
+  expect from_left.units % grain.units == 0 and point.y.units % grain.units == 0
+  (from_left.units / grain.units, point.y.units / grain.units)
+}
+
 // The layer of the picture that each edge is drawn in.
-fn read_template(picture: Str) -> Map<Edge, Text> {
+fn read_template(picture: Str, grain: Mm) -> Map<Edge, Text> {
   var edges = Map<Edge, Text>()
+  drawn = elements(picture)
   for layer in ["cut", "outward", "inward"] {
-    group = picture.cut_text("<g id=\"{layer}\">").1 else panic("every layer is drawn")
-    path = (group.cut_text(" d=\"").1 else panic("a layer has a path")).cut('"').0
-    numbers = path.split_in(ascii_set("ML, ")).filter_map(word => word.to_int())
-    for line in numbers.chunks(4) {
-      [x1, y1, x2, y2] = line else panic("a line has two ends")
+    path = drawn.first_where(each => each.is_in(layer)) else panic("every layer is drawn")
+    for line in path.figures().join([]) {
+      ((x1, y1), (x2, y2)) = (in_cubes(line.from, grain), in_cubes(line.to, grain))
       expect (x1 == x2 and y1 < y2) or (y1 == y2 and x1 < x2)
       for i in 0..(x2 - x1) + (y2 - y1) {
         is_across = y1 == y2
@@ -32,7 +41,7 @@ fn read_template(picture: Str) -> Map<Edge, Text> {
 // Holds one corner of the sheet still, and finds where each square that's joined to it ends up.
 fn fold_up(edges: Map<Edge, Text>) -> Map<(Int, Int), Patch> {
   var folded = Map<(Int, Int), Patch>()
-  var waiting: List<(Int, Int, Patch)> = [(-side, -half, first_patch)]
+  var waiting: List<(Int, Int, Patch)> = [(0, -half, first_patch)]
   while waiting.pop() is some((x, y, patch)) {
     if folded.get((x, y)) is some(earlier) {
       expect earlier == patch  // Otherwise the paper would tear.
@@ -59,10 +68,10 @@ fn fold_up(edges: Map<Edge, Text>) -> Map<(Int, Int), Patch> {
   folded
 }
 
-fn expect_to_fold_into(picture: Str, model: Model) {
-  edges = read_template(picture)
+fn expect_to_fold_into(edges: Map<Edge, Text>, model: Model) {
   folded = fold_up(edges)
-  expect Set.of(folded.values()) == model.paper() and folded.size == model.paper().size
+  paper = model.paper()
+  expect Set.of(folded.values()) == paper and folded.size == paper.size
   for (x, y), patch in folded {
     // It stays inside the closed card, and isn't cut from a neighbor that it's flush with.
     expect patch.out + patch.up + (if patch.is_upright { 0 } else { 1 }) <= half
@@ -72,45 +81,20 @@ fn expect_to_fold_into(picture: Str, model: Model) {
   }
 }
 
-// Adds a block or a window to the model, and returns the line of a scene that says the same.
-fn add_something(edit model: Model, edit rng: random.Rng) -> Text {
-  kind = if model.blocks.is_empty() { 0 } else { rng.below(5) }
-  number = if kind == 0 { 0 } else { rng.below(model.blocks.size) }
-  ground = Cuboid { left: -side, right: side, bottom: 0, top: 0, depth: 9 }
-  base = if kind == 0 { ground } else { model.blocks[number] }
-  on = if kind == 0 { "" } else { "on b{number}" }
-  left = base.left + rng.below(base.right - base.left)
-  right = min(left + 1 + rng.below(12), base.right + (if kind < 2 { rng.below(2) } else { 0 }))
-  place = "{on} x {F64(left + right - base.left - base.right) / 2.0} width {right - left}"
-  if kind < 2 {
-    height = 1 + rng.below(10)
-    depth = 1 + rng.below(base.depth + 1)
-    model.blocks.push(Cuboid { left, right, bottom: base.top, top: base.top + height, depth })
-    return "block b{model.blocks.size - 1} {place} height {height} depth {depth}\n"
-  }
-
-  bottom = base.bottom + rng.below(base.top - base.bottom)
-  top = bottom + 1 + rng.below(base.top - bottom)
-  model.windows.push(Cuboid { left, right, bottom, top, depth: base.depth })
-  "window {place} up {bottom - base.bottom} height {top - bottom}\n"
-}
-
 test "a scene is accepted just when the model is, and its template folds into the model" (
   seed: u64,
+  grain: Grain,
   is_strict: Bool,
 ) {
-  thinnest = if is_strict { 2 } else { 1 }
-  var rng = random.new(seed), model = Model {}
-  var text = "card width {side * 2} height {half} thinnest {thinnest}\n"
+  var rng = random.new(seed), sketch = Sketch(grain, if is_strict { 2 } else { 1 })
   for _ in 0..20 {
-    var larger = model
-    line = add_something(edit larger, edit rng)
-    if larger.can_be_made(thinnest) {
-      text += line
-      model = larger
-      expect_to_fold_into(template.draw(plan(parser.parse(text))), model)
+    larger = sketch.with_more(edit rng)
+    scene = parser.parse(larger.text)
+    if larger.model.can_be_made() {
+      expect_to_fold_into(read_template(template.draw(plan(scene)), grain.size), larger.model)
+      sketch = larger
     } else {
-      expect plan(parser.parse(text + line)) fails Refusal { .. }
+      expect plan(scene) fails Refusal { .. }
     }
   }
 }
