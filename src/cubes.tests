@@ -62,7 +62,6 @@ fn Model.holes(self) -> Set<Patch> {
 
 pub fn Model.paper(self) -> Set<Patch> { @surface().difference(@holes()) }
 
-// `thinnest` is 1, which any whole patch meets, or 2.
 pub fn Model.can_be_made(self) -> Bool {
   for block in @blocks {
     if block.top + block.depth > half or block.left < 0 or block.right > card_width { return false }
@@ -76,7 +75,8 @@ pub fn Model.can_be_made(self) -> Bool {
     and paper.any(patch => patch.out == 0 and patch.up == 0)
     and reached(paper, first_patch, 1) == paper
     and reached(paper, last_patch, -1) == paper
-    and (@thinnest == 1 or not paper.any(patch => is_thin(paper, patch)))
+    and not has_short_fold(paper, @thinnest)
+    and not has_thin_part(paper, @thinnest)
 }
 
 // All the paper that's joined to `start`, crossing folds only in the direction of `step`.
@@ -95,24 +95,46 @@ fn reached(paper: Set<Patch>, start: Patch, step: Int) -> Set<Patch> {
   seen
 }
 
-// Whether a tear along one edge or one diagonal of this patch would go right across the paper.
-fn is_thin(paper: Set<Patch>, patch: Patch) -> Bool {
-  ways = [1, -1]
-  for way in ways {
-    below = patch.along(1, way > 0)
-    if paper.has(below)
-        and not ways.any(w => paper.has(patch.beside(w)) and paper.has(below.beside(w))) {
-      return true
+fn has_short_fold(paper: Set<Patch>, thinnest: Int) -> Bool {
+  folded = paper.filter(patch => paper.has(patch.along(1, not patch.is_upright)))
+  folded.any(patch => {
+    not folded.has(patch.beside(-1)) and range(thinnest).any(i => not folded.has(patch.beside(i)))
+  })
+}
+
+// Whether two gaps in one plane have paper between them, but are nearer than the limit.
+fn has_thin_part(paper: Set<Patch>, thinnest: Int) -> Bool {
+  var gaps = Set<Patch>()
+  for patch in paper {
+    for way in [1, -1] {
+      gaps.extend([patch.beside(way), patch.in_plane(0, way)].filter(next => not paper.has(next)))
     }
   }
 
-  // A neck has paper at both ends of one diagonal, and at neither end of the other.
-  ends =
-    ways.map(way => ways.count(w => paper.has(patch.along(w, patch.is_upright).beside(w * way))))
-  if ends.has(2) and ends.has(0) { return true }
+  for gap in gaps {
+    for across in -thinnest..=thinnest {
+      for down in 0..=thinnest {
+        squared = max(across.abs() - 1, 0).pow(2) + max(down - 1, 0).pow(2)
+        is_near = 0 < squared < thinnest * thinnest and gaps.has(gap.in_plane(across, down))
+        if is_near and is_all_paper_between(paper, gap, across, down) { return true }
+      }
+    }
+  }
 
-  paper.has(patch.beside(1)) and not ways.any(way => {
-    next = patch.along(way, patch.is_upright)
-    paper.has(next) and paper.has(next.beside(1))
-  })
+  false
 }
+
+// Whether a rectangle is all paper, but for the gaps at two opposite corners.
+fn is_all_paper_between(paper: Set<Patch>, gap: Patch, across: Int, down: Int) -> Bool {
+  missing = range(across.abs() + 1).sum(i => {
+    range(down + 1).count(j => not paper.has(gap.in_plane(i * across.sign(), j)))
+  })
+
+  missing == 2
+}
+
+fn Patch.in_plane(self, across: Int, down: Int) -> Patch {
+  @along(down, @is_upright).beside(across)
+}
+
+fn range(count: Int) -> List<Int> { List.filled_by(count, i => i) }

@@ -4,7 +4,7 @@ import ./cubes { Model, Patch, card_width, first_patch, half }
 import ./geometry { Mm }
 import ./parser
 import ./pictures { Point, elements }
-import ./sketches { Grain, Sketch }
+import ./sketches { Grain, Sketch, Thinnest }
 import ./template
 
 // One cube's length of line, from (x, y) on the sheet to the right or downward.
@@ -84,9 +84,9 @@ fn expect_to_fold_into(edges: Map<Edge, Text>, model: Model) {
 test "a scene is accepted just when the model is, and its template folds into the model" (
   seed: u64,
   grain: Grain,
-  is_strict: Bool,
+  thinnest: Thinnest,
 ) {
-  var rng = random.new(seed), sketch = Sketch(grain, if is_strict { 2 } else { 1 })
+  var rng = random.new(seed), sketch = Sketch(grain, thinnest)
   for _ in 0..20 {
     larger = sketch.with_more(edit rng)
     scene = parser.parse(larger.text)

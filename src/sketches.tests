@@ -13,9 +13,12 @@ pub table Grain | size: Mm {
   huge          | 470
 }
 
+// In cubes.
+pub type Thinnest = Int where 1 <= it <= 4
+
 pub data Sketch { grain: Mm, text: Text, model: Model }
 
-pub fn Sketch.new(grain: Grain, thinnest: Int) -> Sketch {
+pub fn Sketch.new(grain: Grain, thinnest: Thinnest) -> Sketch {
   size = grain.size
   text = "card width {typed(size * card_width)} height {typed(size * half)} "
     + "thinnest {typed(size * thinnest)}\n"

@@ -41,6 +41,11 @@ test "paper is measured diagonally between the corners of windows" {
   expect refusals(first + "window on hut x {x} up 11.8 width 10 height 5") == []
 }
 
+test "windows that meet at a corner leave no neck there" {
+  first = hut + "window on hut x -5 up 5 width 10 height 5\n"
+  expect refusals(first + "window on hut x 5 up 10 width 10 height 5") == []
+}
+
 test "a wide roof can't hang by a short fold" {
   porch = hut + "block porch width 10 height 10 depth 30\n"
   expect refusals(porch + "window on hut x 1 up 10 width 10 height 5")
