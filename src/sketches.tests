@@ -16,7 +16,21 @@ pub table Grain | size: Mm {
 // In cubes.
 pub type Thinnest = Int where 1 <= it <= 4
 
-pub data Sketch { grain: Mm, text: Text, model: Model }
+// What a `block` line made: the block that it describes, and the mirrors that make each copy of it.
+// A mirror is the sum of any x and its image, and the last in a list is the first to be used.
+data Named { block: Cuboid, copies: List<List<Int>> }
+
+const ground = Named {
+  block: Cuboid { left: 0, right: card_width, bottom: 0, top: 0, depth: 11 },
+  copies: [[]],
+}
+
+pub type Sketch {
+  pub readonly text: Text,
+  pub readonly model: Model,
+  grain: Mm,
+  named: List<Named> = [],
+}
 
 pub fn Sketch.new(grain: Grain, thinnest: Thinnest) -> Sketch {
   size = grain.size
@@ -33,32 +47,88 @@ pub fn Sketch.with_more(self, edit rng: Rng) -> Sketch {
   }
 }
 
-// Returns false if a scene can't say it, since its x would need a third decimal place.
+// Returns false if a scene can't say it.
 fn Sketch.add_something(edit self, edit rng: Rng) -> Bool {
-  kind = if @model.blocks.is_empty() { 0 } else { rng.below(5) }
-  number = if kind == 0 { 0 } else { rng.below(@model.blocks.size) }
-  ground = Cuboid { left: 0, right: card_width, bottom: 0, top: 0, depth: 11 }
-  base = if kind == 0 { ground } else { @model.blocks[number] }
-  on = if kind == 0 { "" } else { "on b{number}" }
-  left = base.left + rng.below(base.right - base.left)
-  right = min(left + 1 + rng.below(16), base.right + (if kind < 2 { rng.below(2) } else { 0 }))
-  x = (@grain * (left + right - base.left - base.right)).div(2, :down)
-  if x.units % 10 != 0 { return false }
+  kind = if @named.is_empty() { 0 } else { rng.below(6) }
+  if kind == 0 { return @add_block(ground, "", edit rng) }
+  number = rng.below(@named.size)
+  base = @named[number]
+  if kind == 1 { return @add_block(base, "on b{number}", edit rng) }
+  @add_windows(base, "on b{number}", edit rng)
+}
 
-  place = "{on} x {typed(x)} width {@length(right - left)}"
-  if kind < 2 {
-    height = 1 + rng.below(13)
-    depth = 1 + rng.below(base.depth + 1)
-    @text += "block b{@model.blocks.size} {place} height {@length(height)} depth {@length(depth)}\n"
-    @model.blocks.push(Cuboid { left, right, bottom: base.top, top: base.top + height, depth })
-    return true
+fn Sketch.add_block(edit self, base: Named, on: Str, edit rng: Rng) -> Bool {
+  under = base.block
+  left = under.left + rng.below(under.right - under.left)
+  right = min(left + 1 + rng.below(16), under.right + rng.below(2))
+  (place, copies) = @place(base, left, right, edit rng) else return false
+  height = 1 + rng.below(13)
+  depth = 1 + rng.below(under.depth + 1)
+  size = "width {@length(right - left)} height {@length(height)} depth {@length(depth)}"
+  @text += "block b{@named.size} {on} {place} {size}\n"
+
+  block = Cuboid { left, right, bottom: under.top, top: under.top + height, depth }
+  @named.push(Named { block, copies })
+  for mirrors in copies { @model.blocks.push(reflected(block, mirrors)) }
+  true
+}
+
+fn Sketch.add_windows(edit self, base: Named, on: Str, edit rng: Rng) -> Bool {
+  front = base.block
+  gap = 1 + rng.below(3)
+  columns = openings(front.left, front.right, gap, edit rng)
+  rows = openings(front.bottom, front.top, gap, edit rng)
+  (place, copies) =
+    @place(base, columns[0].0, columns[columns.size - 1].1, edit rng) else return false
+  size = "width {@length(columns[0].1 - columns[0].0)} height {@length(rows[0].1 - rows[0].0)}"
+  grid = "across {columns.size} rows {rows.size} gap {@length(gap)}"
+  @text += "window {on} {place} up {@length(rows[0].0 - front.bottom)} {size} {grid}\n"
+
+  for (left, right) in columns {
+    for (bottom, top) in rows {
+      window = Cuboid { left, right, bottom, top, depth: front.depth }
+      for mirrors in copies { @model.windows.push(reflected(window, mirrors)) }
+    }
   }
 
-  bottom = base.bottom + rng.below(base.top - base.bottom)
-  top = bottom + 1 + rng.below(base.top - bottom)
-  @model.windows.push(Cuboid { left, right, bottom, top, depth: base.depth })
-  @text += "window {place} up {@length(bottom - base.bottom)} height {@length(top - bottom)}\n"
   true
+}
+
+// Where each of one or more evenly spaced openings begins and ends, between `low` and `high`.
+fn openings(low: Int, high: Int, gap: Int, edit rng: Rng) -> List<(Int, Int)> {
+  first = low + rng.below(high - low)
+  room = if rng.below(2) == 0 { high - first } else { min(high - first, 5) }
+  size = 1 + rng.below(room)
+  all = List.filled_by(1 + rng.below(3), i => first + (size + gap) * i)
+  all.map(start => (start, start + size)).filter(((_, end)) => end <= high)
+}
+
+// The words that put something from `left` to `right` on a base, and the copies that they make.
+// This is none if its x would need a third decimal place.
+fn Sketch.place(
+  self,
+  base: Named,
+  left: Int,
+  right: Int,
+  edit rng: Rng,
+) -> (Text, List<List<Int>>)? {
+  mirror = base.block.left + base.block.right
+  x = (@grain * (left + right - mirror)).div(2, :down)
+  if x.units % 10 != 0 { return none }
+  if rng.below(3) > 0 { return ("x {typed(x)}", base.copies) }
+
+  // Something in the middle is its own image.
+  images = base.copies.filter(_ => x != 0).map(mirrors => mirrors + [mirror])
+  ("x {typed(x)} mirrored", base.copies + images)
+}
+
+fn reflected(original: Cuboid, mirrors: [Int]) -> Cuboid {
+  var image = original
+  for _, mirror in reverse mirrors {
+    image = Cuboid { ..image, left: mirror - image.right, right: mirror - image.left }
+  }
+
+  image
 }
 
 fn Sketch.length(self, count: Int) -> Text { typed(@grain * count) }
