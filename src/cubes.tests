@@ -7,8 +7,11 @@ pub const half = 20
 
 pub data Cuboid { left: Int, right: Int, bottom: Int, top: Int, depth: Int }
 
-// A window is the front of a cuboid.
-pub data Model { thinnest: Int, blocks: List<Cuboid> = [], windows: List<Cuboid> = [] }
+// A window is the front of a cuboid. Its top `rise` rows are the box around its curve, and like the
+// program, the model counts all of that box as a hole.
+pub data Window { area: Cuboid, shape: Text, rise: Int }
+
+pub data Model { thinnest: Int, blocks: List<Cuboid> = [], windows: List<Window> = [] }
 
 // A cube-sized square of the open card, placed by its top edge, or its back edge if it's level.
 pub data Patch { x: Int, out: Int, up: Int, is_upright: Bool }
@@ -47,17 +50,39 @@ fn Model.surface(self) -> Set<Patch> {
   patches
 }
 
-fn Model.holes(self) -> Set<Patch> {
-  var patches = Set<Patch>()
-  for window in @windows {
-    for x in window.left..window.right {
-      for up in window.bottom..window.top {
-        patches.add(Patch { x, out: window.depth, up: up + 1, is_upright: true })
-      }
+fn Cuboid.front(self) -> List<Patch> {
+  var patches = List<Patch>()
+  for x in @left..@right {
+    for up in @bottom..@top {
+      patches.push(Patch { x, out: @depth, up: up + 1, is_upright: true })
     }
   }
 
   patches
+}
+
+fn Model.holes(self) -> Set<Patch> { Set.of(@windows.flat_map(window => window.area.front())) }
+
+// Whether each curve, and the ring of patches around it, is on its own front and in no other
+// window.
+fn Model.curves_have_room(self) -> Bool {
+  surface = @surface()
+  for at, Window { area, shape, rise } in @windows {
+    if shape == "square" { continue }
+    bottom = area.top - rise - (if shape == "round" { 1 } else { 0 })
+    around = Cuboid {
+      ..area,
+      left: area.left - 1,
+      right: area.right + 1,
+      bottom,
+      top: area.top + 1,
+    }
+
+    others = Model { ..self, windows: @windows[..at] + @windows[at + 1..] }.holes()
+    if around.front().any(patch => not surface.has(patch) or others.has(patch)) { return false }
+  }
+
+  true
 }
 
 pub fn Model.paper(self) -> Set<Patch> { @surface().difference(@holes()) }
@@ -72,6 +97,7 @@ pub fn Model.can_be_made(self) -> Bool {
 
   paper = @paper()
   @surface().has_all(@holes())
+    and @curves_have_room()
     and paper.any(patch => patch.out == 0 and patch.up == 0)
     and reached(paper, first_patch, 1) == paper
     and reached(paper, last_patch, -1) == paper

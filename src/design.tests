@@ -1,9 +1,10 @@
 // Cuts and folds the saved template as a card maker would, and compares it with the model.
 import random
+import vectors { Vec2 }
 import ./cubes { Model, Patch, card_width, first_patch, half }
 import ./geometry { Mm }
 import ./parser
-import ./pictures { Point, elements }
+import ./pictures { Point, Stroke, elements, length }
 import ./sketches { Grain, Sketch, Thinnest }
 import ./template
 
@@ -17,25 +18,67 @@ fn in_cubes(point: Point, grain: Mm) -> (Int, Int) {
   (from_left.units / grain.units, point.y.units / grain.units)
 }
 
-// The layer of the picture that each edge is drawn in.
-fn read_template(picture: Str, grain: Mm) -> Map<Edge, Text> {
-  var edges = Map<Edge, Text>()
+// A curve's shape, and the box around it.
+data Curve { shape: Text, left: Int, top: Int, right: Int, bottom: Int }
+
+// The layer of the picture that each edge is drawn in. A curve is cut along its box.
+data Drawing { edges: Map<Edge, Text> = Map(), curves: List<Curve> = [] }
+
+fn read_template(picture: Str, grain: Mm) -> Drawing {
+  var drawing = Drawing {}
   drawn = elements(picture)
   for layer in ["cut", "outward", "inward"] {
     path = drawn.first_where(each => each.is_in(layer)) else panic("every layer is drawn")
-    for line in path.figures().join([]) {
-      ((x1, y1), (x2, y2)) = (in_cubes(line.from, grain), in_cubes(line.to, grain))
-      expect (x1 == x2 and y1 < y2) or (y1 == y2 and x1 < x2)
-      for i in 0..(x2 - x1) + (y2 - y1) {
-        is_across = y1 == y2
-        edge = Edge { x: min(x1 + i, x2), y: min(y1 + i, y2), is_across }
-        expect not edges.has(edge)
-        edges[edge] = layer
+    for figure in path.figures() {
+      if figure is [line] and line.arc is none {
+        drawing.add_line(in_cubes(line.from, grain), in_cubes(line.to, grain), layer)
+      } else {
+        drawing.add_curve(read_curve(figure, grain), layer)
       }
     }
   }
 
-  edges
+  drawing
+}
+
+fn Drawing.add_line(edit self, from: (Int, Int), to: (Int, Int), layer: Str) {
+  ((x1, y1), (x2, y2)) = (from, to)
+  expect (x1 == x2 and y1 < y2) or (y1 == y2 and x1 < x2)
+  for i in 0..(x2 - x1) + (y2 - y1) {
+    edge = Edge { x: min(x1 + i, x2), y: min(y1 + i, y2), is_across: y1 == y2 }
+    expect not @edges.has(edge)
+    @edges[edge] = layer
+  }
+}
+
+fn Drawing.add_curve(edit self, curve: Curve, layer: Str) {
+  Curve { shape, left, top, right, bottom } = curve
+  @add_line((left, top), (right, top), layer)
+  for x in [left, right] { @add_line((x, top), (x, bottom), layer) }
+  if shape == "round" { @add_line((left, bottom), (right, bottom), layer) }
+  @curves.push(curve)
+}
+
+// Follows the arcs as a viewer would, so one that bulged or turned the wrong way would be noticed.
+fn read_curve(figure: [Stroke], grain: Mm) -> Curve {
+  expect figure.all(part => part.arc is not none)
+  var low = figure[0].from.vector(), high = low
+  for point in figure.flat_map(part => part.points()) {
+    low = low.min(point)
+    high = high.max(point)
+  }
+
+  ((left, top), (right, bottom)) = (in_cubes(nearest(low), grain), in_cubes(nearest(high), grain))
+  (start, end) = (figure[0].from, figure[figure.size - 1].to)
+  if start == end { return Curve { shape: "round", left, top, right, bottom } }
+
+  // An arch has to meet the window's straight sides.
+  expect in_cubes(start, grain) == (left, bottom) and in_cubes(end, grain) == (right, bottom)
+  Curve { shape: if figure.size == 1 { "arched" } else { "pointed" }, left, top, right, bottom }
+}
+
+fn nearest(point: Vec2<F64>) -> Point {
+  Point { x: length(point.x.to_fixed(3)), y: length(point.y.to_fixed(3)) }
 }
 
 // Holds one corner of the sheet still, and finds where each square that's joined to it ends up.
@@ -68,7 +111,21 @@ fn fold_up(edges: Map<Edge, Text>) -> Map<(Int, Int), Patch> {
   folded
 }
 
-fn expect_to_fold_into(edges: Map<Edge, Text>, model: Model) {
+fn expect_to_fold_into(drawing: Drawing, model: Model) {
+  curved = model.windows.filter(window => window.shape != "square")
+  expect drawing.curves.size == curved.size
+  for cubes.Window { area, shape, rise } in curved {
+    top = area.depth - area.top
+    expect drawing.curves.has(Curve {
+      shape,
+      left: area.left,
+      top,
+      right: area.right,
+      bottom: top + rise,
+    })
+  }
+
+  edges = drawing.edges
   folded = fold_up(edges)
   paper = model.paper()
   expect Set.of(folded.values()) == paper and folded.size == paper.size
@@ -87,7 +144,7 @@ test "a scene is accepted just when the model is, and its template folds into th
   thinnest: Thinnest,
 ) {
   var rng = random.new(seed), sketch = Sketch(grain, thinnest)
-  for _ in 0..20 {
+  for _ in 0..40 {
     larger = sketch.with_more(edit rng)
     scene = parser.parse(larger.text)
     if larger.model.can_be_made() {

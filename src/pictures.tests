@@ -1,6 +1,7 @@
 // Reads an SVG picture back, so that tests can ask what it shows. It knows only the parts of SVG
 // that the program draws with, and panics at any other.
 import html { Tag }
+import vectors { Vec2, vec2 }
 import ./geometry { Mm }
 
 // `parents` has the elements around this one, from the outermost in. Names are in lower case.
@@ -43,35 +44,62 @@ pub fn lengths(text: Str) -> List<Mm> {
 }
 
 pub data Point { x: Mm, y: Mm }
-pub data Stroke { from: Point, to: Point }
+
+// A straight line, or the shorter arc of an ellipse.
+pub data Stroke { from: Point, to: Point, arc: Arc? }
+pub data Arc { radii: Point, is_clockwise: Bool }
 
 // The strokes of a path. A new figure begins each time that the pen is lifted.
 pub fn Element.figures(self) -> List<List<Stroke>> {
   var figures = List<List<Stroke>>(), pen = Point { x: 0, y: 0 }, start = pen
   for (command, numbers) in commands(@get("d")) {
-    match (command, numbers[..]) {
-      ('M', [x, y]) => {
-        figures.push([])
-        start = Point { x, y }
-        pen = start
-        continue
-      }
-      else => {}
+    if command == 'M' and numbers is [x, y] {
+      figures.push([])
+      start = Point { x, y }
+      pen = start
+      continue
     }
 
+    var arc: Arc? = none
     to = match (command, numbers[..]) {
       ('L', [x, y]) => Point { x, y }
       ('h', [x]) => Point { ..pen, x: pen.x + x }
       ('v', [y]) => Point { ..pen, y: pen.y + y }
       ('Z', []) => start
+      ('A', [x_radius, y_radius, tilt, is_long, sweep, x, y]) if tilt == 0 and is_long == 0 => {
+        arc = Arc { radii: Point { x: x_radius, y: y_radius }, is_clockwise: sweep == 1 }
+        Point { x, y }
+      }
       else => panic("can't draw {command} {numbers}")
     }
 
-    figures[figures.size - 1].push(Stroke { from: pen, to })
+    figures[figures.size - 1].push(Stroke { from: pen, to, arc })
     pen = to
   }
 
   figures
+}
+
+pub fn Point.vector(self) -> Vec2<F64> { vec2(F64(@x), F64(@y)) }
+
+// Points along the stroke, including its ends and its middle.
+pub fn Stroke.points(self) -> List<Vec2<F64>> {
+  arc = @arc else return [@from.vector(), @to.vector()]
+
+  // Squash the ellipse to a circle of radius 1.
+  radii = arc.radii.vector()
+  (from, to) = (@from.vector().over(radii), @to.vector().over(radii))
+  half_chord = (to - from).scale(0.5)
+  expect half_chord.length() < 1.000_001  // Or else a viewer would enlarge it.
+  way = if arc.is_clockwise { 1.0 } else { -1.0 }
+  to_center = max(1.0 / half_chord.length_squared() - 1.0, 0.0).sqrt() * way
+  center = from + half_chord + half_chord.perpendicular().scale(to_center)
+  (first, last) = (from - center, to - center)
+  turn = first.cross(last).abs().atan2(first.dot(last)) * way
+  List.filled_by(33, i => {
+    angle = turn * F64(i) / 32.0
+    (center + first.rotate(vec2(angle.cos(), angle.sin()))).times(radii)
+  })
 }
 
 // Splits path data into commands. A further point after an M or an L is another L.

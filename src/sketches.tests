@@ -1,6 +1,6 @@
 // Grows a random scene a line at a time, both as text and as a model made of cubes.
 import random { Rng }
-import ./cubes { Cuboid, Model, card_width, half }
+import ./cubes { Cuboid, Model, Window, card_width, half }
 import ./geometry { Mm }
 
 // How large a cube is, from the least that a scene can say to nearly the most.
@@ -10,7 +10,7 @@ pub table Grain | size: Mm {
   tiny          | 0.02
   odd           | 0.37
   inch_tenth    | 2.54
-  huge          | 470
+  huge          | 450
 }
 
 // In cubes.
@@ -49,7 +49,7 @@ pub fn Sketch.with_more(self, edit rng: Rng) -> Sketch {
 
 // Returns false if a scene can't say it.
 fn Sketch.add_something(edit self, edit rng: Rng) -> Bool {
-  kind = if @named.is_empty() { 0 } else { rng.below(6) }
+  kind = if @named.is_empty() { 0 } else { rng.below(12) }
   if kind == 0 { return @add_block(ground, "", edit rng) }
   number = rng.below(@named.size)
   base = @named[number]
@@ -59,10 +59,13 @@ fn Sketch.add_something(edit self, edit rng: Rng) -> Bool {
 
 fn Sketch.add_block(edit self, base: Named, on: Str, edit rng: Rng) -> Bool {
   under = base.block
-  left = under.left + rng.below(under.right - under.left)
-  right = min(left + 1 + rng.below(16), under.right + rng.below(2))
+
+  // Half of the blocks are large, to leave room for windows.
+  least = 1 + rng.below(2) * 8
+  left = under.left + rng.below(max(under.right - under.left - least + 1, 1))
+  right = min(left + least + rng.below(16), under.right + rng.below(2))
   (place, copies) = @place(base, left, right, edit rng) else return false
-  height = 1 + rng.below(13)
+  height = least + rng.below(14 - least)
   depth = 1 + rng.below(under.depth + 1)
   size = "width {@length(right - left)} height {@length(height)} depth {@length(depth)}"
   @text += "block b{@named.size} {on} {place} {size}\n"
@@ -75,32 +78,50 @@ fn Sketch.add_block(edit self, base: Named, on: Str, edit rng: Rng) -> Bool {
 
 fn Sketch.add_windows(edit self, base: Named, on: Str, edit rng: Rng) -> Bool {
   front = base.block
-  gap = 1 + rng.below(3)
-  columns = openings(front.left, front.right, gap, edit rng)
-  rows = openings(front.bottom, front.top, gap, edit rng)
+  (shape, width, height, rise) = opening(edit rng)
+
+  // Few windows would be accepted if they didn't often leave just enough paper around them.
+  margin = if rng.below(3) == 0 { 0 } else { @model.thinnest }
+  gap = max(margin + rng.below(2), 1)
+  columns = spaced(front.left + margin, front.right - margin, width, gap, edit rng)
+  rows = spaced(front.bottom + rng.below(2) * margin, front.top - margin, height, gap, edit rng)
+  if columns.is_empty() or rows.is_empty() { return false }
+
   (place, copies) =
     @place(base, columns[0].0, columns[columns.size - 1].1, edit rng) else return false
-  size = "width {@length(columns[0].1 - columns[0].0)} height {@length(rows[0].1 - rows[0].0)}"
+  size = "width {@length(width)} height {@length(height)}"
   grid = "across {columns.size} rows {rows.size} gap {@length(gap)}"
-  @text += "window {on} {place} up {@length(rows[0].0 - front.bottom)} {size} {grid}\n"
+  @text += "window {on} {place} up {@length(rows[0].0 - front.bottom)} {size} {grid} {shape}\n"
 
   for (left, right) in columns {
     for (bottom, top) in rows {
-      window = Cuboid { left, right, bottom, top, depth: front.depth }
-      for mirrors in copies { @model.windows.push(reflected(window, mirrors)) }
+      for mirrors in copies {
+        area = reflected(Cuboid { left, right, bottom, top, depth: front.depth }, mirrors)
+        @model.windows.push(Window { area, shape, rise })
+      }
     }
   }
 
   true
 }
 
-// Where each of one or more evenly spaced openings begins and ends, between `low` and `high`.
-fn openings(low: Int, high: Int, gap: Int, edit rng: Rng) -> List<(Int, Int)> {
-  first = low + rng.below(high - low)
-  room = if rng.below(2) == 0 { high - first } else { min(high - first, 5) }
-  size = 1 + rng.below(room)
-  all = List.filled_by(1 + rng.below(3), i => first + (size + gap) * i)
-  all.map(start => (start, start + size)).filter(((_, end)) => end <= high)
+// A window's shape, its width, its height and the height of its curve, all in whole cubes.
+fn opening(edit rng: Rng) -> (Text, Int, Int, Int) {
+  most = if rng.below(3) == 0 { 17 } else { 4 }
+  (width, height, scale) = (1 + rng.below(most), 1 + rng.below(most), 1 + rng.below(2))
+  match rng.below(7) {
+    0 => ("round", width, height, height)
+    1 => ("arched", width * 2, width + height, width)
+    2 | 3 => ("pointed", scale * 5, scale * 4 + height, scale * 4)
+    else => ("square", width, height, 0)
+  }
+}
+
+// Where each of up to three evenly spaced openings begins and ends, between `low` and `high`.
+fn spaced(low: Int, high: Int, size: Int, gap: Int, edit rng: Rng) -> List<(Int, Int)> {
+  first = low + rng.below(max(high - low - size + 1, 1))
+  starts = List.filled_by(1 + rng.below(3), i => first + (size + gap) * i)
+  starts.map(start => (start, start + size)).filter(((_, end)) => end <= high)
 }
 
 // The words that put something from `left` to `right` on a base, and the copies that they make.
