@@ -35,7 +35,7 @@ fn Model.is_solid(self, x: Int, out: Int, up: Int) -> Bool {
 }
 
 // The fronts and tops of cubes that are open to the air.
-fn Model.surface(self) -> Set<Patch> {
+pub fn Model.surface(self) -> Set<Patch> {
   var patches = Set<Patch>()
   for x in 0..card_width {
     for out in 0..half {

@@ -1,4 +1,13 @@
+import random
+import vectors { vec3 }
+import ./cubes { card_width }
+import ./design
 import ./helpers { design_of }
+import ./parser
+import ./pictures { elements }
+import ./sights { Painting, look }
+import ./sketches { Grain, Sketch }
+import ./template
 
 const hut = "block hut width 40 height 30 depth 20\n"
 
@@ -34,4 +43,52 @@ test "a face that runs under other blocks is drawn once" {
   planned = design_of(hut + "block chimney on hut x 10 width 4 height 5 depth 10 mirrored")
   fronts = tiles_of(planned.strips).filter(tile => tile.face.plane == :upright(20))
   expect fronts.map(tile => (tile.left, tile.right)) == [(-20, 20)]
+}
+
+test "each point shows the nearest paper, and windows show what's behind them" (seed: u64) {
+  var rng = random.new(seed), sketch = Sketch(Grain.huge, 1)
+  for _ in 0..40 {
+    larger = sketch.with_more(edit rng)
+    if larger.model.can_be_made() { sketch = larger }
+  }
+
+  painting = Painting.of(draw(design.plan(parser.parse(sketch.text))))
+  (grain, middle) = (F64(Grain.huge.size), F64(card_width) / 2.0)
+
+  // Moving this way changes nothing in the picture, so it's the way to the viewer.
+  toward = vec3(outward.cross(upward), upward.cross(rightward), rightward.cross(outward))
+  expect toward.x > 0.0 and toward.y > 0.0 and toward.z > 0.0
+
+  // Aim at every square of the card, including those that windows took.
+  surface = sketch.model.surface()
+  var unclear = 0
+  for patch in surface {
+    (x, along) = (F64(patch.x) + rng.float(), rng.float())
+    (out, up) = (F64(patch.out), F64(patch.up))
+    aim = if patch.is_upright { vec3(x, out, up - along) } else { vec3(x, out + along, up) }
+    point = rightward.scale(aim.x - middle) + outward.scale(aim.y) + upward.scale(aim.z)
+    shown = painting.shows(point.scale(grain))
+    match look(sketch.model, surface, aim, toward) {
+      :paper(spot) => {
+        on_sheet = vec2(spot.x - middle, spot.y - spot.z).scale(grain)
+        expect shown is some(seen) and (seen - on_sheet).length() < 0.1
+      }
+      :background => expect shown is none
+      :unclear => unclear += 1
+    }
+  }
+
+  expect unclear < surface.size / 4
+}
+
+test "every face shows the template's cuts and folds" {
+  planned = design_of(hut + "window on hut width 10 height 15 arched")
+  drawn = elements(draw(planned))
+  shown = drawn.filter(each => each.is_in("lines")).flat_map(path => path.figures())
+  printed = elements(template.draw(planned)).filter(each => not each.is_in("key"))
+  expect shown == printed.flat_map(each => each.figures())
+
+  faces = drawn.filter(each => each.get("clip-path") != "").map(each => each.all_of("clip-path"))
+  uses = drawn.filter(each => each.get("href") == "#lines").map(each => each.all_of("clip-path"))
+  expect uses == faces
 }
