@@ -10,12 +10,15 @@ pub type Mm = Decimal(3)
 // A length as people write it, such as 12 or 12.5.
 pub fn show(length: Mm) -> Text { length.text().without_trailing_zeros() }
 
+pub spec fn ascends(positions: [Mm]) -> Bool {
+  every j in 0..positions.size {
+    every i in 0..j { positions[i] < positions[j] }
+  }
+}
+
 // Sorts positions, and drops the repeats.
 pub fn in_order(positions: [Mm]) -> List<Mm> {
-  claim every j in 0..result.size {
-    every i in 0..j { result[i] < result[j] }
-  }
-
+  claim ascends(result)
   claim every position: Mm { result.has(position) == positions.has(position) }
 
   var ordered = positions.sorted()

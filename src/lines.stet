@@ -1,6 +1,7 @@
 // Finds the straight cuts and the folds, which lie wherever neighboring cells of the sheet differ.
 import ./geometry { Mm, Plane }
-import ./sheets { Cell, Sheet, runs }
+import ./grid { runs }
+import ./sheets { Cell, Sheet }
 
 // An outward fold is a mountain that points at the viewer, and an inward fold is a valley.
 pub type Kind = cut | outward | inward

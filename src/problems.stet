@@ -13,6 +13,10 @@ pub type Problem =
 
 pub data Refusal { problems: List<Problem> }
 
+pub fn refuse_any(take found: List<Problem>) {
+  if not found.is_empty() { fail Refusal { problems: found } }
+}
+
 pub fn Problem.message(self) -> Text {
   match self {
     :sticks_out(block, excess) => "block \"{block}\" would stick {show(excess)} mm out of the closed card: make it lower or shallower"

@@ -25,12 +25,25 @@ pub data Window { line: Int, shape: Shape, left: Mm, right: Mm, bottom: Mm, top:
 
 // The height at which the window's straight sides end, and its curve begins.
 pub fn Window.spring(self) -> Mm {
+  claim result == @top - @rise()
+
   width = @right - @left
   match @shape {
     :square => @top
     :arched => @top - width.div(2, :down)
     :pointed => @top - (width * 4).div(5, :down)
     :round => @bottom
+  }
+}
+
+// An arch is half as high as it's wide, or four fifths if it's pointed. A round window is all
+// curve.
+pub spec fn Window.rise(self) -> Mm {
+  match @shape {
+    :square => 0
+    :arched => Mm.units((@right.units - @left.units) / 2)
+    :pointed => Mm.units((@right.units - @left.units) * 4 / 5)
+    :round => @top - @bottom
   }
 }
 

@@ -1,56 +1,162 @@
 // The flat sheet, as a grid with a line wherever anything begins or ends. Each cell goes to just
 // one place in the open card. Cells don't know their blocks, so blocks that are flush merge.
-import ./geometry { Mm, Plane, in_order }
-import ./scenes { Window }
-import ./strips { Strip }
+import ./geometry { Mm, Plane, ascends }
+import ./grid { ends_at, has_every_level, has_every_side }
+import ./problems { Problem, refuse_any }
+import ./scenes { Card, Window }
+import ./strips { Strip, fill_the_sheet }
 
 // `curve` is the box around the curved part of a window. The checks count all of it as a hole, and
 // the window draws its own cut there.
 pub type Cell = paper(Plane) | hole | curve
 
 pub type Sheet { pub readonly xs: List<Mm>, pub readonly ys: List<Mm>, columns: List<List<Cell>> }
+  claim @xs.size >= 2 and ascends(@xs) and @ys.size >= 2 and ascends(@ys)
+  claim @columns.size == @xs.size - 1 and every cells in @columns { cells.size == @ys.size - 1 }
 
-// This leaves the curves of windows for `cut_curve`.
-pub fn Sheet.new(strips: [Strip], windows: [Window]) -> Sheet {
-  var sides = List<Mm>(), levels = List<Mm>()
-  for strip in strips {
-    sides += [strip.left, strip.right]
-    for face in strip.profile.faces { levels += [face.start, face.end] }
+// Whether the grid is just the card's sheet, and every point of it is what the strips and the
+// windows make it.
+pub spec fn Sheet.is_made_of(self, card: Card, strips: [Strip], windows: [Window]) -> Bool {
+  @spans(card) and every column in 0..@xs.size - 1 {
+    every row in 0..@ys.size - 1 {
+      every x: Mm {
+        every y: Mm {
+          if @xs[column] <= x < @xs[column + 1] and @ys[row] <= y < @ys[row + 1] {
+            belongs_at(@cell(column, row), x, y, strips, windows)
+          }
+        }
+      }
+    }
+  }
+}
+
+spec fn Sheet.spans(self, card: Card) -> Bool {
+  ends_at(@xs, card.side()) and ends_at(@ys, card.height)
+}
+
+spec fn belongs_at(cell: Cell, x: Mm, y: Mm, strips: [Strip], windows: [Window]) -> Bool {
+  match cell {
+    :paper(plane) => is_folded_into(plane, x, y, strips) and every window in windows {
+      not in_straight_part(window, x, y) and not in_curve(window, x, y)
+    }
+    :hole => any window in windows { in_straight_part(window, x, y) }
+    :curve => any window in windows { in_curve(window, x, y) }
+  }
+}
+
+spec fn is_folded_into(plane: Plane, x: Mm, y: Mm, strips: [Strip]) -> Bool {
+  every strip in strips {
+    every face in strip.profile.faces {
+      if strip.left <= x < strip.right and face.start <= y < face.end { face.plane == plane }
+    }
+  }
+}
+
+spec fn in_straight_part(window: Window, x: Mm, y: Mm) -> Bool {
+  window.left <= x < window.right and window.bottom < window.depth - y <= window.top - window.rise()
+}
+
+spec fn in_curve(window: Window, x: Mm, y: Mm) -> Bool {
+  window.left <= x < window.right and window.top - window.rise() < window.depth - y <= window.top
+}
+
+// Cuts the windows in the strips. It's refused if any curve touches another line.
+pub fn Sheet.new(card: Card, strips: [Strip], windows: [Window]) -> Sheet {
+  proved require fill_the_sheet(strips, card)
+  claim if succeeds { result.is_made_of(card, strips, windows) }
+
+  var sheet = uncut(grid.sides(card, strips, windows), grid.levels(card, strips, windows), strips)
+  spec whole = sheet
+  for at, window in windows {
+    invariant sheet.changes(whole, :hole, (x, y) => any done in windows[..at] {
+      in_straight_part(done, x, y)
+    })
+
+    sheet.cut_straight_part(window)
   }
 
-  for window in windows {
-    sides += [window.left, window.right]
-    levels += [window.y(window.top), window.y(window.spring()), window.y(window.bottom)]
+  spec straight = sheet
+  var crowded = List<Problem>()
+  for at, window in windows {
+    invariant if crowded.is_empty() {
+      sheet.changes(straight, :curve, (x, y) => any done in windows[..at] { in_curve(done, x, y) })
+    }
+
+    if not sheet.cut_curve(window) { crowded.push(:crowded_curve(window.line)) }
   }
 
-  xs = in_order(sides)
-  ys = in_order(levels)
+  refuse_any(crowded)
+  proof corners_stand_for_cells(sheet, card, strips, windows)
+  sheet
+}
+
+// Nothing begins or ends inside a cell, so all of it is like its top left corner.
+proof fn corners_stand_for_cells(sheet: Sheet, card: Card, strips: [Strip], windows: [Window]) {
+  require sheet.spans(card)
+  require has_every_side(sheet.xs, strips, windows) and has_every_level(sheet.ys, strips, windows)
+  require every column in 0..sheet.xs.size - 1 {
+    every row in 0..sheet.ys.size - 1 {
+      belongs_at(sheet.cell(column, row), sheet.xs[column], sheet.ys[row], strips, windows)
+    }
+  }
+
+  claim sheet.is_made_of(card, strips, windows)
+}
+
+fn uncut(take xs: List<Mm>, take ys: List<Mm>, strips: [Strip]) -> Sheet {
+  proved require xs.size >= 2 and ascends(xs) and ys.size >= 2 and ascends(ys)
+  proved require every j in 0..strips.size {
+    strips[j].left < strips[j].right and every i in 0..j { strips[i].right <= strips[j].left }
+  }
+
+  claim result.xs == old xs and result.ys == old ys
+  claim every column in 0..result.xs.size - 1 {
+    every row in 0..result.ys.size - 1 {
+      result.cell(column, row) is :paper(plane)
+        and is_folded_into(plane, result.xs[column], result.ys[row], strips)
+    }
+  }
+
   columns = xs[..xs.size - 1].map(x => {
     strip = strips[strips.partition_point(each => each.right <= x)]
     ys[..ys.size - 1].map(y => Cell.paper(strip.profile.plane_at(y)))
   })
 
-  var sheet = Sheet { xs, ys, columns }
-  for window in windows { sheet.cut_straight_part(window) }
-  sheet
+  Sheet { xs, ys, columns }
 }
 
-fn Sheet.cut_straight_part(edit self, window: Window) {
-  for column in @column_at(window.left)..@column_at(window.right) {
-    for row in @row_at(window.y(window.spring()))..@row_at(window.y(window.bottom)) {
-      edit cell = @columns[column][row]
-      if cell is :paper(plane) and plane != :upright(window.depth) {
-        panic("a window that's in view takes paper only from its own front")
-      }
-
-      cell = :hole
+// Whether this is the sheet from `before`, with a filling in each cell whose top left corner is in
+// some area.
+spec fn Sheet.changes(self, before: Sheet, filling: Cell, area: fn(Mm, Mm) -> Bool) -> Bool {
+  @xs == before.xs and @ys == before.ys and every column in 0..@xs.size - 1 {
+    every row in 0..@ys.size - 1 {
+      @cell(column, row)
+        == if area(@xs[column], @ys[row]) { filling } else { before.cell(column, row) }
     }
   }
 }
 
+fn Sheet.cut_straight_part(edit self, window: Window) {
+  claim @changes(old self, :hole, (x, y) => in_straight_part(window, x, y))
+
+  (left, right) = (@column_at(window.left), @column_at(window.right))
+  (top, bottom) = (@row_at(window.y(window.spring())), @row_at(window.y(window.bottom)))
+  for column in left..right {
+    for row in top..bottom {
+      if @columns[column][row] is :paper(plane) and plane != :upright(window.depth) {
+        panic("a window that's in view takes paper only from its own front")
+      }
+    }
+  }
+
+  @fill(left, right, top, bottom, :hole)
+}
+
 // Returns false unless the curve has its own front's paper all around it. Where a curve touches any
 // other line, the paper between them tapers to nothing.
-pub fn Sheet.cut_curve(edit self, window: Window) -> Bool {
+fn Sheet.cut_curve(edit self, window: Window) -> Bool {
+  claim if result { @changes(old self, :curve, (x, y) => in_curve(window, x, y)) }
+
   if window.shape == :square { return true }
   (left, right) = (@column_at(window.left), @column_at(window.right))
   (top, bottom) = (@row_at(window.y(window.top)), @row_at(window.y(window.spring())))
@@ -61,11 +167,22 @@ pub fn Sheet.cut_curve(edit self, window: Window) -> Bool {
     }
   }
 
-  for column in left..right {
-    for row in top..bottom { @columns[column][row] = :curve }
+  @fill(left, right, top, bottom, :curve)
+  true
+}
+
+fn Sheet.fill(edit self, left: Int, right: Int, top: Int, bottom: Int, filling: Cell) {
+  claim @xs == old @xs and @ys == old @ys
+  claim every column in 0..@xs.size - 1 {
+    every row in 0..@ys.size - 1 {
+      is_inside = left <= column < right and top <= row < bottom
+      @cell(column, row) == if is_inside { filling } else { (old self).cell(column, row) }
+    }
   }
 
-  true
+  for column in left..right {
+    for row in top..bottom { @columns[column][row] = filling }
+  }
 }
 
 // The column, or the row, that begins at a line of the grid.
@@ -75,22 +192,4 @@ fn Sheet.row_at(self, y: Mm) -> Int { @ys.partition_point(each => each < y) }
 // All around the sheet is a hole, so its outline is a cut like any other.
 pub fn Sheet.cell(self, column: Int, row: Int) -> Cell {
   if 0 <= column < @xs.size - 1 and 0 <= row < @ys.size - 1 { @columns[column][row] } else { :hole }
-}
-
-pub data Run<T> { value: T, start: Mm, end: Mm }
-
-// Joins neighboring cells of a row or a column that have the same value, and leaves out those that
-// have none. Cell i lies between edges i and i + 1.
-pub fn runs<T: Equal + Plain>(edges: [Mm], value_at: fn(Int) -> T?) -> List<Run<T>> {
-  var joined = List<Run<T>>()
-  for i in 0..edges.size - 1 {
-    value = value_at(i) else continue
-    if edit joined.last() is some(last) and last.end == edges[i] and last.value == value {
-      last.end = edges[i + 1]
-    } else {
-      joined.push(Run { value, start: edges[i], end: edges[i + 1] })
-    }
-  }
-
-  joined
 }

@@ -1,10 +1,11 @@
 // Looks for paper that's too thin to survive.
 import ./geometry { Mm }
+import ./grid { runs }
 import ./panels { Panels }
 import ./places { Place }
 import ./problems { Problem }
 import ./scenes { Scene }
-import ./sheets { Sheet, runs }
+import ./sheets { Sheet }
 
 // One measurement across a panel, taken from the point (x, y) on the sheet.
 data Span { panel: Size, x: Mm, y: Mm, size: Mm }

@@ -1,0 +1,101 @@
+// The lines of the sheet's grid, which are wherever a strip, a face or a window begins or ends.
+import ./geometry { Mm, ascends, in_order }
+import ./scenes { Card, Window }
+import ./strips { Strip }
+
+pub spec fn ends_at(edges: [Mm], limit: Mm) -> Bool {
+  edges.size >= 2 and edges[0] == -limit and edges[edges.size - 1] == limit
+}
+
+pub spec fn has_every_side(xs: [Mm], strips: [Strip], windows: [Window]) -> Bool {
+  (every strip in strips { xs.has(strip.left) and xs.has(strip.right) })
+    and every window in windows { xs.has(window.left) and xs.has(window.right) }
+}
+
+pub spec fn has_every_level(ys: [Mm], strips: [Strip], windows: [Window]) -> Bool {
+  (every strip in strips {
+    every face in strip.profile.faces { ys.has(face.start) and ys.has(face.end) }
+  })
+    and every window in windows {
+      ys.has(window.depth - window.top)
+        and ys.has(window.depth - window.top + window.rise())
+        and ys.has(window.depth - window.bottom)
+    }
+}
+
+pub fn sides(card: Card, strips: [Strip], windows: [Window]) -> List<Mm> {
+  claim ascends(result) and ends_at(result, card.side())
+  claim has_every_side(result, strips, windows)
+
+  var found = List<Mm>()
+  for at, strip in strips {
+    invariant has_every_side(found, strips[..at], [])
+
+    found += [strip.left, strip.right]
+  }
+
+  for at, window in windows {
+    invariant has_every_side(found, strips, windows[..at])
+
+    found += [window.left, window.right]
+  }
+
+  grid_lines(found, card.side())
+}
+
+pub fn levels(card: Card, strips: [Strip], windows: [Window]) -> List<Mm> {
+  claim ascends(result) and ends_at(result, card.height)
+  claim has_every_level(result, strips, windows)
+
+  var found = List<Mm>()
+  for at, strip in strips {
+    invariant has_every_level(found, strips[..at], [])
+
+    for next, face in strip.profile.faces {
+      invariant has_every_level(found, strips[..at], [])
+      invariant every done in strip.profile.faces[..next] {
+        found.has(done.start) and found.has(done.end)
+      }
+
+      found += [face.start, face.end]
+    }
+  }
+
+  for at, window in windows {
+    invariant has_every_level(found, strips, windows[..at])
+
+    found += [window.y(window.top), window.y(window.spring()), window.y(window.bottom)]
+  }
+
+  grid_lines(found, card.height)
+}
+
+fn grid_lines(positions: [Mm], limit: Mm) -> List<Mm> {
+  claim ascends(result) and ends_at(result, limit)
+  claim every position in positions { result.has(position) }
+
+  edges = in_order(positions)
+  if edges.size < 2 or edges[0] != -limit or edges[edges.size - 1] != limit {
+    panic("a window is on a block, and so it's on the sheet")
+  }
+
+  edges
+}
+
+pub data Run<T> { value: T, start: Mm, end: Mm }
+
+// Joins neighboring cells of a row or a column that have the same value, and leaves out those that
+// have none. Cell i lies between edges i and i + 1.
+pub fn runs<T: Equal + Plain>(edges: [Mm], value_at: fn(Int) -> T?) -> List<Run<T>> {
+  var joined = List<Run<T>>()
+  for i in 0..edges.size - 1 {
+    value = value_at(i) else continue
+    if edit joined.last() is some(last) and last.end == edges[i] and last.value == value {
+      last.end = edges[i + 1]
+    } else {
+      joined.push(Run { value, start: edges[i], end: edges[i + 1] })
+    }
+  }
+
+  joined
+}
