@@ -38,6 +38,9 @@ pub fn plan(scene: Scene) -> Design {
     result.sheet.is_made_of(scene.card, result.strips, scene.windows)
   }
 
+  claim if succeeds { result.sheet.folds_meet() }
+  claim if succeeds { lines.trace(result.lines, result.sheet) }
+
   refuse_any(fit.block_problems(scene.blocks, scene.card))
   refuse_any(fit.window_problems(scene.windows, scene.blocks))
 

@@ -47,6 +47,14 @@ pub fn Plane.spot(self, y: Mm) -> Spot {
   }
 }
 
+// Whether the planes meet at a right angle, and agree on where the sheet's paper at `y` stands.
+pub spec fn meet_at(upper: Plane, lower: Plane, y: Mm) -> Bool {
+  match (upper, lower) {
+    (:upright(depth), :level(height)) | (:level(height), :upright(depth)) => y == depth - height
+    else => false
+  }
+}
+
 expect show(12.5) == "12.5" and show(100) == "100" and show(0) == "0" and show(-0.125) == "-0.125"
 expect Plane.upright(30).spot(-10) == Spot { out: 30, up: 40 }
 expect Plane.level(40).spot(-10) == Spot { out: 30, up: 40 }

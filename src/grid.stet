@@ -84,11 +84,37 @@ fn grid_lines(positions: [Mm], limit: Mm) -> List<Mm> {
 
 pub data Run<T> { value: T, start: Mm, end: Mm }
 
+// Whether each run is whole cells that all have its value, and each of the first `count` cells that
+// has a value is in a run.
+pub spec fn are_runs<T: Equal + Plain>(
+  found: [Run<T>],
+  edges: [Mm],
+  count: Int,
+  value_at: fn(Int) -> T?,
+) -> Bool {
+  (every run in found {
+    run.start < run.end and edges.has(run.start) and edges.has(run.end)
+  })
+    and every i in 0..edges.size - 1 {
+      (every run in found {
+        if run.start <= edges[i] < run.end { value_at(i) == run.value }
+      })
+        and (i >= count
+          or value_at(i) is none
+          or any run in found { run.start <= edges[i] < run.end })
+    }
+}
+
 // Joins neighboring cells of a row or a column that have the same value, and leaves out those that
 // have none. Cell i lies between edges i and i + 1.
 pub fn runs<T: Equal + Plain>(edges: [Mm], value_at: fn(Int) -> T?) -> List<Run<T>> {
+  proved require ascends(edges)
+  claim are_runs(result, edges, edges.size - 1, value_at)
+
   var joined = List<Run<T>>()
   for i in 0..edges.size - 1 {
+    invariant are_runs(joined, edges, i, value_at)
+
     value = value_at(i) else continue
     if edit joined.last() is some(last) and last.end == edges[i] and last.value == value {
       last.end = edges[i + 1]

@@ -8,33 +8,126 @@ pub type Kind = cut | outward | inward
 
 pub data Line { kind: Kind, x1: Mm, y1: Mm, x2: Mm, y2: Mm }
 
+// Whether the lines are all on the grid, and each side of each cell has the line that it needs, and
+// no other.
+pub spec fn trace(lines: [Line], sheet: Sheet) -> Bool {
+  (every line in lines { is_on_grid(line, sheet) })
+    and (every row in 0..sheet.ys.size { trace_across(lines, sheet, row) })
+    and every column in 0..sheet.xs.size { trace_down(lines, sheet, column) }
+}
+
+spec fn is_on_grid(line: Line, sheet: Sheet) -> Bool {
+  Line { x1, y1, x2, y2, .. } = line
+  sheet.xs.has(x1)
+    and sheet.xs.has(x2)
+    and sheet.ys.has(y1)
+    and sheet.ys.has(y2)
+    and ((x1 < x2 and y1 == y2) or (x1 == x2 and y1 < y2))
+}
+
+spec fn trace_across(lines: [Line], sheet: Sheet, row: Int) -> Bool {
+  0 <= row < sheet.ys.size and every column in 0..sheet.xs.size - 1 {
+    needed = needed_across(sheet.cell(column, row - 1), sheet.cell(column, row))
+    are_just(
+      needed,
+      lines,
+      line => line.y1 == sheet.ys[row] and line.x1 <= sheet.xs[column] < line.x2,
+    )
+  }
+}
+
+spec fn trace_down(lines: [Line], sheet: Sheet, column: Int) -> Bool {
+  0 <= column < sheet.xs.size and every row in 0..sheet.ys.size - 1 {
+    needed = needed_down(sheet.cell(column - 1, row), sheet.cell(column, row))
+    are_just(
+      needed,
+      lines,
+      line => line.x1 == sheet.xs[column] and line.y1 <= sheet.ys[row] < line.y2,
+    )
+  }
+}
+
+spec fn are_just(needed: Kind?, lines: [Line], is_here: fn(Line) -> Bool) -> Bool {
+  (every line in lines {
+    if is_here(line) { needed == line.kind }
+  }) and (needed is none or any line in lines { is_here(line) })
+}
+
+// Paper that carries on down the sheet is never cut. It folds where it turns a corner.
+spec fn needed_across(upper: Cell, lower: Cell) -> Kind? {
+  match (upper, lower) {
+    (:paper(_), :hole) | (:hole, :paper(_)) => :cut
+    (:paper(:level(_)), :paper(:upright(_))) => :outward
+    (:paper(:upright(_)), :paper(:level(_))) => :inward
+    else => none
+  }
+}
+
+// Paper is cut from the paper beside it unless they're flush.
+spec fn needed_down(left: Cell, right: Cell) -> Kind? {
+  match (left, right) {
+    (:paper(_), :hole) | (:hole, :paper(_)) => :cut
+    (:paper(one), :paper(other)) if one != other => :cut
+    else => none
+  }
+}
+
 // Each line is as long as it can be. The horizontal ones come first, from the top down.
 pub fn find(sheet: Sheet) -> List<Line> {
+  proved require sheet.folds_meet()
+  claim trace(result, sheet)
+
   var found = List<Line>()
-  for row, y in sheet.ys {
-    for run in runs(
-      sheet.xs,
-      column => across(sheet.cell(column, row - 1), sheet.cell(column, row), y),
-    ) {
-      found.push(Line { kind: run.value, x1: run.start, y1: y, x2: run.end, y2: y })
+  for row in 0..sheet.ys.size {
+    invariant every line in found {
+      is_on_grid(line, sheet) and line.x1 < line.x2 and sheet.ys[..row].has(line.y1)
     }
+
+    invariant every done in 0..row { trace_across(found, sheet, done) }
+
+    found += find_across(sheet, row)
   }
 
-  for column, x in sheet.xs {
-    for run in runs(sheet.ys, row => down(sheet.cell(column - 1, row), sheet.cell(column, row))) {
-      found.push(Line { kind: run.value, x1: x, y1: run.start, x2: x, y2: run.end })
+  for column in 0..sheet.xs.size {
+    invariant every line in found {
+      is_on_grid(line, sheet) and (line.y1 == line.y2 or sheet.xs[..column].has(line.x1))
     }
+
+    found += find_down(sheet, column)
   }
 
   found
 }
 
+fn find_across(sheet: Sheet, row: Int) -> List<Line> {
+  proved require sheet.folds_meet()
+  claim trace_across(result, sheet, row)
+  claim every line in result {
+    is_on_grid(line, sheet) and line.y1 == sheet.ys[row] == line.y2
+  }
+
+  y = sheet.ys[row]
+  runs(sheet.xs, column => across(sheet.cell(column, row - 1), sheet.cell(column, row)))
+    .map(run => Line { kind: run.value, x1: run.start, y1: y, x2: run.end, y2: y })
+}
+
+fn find_down(sheet: Sheet, column: Int) -> List<Line> {
+  claim trace_down(result, sheet, column)
+  claim every line in result {
+    is_on_grid(line, sheet) and line.x1 == sheet.xs[column] == line.x2
+  }
+
+  x = sheet.xs[column]
+  runs(sheet.ys, row => down(sheet.cell(column - 1, row), sheet.cell(column, row)))
+    .map(run => Line { kind: run.value, x1: x, y1: run.start, x2: x, y2: run.end })
+}
+
 fn are_divided(a: Cell, b: Cell) -> Bool { a != b and a != :curve and b != :curve }
 
-// The line across the sheet at `y`, between a cell and the one below it.
-fn across(upper: Cell, lower: Cell, y: Mm) -> Kind? {
+// The line across the sheet between a cell and the one below it.
+fn across(upper: Cell, lower: Cell) -> Kind? {
   if not are_divided(upper, lower) { return none }
-  if (upper, lower) is (:paper(above), :paper(below)) { fold(above, below, y) } else { :cut }
+  if (upper, lower) is (:paper(above), :paper(below)) { fold(above, below) } else { :cut }
 }
 
 // The line down the sheet between two cells. A fold that way would stop the card from closing.
@@ -42,10 +135,7 @@ fn down(left: Cell, right: Cell) -> Kind? {
   if are_divided(left, right) { :cut } else { none }
 }
 
-fn fold(above: Plane, below: Plane, y: Mm) -> Kind {
-  // Both sides of a fold have to arrive at the same spot, or opening the card would tear it.
-  require above.spot(y) == below.spot(y)
-
+fn fold(above: Plane, below: Plane) -> Kind {
   match (above, below) {
     (:level(_), :upright(_)) => :outward
     (:upright(_), :level(_)) => :inward

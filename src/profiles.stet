@@ -1,6 +1,6 @@
 // The side view of one strip of the card: a staircase from the top of the wall to the front of the
 // floor.
-import ./geometry { Mm, Plane, floor, wall }
+import ./geometry { Mm, Plane, floor, meet_at, wall }
 
 // A block seen from the side. It fills the corner between the wall and the floor.
 pub data Step { depth: Mm, height: Mm } where depth > 0 and height > 0
@@ -18,11 +18,7 @@ pub type Profile { pub readonly half: Mm, pub readonly faces: List<Face> }
 
 // Whether the faces meet at a right angle, at the same line on the sheet and in the open card.
 spec fn are_hinged(upper: Face, lower: Face) -> Bool {
-  upper.end == lower.start and match (upper.plane, lower.plane) {
-    (:upright(depth), :level(height)) | (:level(height), :upright(depth)) =>
-      upper.end == depth - height
-    else => false
-  }
+  upper.end == lower.start and meet_at(upper.plane, lower.plane, upper.end)
 }
 
 // Closing the card lays the wall on the floor, so a point ends up `out + up` from the spine.

@@ -1,6 +1,6 @@
 // The flat sheet, as a grid with a line wherever anything begins or ends. Each cell goes to just
 // one place in the open card. Cells don't know their blocks, so blocks that are flush merge.
-import ./geometry { Mm, Plane, ascends }
+import ./geometry { Mm, Plane, ascends, meet_at }
 import ./grid { ends_at, has_every_level, has_every_side }
 import ./problems { Problem, refuse_any }
 import ./scenes { Card, Window }
@@ -60,10 +60,28 @@ spec fn in_curve(window: Window, x: Mm, y: Mm) -> Bool {
   window.left <= x < window.right and window.top - window.rise() < window.depth - y <= window.top
 }
 
+// Whether both sides of each fold arrive at the same spot. If not, opening the card would tear it.
+pub spec fn Sheet.folds_meet(self) -> Bool {
+  every column in 0..@xs.size - 1 {
+    every row in 1..@ys.size - 1 {
+      can_follow(@cell(column, row - 1), @cell(column, row), @ys[row])
+    }
+  }
+}
+
+spec fn can_follow(upper: Cell, lower: Cell, y: Mm) -> Bool {
+  if (upper, lower) is (:paper(above), :paper(below)) {
+    above == below or meet_at(above, below, y)
+  } else {
+    true
+  }
+}
+
 // Cuts the windows in the strips. It's refused if any curve touches another line.
 pub fn Sheet.new(card: Card, strips: [Strip], windows: [Window]) -> Sheet {
   proved require fill_the_sheet(strips, card)
   claim if succeeds { result.is_made_of(card, strips, windows) }
+  claim if succeeds { result.folds_meet() }
 
   var sheet = uncut(grid.sides(card, strips, windows), grid.levels(card, strips, windows), strips)
   spec whole = sheet
@@ -87,7 +105,28 @@ pub fn Sheet.new(card: Card, strips: [Strip], windows: [Window]) -> Sheet {
 
   refuse_any(crowded)
   proof corners_stand_for_cells(sheet, card, strips, windows)
+  proof strips_only_turn_at_hinges(sheet, card, strips, windows)
   sheet
+}
+
+proof fn strips_only_turn_at_hinges(sheet: Sheet, card: Card, strips: [Strip], windows: [Window]) {
+  require fill_the_sheet(strips, card) and sheet.is_made_of(card, strips, windows)
+  claim sheet.folds_meet()
+
+  prove every column in 0..sheet.xs.size - 1 {
+    every row in 1..sheet.ys.size - 1 {
+      can_follow(sheet.cell(column, row - 1), sheet.cell(column, row), sheet.ys[row])
+    }
+  } by {
+    x = sheet.xs[column]
+    y = sheet.ys[row]
+    prove belongs_at(sheet.cell(column, row - 1), x, y - 0.001, strips, windows)
+    prove belongs_at(sheet.cell(column, row), x, y, strips, windows)
+    prove any strip in strips { strip.left <= x < strip.right }
+    if strips.first_where(strip => strip.left <= x < strip.right) is some(strip) {
+      prove any face in strip.profile.faces { face.start <= y < face.end }
+    }
+  }
 }
 
 // Nothing begins or ends inside a cell, so all of it is like its top left corner.
