@@ -1,12 +1,46 @@
 // Checks that folds hold every panel to both the wall and the floor. A panel that's only held at
 // one end wouldn't be pulled up as the card opens.
-import ./panels { Hinge, Panels }
+part proofs/attachment
+
+import ./panels { Hinge, Panels, keeps_flat_paper_whole }
 import ./problems { Problem }
 import ./scenes { Block }
+import ./sheets { Sheet }
 
 data Link { source: Size, target: Size }
 
-pub fn find_problems(pieces: Panels, blocks: [Block]) -> List<Problem> {
+// Whether all of the paper can be reached from the top of the wall by crossing folds only downward,
+// and from the front of the floor by crossing them only upward.
+pub spec fn is_all_attached(sheet: Sheet) -> Bool {
+  reaches_all_paper(sheet, 0, 1) and reaches_all_paper(sheet, sheet.ys.size - 2, -1)
+}
+
+// It starts at the first cell of a row. Any part of the sheet that has that cell, and from which no
+// step leads out, has to be all of the paper.
+spec fn reaches_all_paper(sheet: Sheet, first_row: Int, step: Int) -> Bool {
+  sheet.cell(0, first_row) is :paper(_) and every part: SpecSet<(Int, Int)> {
+    if part.has((0, first_row)) and has_no_way_out(part, sheet, step) {
+      every column: Int, row: Int {
+        if sheet.cell(column, row) is :paper(_) { part.has((column, row)) }
+      }
+    }
+  }
+}
+
+spec fn has_no_way_out(part: SpecSet<(Int, Int)>, sheet: Sheet, step: Int) -> Bool {
+  keeps_flat_paper_whole(part, sheet) and every column: Int, row: Int, next: Int {
+    if next == row + step
+        and sheet.cell(column, row) is :paper(_)
+        and sheet.cell(column, next) is :paper(_) {
+      not part.has((column, row)) or part.has((column, next))
+    }
+  }
+}
+
+pub fn find_problems(sheet: Sheet, pieces: Panels, blocks: [Block]) -> List<Problem> {
+  proved require pieces.divide(sheet)
+  claim if result.is_empty() { is_all_attached(sheet) }
+
   hinges = pieces.hinges()
   downward = hinges.map(hinge => Link { source: hinge.upper, target: hinge.lower })
   upward = hinges.reversed().map(hinge => Link { source: hinge.lower, target: hinge.upper })
@@ -16,6 +50,10 @@ pub fn find_problems(pieces: Panels, blocks: [Block]) -> List<Problem> {
   var found = List<Problem>()
   if not hinges.has(Hinge { upper: pieces.wall(), lower: pieces.floor() }) { found.push(:no_spine) }
   for panel, corner in pieces.corners {
+    invariant if found.is_empty() {
+      every done in 0..panel { from_wall[done] is not none and from_floor[done] is not none }
+    }
+
     lost = match (from_wall[panel], from_floor[panel]) {
       (some(_), some(_)) => continue
       (none, some(_)) => "the wall"
@@ -24,6 +62,11 @@ pub fn find_problems(pieces: Panels, blocks: [Block]) -> List<Problem> {
     }
 
     found.push(:cut_off(corner.part(blocks), corner.position(), lost))
+  }
+
+  prove if found.is_empty() { is_all_attached(sheet) } by {
+    chains_reach_all_paper(sheet, pieces, 0, 1, pieces.wall(), downward, from_wall)
+    chains_reach_all_paper(sheet, pieces, sheet.ys.size - 2, -1, pieces.floor(), upward, from_floor)
   }
 
   found
@@ -35,6 +78,7 @@ fn chain_lengths(root: Size, links: [Link], count: Size) -> List<Int?> {
   require every link in links { link.source < count and link.target < count }
   claim result.size == count and result[root] is not none
   claim leads_back(result, root, links)
+  claim every length in result { (length else 0) >= 0 }
 
   // No panel that can be reached is missed.
   claim every link in links {

@@ -40,6 +40,7 @@ pub fn plan(scene: Scene) -> Design {
 
   claim if succeeds { result.sheet.folds_meet() }
   claim if succeeds { lines.trace(result.lines, result.sheet) }
+  claim if succeeds { attachment.is_all_attached(result.sheet) }
 
   refuse_any(fit.block_problems(scene.blocks, scene.card))
   refuse_any(fit.window_problems(scene.windows, scene.blocks))
@@ -48,7 +49,8 @@ pub fn plan(scene: Scene) -> Design {
   sheet = Sheet(scene.card, divided, scene.windows)
   pieces = Panels.of(sheet)
   refuse_any(
-    attachment.find_problems(pieces, scene.blocks) + thinness.find_problems(sheet, pieces, scene)
+    attachment.find_problems(sheet, pieces, scene.blocks)
+      + thinness.find_problems(sheet, pieces, scene)
   )
 
   loose_blocks = bracing.loose_blocks(pieces, scene.blocks)

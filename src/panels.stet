@@ -1,4 +1,6 @@
 // The flat pieces of paper that are left between the cuts and folds, and the folds that join them.
+part proofs/panels
+
 import graph { UnionFind }
 import ./places { Place }
 import ./sheets { Sheet }
@@ -12,13 +14,59 @@ pub type Panels {
   rows: List<List<Size?>>,  // The panel of each cell of the sheet.
 }
 
+// Whether each cell of paper has a panel, and the cells of a panel are one flat piece.
+pub spec fn Panels.divide(self, sheet: Sheet) -> Bool {
+  @rows.size == sheet.ys.size - 1
+    and (every column: Int, row: Int {
+      (@at(column, row) is not none) == (sheet.cell(column, row) is :paper(_))
+        and (@at(column, row) is none or (@at(column, row) else 0) < @corners.size)
+    })
+    and every column: Int, row: Int, far_column: Int, far_row: Int {
+      if @at(column, row) is not none and @at(column, row) == @at(far_column, far_row) {
+        are_one_piece(sheet, (column, row), (far_column, far_row))
+      }
+    }
+}
+
+// Whether two cells can't be parted without tearing flat paper.
+spec fn are_one_piece(sheet: Sheet, one: (Int, Int), other: (Int, Int)) -> Bool {
+  sheet.cell(one.0, one.1) == sheet.cell(other.0, other.1) and every part: SpecSet<(Int, Int)> {
+    if keeps_flat_paper_whole(part, sheet) { part.has(one) == part.has(other) }
+  }
+}
+
+// Whether a set of cells has, with any paper, all of the paper that's flat with it and next to it.
+pub spec fn keeps_flat_paper_whole(part: SpecSet<(Int, Int)>, sheet: Sheet) -> Bool {
+  every column in 0..sheet.xs.size - 1, row in 0..sheet.ys.size - 1 {
+    cell = sheet.cell(column, row)
+    if cell is :paper(_) {
+      (cell != sheet.cell(column - 1, row)
+          or part.has((column, row)) == part.has((column - 1, row)))
+        and (cell != sheet.cell(column, row - 1)
+          or part.has((column, row)) == part.has((column, row - 1)))
+    }
+  }
+}
+
 pub fn Panels.of(sheet: Sheet) -> Panels {
+  claim result.divide(sheet)
+
   width = sheet.xs.size - 1
   var joined = join_cells(sheet), by_root = Map<Size, Size>()
+  spec sets = joined
   var corners = List<Place>(), rows = List<List<Size?>>()
   for row in 0..sheet.ys.size - 1 {
+    invariant rows.size == row and every done in 0..row {
+      rows[done].size == width and are_labels(rows[done], done, sheet, sets, by_root)
+    }
+
     var labels = List<Size?>()
     for column in 0..width {
+      invariant every k: Int { joined.smallest_in_set(k) == sets.smallest_in_set(k) }
+      invariant numbers_once(by_root, corners.size)
+      invariant every done in 0..row { are_labels(rows[done], done, sheet, sets, by_root) }
+      invariant labels.size == column and are_labels(labels, row, sheet, sets, by_root)
+
       :paper(plane) = sheet.cell(column, row) else {
         labels.push(none)
         continue
@@ -38,22 +86,33 @@ pub fn Panels.of(sheet: Sheet) -> Panels {
   Panels { corners, rows }
 }
 
-// Joins neighbors that have no line between them. Cells are numbered row by row.
+// Joins neighbors that have no line between them.
 fn join_cells(sheet: Sheet) -> UnionFind {
-  width = sheet.xs.size - 1
+  claim joins_only_pieces(result, sheet)
+
   var joined = UnionFind()
+  proof positions_differ(sheet.xs.size - 1, sheet.ys.size - 1)
   for row in 0..sheet.ys.size - 1 {
-    for column in 0..width {
+    for column in 0..sheet.xs.size - 1 {
       cell = sheet.cell(column, row)
-      number = row * width + column
-      if column > 0 and cell == sheet.cell(column - 1, row) { _ = joined.union(number, number - 1) }
-      if row > 0 and cell == sheet.cell(column, row - 1) {
-        _ = joined.union(number, number - width)
-      }
+      if cell is not :paper(_) { continue }
+      here = (column, row)
+      if cell == sheet.cell(column - 1, row) { join(edit joined, sheet, here, (column - 1, row)) }
+      if cell == sheet.cell(column, row - 1) { join(edit joined, sheet, here, (column, row - 1)) }
     }
   }
 
   joined
+}
+
+// Cells are numbered row by row.
+fn join(edit joined: UnionFind, sheet: Sheet, one: (Int, Int), other: (Int, Int)) {
+  proved require sheet.cell(one.0, one.1) is :paper(_) and are_one_piece(sheet, one, other)
+  proved require joins_only_pieces(joined, sheet)
+  claim joins_only_pieces(joined, sheet)
+
+  width = sheet.xs.size - 1
+  _ = joined.union(one.1 * width + one.0, other.1 * width + other.0)
 }
 
 // This is none for a hole, or a cell that's off the sheet.
@@ -75,10 +134,22 @@ pub fn Panels.hinge_above(self, column: Int, row: Int) -> Hinge? {
   if upper == lower { none } else { Hinge { upper, lower } }
 }
 
+// Whether a cell of `target` is just below one of `source` if `step` is 1, or just above if
+// it's -1.
+pub spec fn Panels.joins(self, source: Size, target: Size, step: Int) -> Bool {
+  any column: Int, row: Int, next: Int {
+    next == row + step and @at(column, row) == source and @at(column, next) == target
+  }
+}
+
 // Each pair is listed once, from the top of the sheet down.
 pub fn Panels.hinges(self) -> List<Hinge> {
+  claim every hinge in result { @joins(hinge.upper, hinge.lower, 1) }
+
   var found = Set<Hinge>()
   for row, labels in @rows {
+    invariant every hinge in found { @joins(hinge.upper, hinge.lower, 1) }
+
     for column in 0..labels.size {
       if @hinge_above(column, row) is some(hinge) { found.add(hinge) }
     }
