@@ -1,7 +1,9 @@
 // Looks for paper that's too thin to survive.
+part proofs/thinness
+
 import ./geometry { Mm }
-import ./grid { runs }
-import ./panels { Panels }
+import ./grid { Run, are_runs, runs }
+import ./panels { Hinge, Panels }
 import ./places { Place }
 import ./problems { Problem }
 import ./scenes { Scene }
@@ -10,14 +12,23 @@ import ./sheets { Sheet }
 // One measurement across a panel, taken from the point (x, y) on the sheet.
 data Span { panel: Size, x: Mm, y: Mm, size: Mm }
 
+// The thinnest place so far in each panel that has one under the limit.
+data Findings { limit: Mm, by_panel: Map<Size, Span> = Map() }
+
+fn Findings.note(edit self, span: Span) {
+  claim @limit == old @limit
+  claim @by_panel.is_empty() == ((old @by_panel).is_empty() and span.size >= @limit)
+
+  if span.size < (@by_panel.get(span.panel)?.size else @limit) { @by_panel[span.panel] = span }
+}
+
 // Reports the thinnest place in each panel that has one under the card's limit.
 pub fn find_problems(sheet: Sheet, pieces: Panels, scene: Scene) -> List<Problem> {
-  limit = scene.card.thinnest
-  var thinnest = Map<Size, Span>()
-  measure(sheet, pieces, limit, span => {
-    if span.size < (thinnest.get(span.panel)?.size else limit) { thinnest[span.panel] = span }
-  })
+  proved require pieces.divide(sheet)
+  claim if result.is_empty() { is_sturdy(sheet, scene.card.thinnest) }
 
+  limit = scene.card.thinnest
+  thinnest = measure(sheet, pieces, limit).by_panel
   thinnest.values().sorted_by(span => span.panel).map(span => {
     place = Place { plane: pieces.corners[span.panel].plane, x: span.x, y: span.y }
     Problem.too_thin(place.part(scene.blocks), place.position(), span.size, limit)
@@ -26,27 +37,78 @@ pub fn find_problems(sheet: Sheet, pieces: Panels, scene: Scene) -> List<Problem
 
 // A panel's edges are all square, so it's thinnest along a row, down a column, or between two
 // corners that point at each other. It can also tear off at a fold that's too short.
-fn measure(sheet: Sheet, pieces: Panels, limit: Mm, report: fn(Span)) {
-  for row, y in sheet.ys {
-    for run in runs(sheet.xs, column => pieces.at(column, row)) {
-      report(Span { panel: run.value, x: run.start, y, size: run.end - run.start })
+fn measure(sheet: Sheet, pieces: Panels, limit: Mm) -> Findings {
+  proved require pieces.divide(sheet)
+  claim if result.by_panel.is_empty() { is_sturdy(sheet, limit) }
+
+  var found = Findings { limit }
+  for row in 0..sheet.ys.size {
+    invariant if found.by_panel.is_empty() {
+      every done in 0..row {
+        is_wide(sheet, done, limit) and has_long_folds(sheet, done, limit)
+      }
     }
 
-    for fold in runs(sheet.xs, column => pieces.hinge_above(column, row)) {
-      report(Span { panel: fold.value.lower, x: fold.start, y, size: fold.end - fold.start })
+    found.measure_row(sheet, pieces, row)
+    found.measure_folds(sheet, pieces, row)
+  }
+
+  for column in 0..sheet.xs.size {
+    invariant if found.by_panel.is_empty() {
+      (every done in 0..sheet.ys.size {
+        is_wide(sheet, done, limit) and has_long_folds(sheet, done, limit)
+      }) and every done in 0..column { is_tall(sheet, done, limit) }
+    }
+
+    found.measure_column(sheet, pieces, column)
+    for row in 0..sheet.ys.size {
+      for sideways in [1, -1] {
+        found.measure_necks(sheet, pieces, Corner { column, row, sideways, down: 1 })
+      }
     }
   }
 
-  for column, x in sheet.xs {
-    for run in runs(sheet.ys, row => pieces.at(column, row)) {
-      report(Span { panel: run.value, x, y: run.start, size: run.end - run.start })
-    }
+  found
+}
 
-    for row in 0..sheet.ys.size {
-      for sideways in [1, -1] {
-        measure_necks(sheet, pieces, Corner { column, row, sideways, down: 1 }, limit, report)
-      }
-    }
+fn Findings.measure_row(edit self, sheet: Sheet, pieces: Panels, row: Int) {
+  proved require pieces.divide(sheet)
+  claim @limit == old @limit
+  claim if @by_panel.is_empty() { (old @by_panel).is_empty() and is_wide(sheet, row, @limit) }
+
+  for run in runs(sheet.xs, column => pieces.at(column, row)) {
+    @note(Span { panel: run.value, x: run.start, y: sheet.ys[row], size: run.end - run.start })
+  }
+}
+
+fn Findings.measure_folds(edit self, sheet: Sheet, pieces: Panels, row: Int) {
+  proved require pieces.divide(sheet) and row >= 0
+  claim @limit == old @limit
+  claim if @by_panel.is_empty() {
+    (old @by_panel).is_empty() and has_long_folds(sheet, row, @limit)
+  }
+
+  folds = runs(sheet.xs, column => pieces.hinge_above(column, row))
+  proof folds_are_runs(sheet, pieces, row, folds, @limit)
+  for fold in folds {
+    @note(Span {
+      panel: fold.value.lower,
+      x: fold.start,
+      y: sheet.ys[row],
+      size: fold.end - fold.start,
+    })
+  }
+}
+
+fn Findings.measure_column(edit self, sheet: Sheet, pieces: Panels, column: Int) {
+  proved require pieces.divide(sheet)
+  claim @limit == old @limit
+  claim if @by_panel.is_empty() {
+    (old @by_panel).is_empty() and is_tall(sheet, column, @limit)
+  }
+
+  for run in runs(sheet.ys, row => pieces.at(column, row)) {
+    @note(Span { panel: run.value, x: sheet.xs[column], y: run.start, size: run.end - run.start })
   }
 }
 
@@ -70,16 +132,19 @@ fn Corner.juts_into(self, pieces: Panels) -> Size? {
 }
 
 // Measures from a corner to each nearby one that points back at it.
-fn measure_necks(sheet: Sheet, pieces: Panels, corner: Corner, limit: Mm, report: fn(Span)) {
+fn Findings.measure_necks(edit self, sheet: Sheet, pieces: Panels, corner: Corner) {
+  claim @limit == old @limit
+  claim if @by_panel.is_empty() { (old @by_panel).is_empty() }
+
   panel = corner.juts_into(pieces) else return
   x = sheet.xs[corner.column]
   y = sheet.ys[corner.row]
-  for row in corner.row..sheet.ys.partition_point(each => each < y + limit) {
+  for row in corner.row..sheet.ys.partition_point(each => each < y + @limit) {
     var column = corner.column
-    while sheet.xs.get(column) is some(far_x) and (far_x - x).abs() < limit {
+    while sheet.xs.get(column) is some(far_x) and (far_x - x).abs() < @limit {
       facing = Corner { column, row, sideways: -corner.sideways, down: -1 }
       if facing.juts_into(pieces) == panel {
-        report(Span { panel, x, y, size: diagonal(far_x - x, sheet.ys[row] - y) })
+        @note(Span { panel, x, y, size: diagonal(far_x - x, sheet.ys[row] - y) })
       }
 
       column += corner.sideways
@@ -90,4 +155,51 @@ fn measure_necks(sheet: Sheet, pieces: Panels, corner: Corner, limit: Mm, report
 // This rounds down, so a neck that's just under the limit can't pass.
 fn diagonal(width: Mm, height: Mm) -> Mm {
   Mm.units((width.units * width.units + height.units * height.units).isqrt())
+}
+
+// Whether flat paper is at least this wide and this tall everywhere, and every fold is this long.
+// It doesn't cover a neck between two corners.
+pub spec fn is_sturdy(sheet: Sheet, limit: Mm) -> Bool {
+  (every row in 0..sheet.ys.size {
+    is_wide(sheet, row, limit) and has_long_folds(sheet, row, limit)
+  }) and every column in 0..sheet.xs.size { is_tall(sheet, column, limit) }
+}
+
+spec fn is_wide(sheet: Sheet, row: Int, limit: Mm) -> Bool {
+  every column in 0..sheet.xs.size - 1 {
+    if sheet.cell(column, row) is :paper(_) {
+      goes_on(sheet.xs, column, limit, other => sheet.cell(other, row) == sheet.cell(column, row))
+    }
+  }
+}
+
+spec fn is_tall(sheet: Sheet, column: Int, limit: Mm) -> Bool {
+  every row in 0..sheet.ys.size - 1 {
+    if sheet.cell(column, row) is :paper(_) {
+      goes_on(sheet.ys, row, limit, other => sheet.cell(column, other) == sheet.cell(column, row))
+    }
+  }
+}
+
+spec fn has_long_folds(sheet: Sheet, row: Int, limit: Mm) -> Bool {
+  row >= 0 and every column in 0..sheet.xs.size - 1 {
+    (upper, lower) = (sheet.cell(column, row - 1), sheet.cell(column, row))
+    if upper is :paper(_) and lower is :paper(_) and upper != lower {
+      goes_on(
+        sheet.xs,
+        column,
+        limit,
+        other => sheet.cell(other, row - 1) == upper and sheet.cell(other, row) == lower,
+      )
+    }
+  }
+}
+
+// Whether a cell is in a stretch of cells that are all alike, and that's at least this long.
+spec fn goes_on(edges: [Mm], at: Int, limit: Mm, is_alike: fn(Int) -> Bool) -> Bool {
+  0 <= at < edges.size and any start in edges, end in edges {
+    start <= edges[at] < end and end - start >= limit and every i in 0..edges.size - 1 {
+      if start <= edges[i] < end { is_alike(i) }
+    }
+  }
 }
