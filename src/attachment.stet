@@ -2,6 +2,7 @@
 // one end wouldn't be pulled up as the card opens.
 part proofs/attachment
 
+import ./geometry { floor, wall }
 import ./panels { Hinge, Panels, keeps_flat_paper_whole }
 import ./problems { Problem }
 import ./scenes { Block }
@@ -12,13 +13,26 @@ data Link { source: Size, target: Size }
 // Whether all of the paper can be reached from the top of the wall by crossing folds only downward,
 // and from the front of the floor by crossing them only upward.
 pub spec fn is_all_attached(sheet: Sheet) -> Bool {
-  reaches_all_paper(sheet, 0, 1) and reaches_all_paper(sheet, sheet.ys.size - 2, -1)
+  last_row = sheet.ys.size - 2
+  sheet.cell(0, 0) == :paper(wall)
+    and sheet.cell(0, last_row) == :paper(floor)
+    and reaches_all_paper(sheet, 0, 1)
+    and reaches_all_paper(sheet, last_row, -1)
+}
+
+// Whether the wall and the floor are still joined directly somewhere.
+pub spec fn has_spine(sheet: Sheet) -> Bool {
+  any column: Int, row: Int, next: Int {
+    next == row + 1
+      and sheet.cell(column, row) == :paper(wall)
+      and sheet.cell(column, next) == :paper(floor)
+  }
 }
 
 // It starts at the first cell of a row. Any part of the sheet that has that cell, and from which no
 // step leads out, has to be all of the paper.
 spec fn reaches_all_paper(sheet: Sheet, first_row: Int, step: Int) -> Bool {
-  sheet.cell(0, first_row) is :paper(_) and every part: SpecSet<(Int, Int)> {
+  every part: SpecSet<(Int, Int)> {
     if part.has((0, first_row)) and has_no_way_out(part, sheet, step) {
       every column: Int, row: Int {
         if sheet.cell(column, row) is :paper(_) { part.has((column, row)) }
@@ -38,8 +52,9 @@ spec fn has_no_way_out(part: SpecSet<(Int, Int)>, sheet: Sheet, step: Int) -> Bo
 }
 
 pub fn find_problems(sheet: Sheet, pieces: Panels, blocks: [Block]) -> List<Problem> {
-  proved require pieces.divide(sheet)
+  proved require pieces.divide(sheet) and sheet.has_wall_and_floor()
   claim if result.is_empty() { is_all_attached(sheet) }
+  claim if result.is_empty() { has_spine(sheet) }
 
   hinges = pieces.hinges()
   downward = hinges.map(hinge => Link { source: hinge.upper, target: hinge.lower })

@@ -41,6 +41,7 @@ pub fn plan(scene: Scene) -> Design {
   claim if succeeds { result.sheet.folds_meet() }
   claim if succeeds { lines.trace(result.lines, result.sheet) }
   claim if succeeds { attachment.is_all_attached(result.sheet) }
+  claim if succeeds { attachment.has_spine(result.sheet) }
   claim if succeeds { thinness.is_sturdy(result.sheet, scene.card.thinnest) }
 
   refuse_any(fit.block_problems(scene.blocks, scene.card))

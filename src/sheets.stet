@@ -1,6 +1,8 @@
 // The flat sheet, as a grid with a line wherever anything begins or ends. Each cell goes to just
 // one place in the open card. Cells don't know their blocks, so blocks that are flush merge.
-import ./geometry { Mm, Plane, ascends, meet_at }
+part proofs/sheets
+
+import ./geometry { Mm, Plane, ascends, floor, meet_at, wall }
 import ./grid { ends_at, has_every_level, has_every_side }
 import ./problems { Problem, refuse_any }
 import ./scenes { Card, Window }
@@ -77,11 +79,17 @@ spec fn can_follow(upper: Cell, lower: Cell, y: Mm) -> Bool {
   }
 }
 
+// Whether any paper at the top left corner is the wall, and at the bottom left is the floor.
+pub spec fn Sheet.has_wall_and_floor(self) -> Bool {
+  (@cell(0, 0) is not :paper(_) or @cell(0, 0) == :paper(wall))
+    and (@cell(0, @ys.size - 2) is not :paper(_) or @cell(0, @ys.size - 2) == :paper(floor))
+}
+
 // Cuts the windows in the strips. It's refused if any curve touches another line.
 pub fn Sheet.new(card: Card, strips: [Strip], windows: [Window]) -> Sheet {
   proved require fill_the_sheet(strips, card)
   claim if succeeds { result.is_made_of(card, strips, windows) }
-  claim if succeeds { result.folds_meet() }
+  claim if succeeds { result.folds_meet() and result.has_wall_and_floor() }
 
   var sheet = uncut(grid.sides(card, strips, windows), grid.levels(card, strips, windows), strips)
   spec whole = sheet
@@ -106,40 +114,8 @@ pub fn Sheet.new(card: Card, strips: [Strip], windows: [Window]) -> Sheet {
   refuse_any(crowded)
   proof corners_stand_for_cells(sheet, card, strips, windows)
   proof strips_only_turn_at_hinges(sheet, card, strips, windows)
+  proof corners_are_flat(sheet, card, strips, windows)
   sheet
-}
-
-proof fn strips_only_turn_at_hinges(sheet: Sheet, card: Card, strips: [Strip], windows: [Window]) {
-  require fill_the_sheet(strips, card) and sheet.is_made_of(card, strips, windows)
-  claim sheet.folds_meet()
-
-  prove every column in 0..sheet.xs.size - 1 {
-    every row in 1..sheet.ys.size - 1 {
-      can_follow(sheet.cell(column, row - 1), sheet.cell(column, row), sheet.ys[row])
-    }
-  } by {
-    x = sheet.xs[column]
-    y = sheet.ys[row]
-    prove belongs_at(sheet.cell(column, row - 1), x, y - 0.001, strips, windows)
-    prove belongs_at(sheet.cell(column, row), x, y, strips, windows)
-    prove any strip in strips { strip.left <= x < strip.right }
-    if strips.first_where(strip => strip.left <= x < strip.right) is some(strip) {
-      prove any face in strip.profile.faces { face.start <= y < face.end }
-    }
-  }
-}
-
-// Nothing begins or ends inside a cell, so all of it is like its top left corner.
-proof fn corners_stand_for_cells(sheet: Sheet, card: Card, strips: [Strip], windows: [Window]) {
-  require sheet.spans(card)
-  require has_every_side(sheet.xs, strips, windows) and has_every_level(sheet.ys, strips, windows)
-  require every column in 0..sheet.xs.size - 1 {
-    every row in 0..sheet.ys.size - 1 {
-      belongs_at(sheet.cell(column, row), sheet.xs[column], sheet.ys[row], strips, windows)
-    }
-  }
-
-  claim sheet.is_made_of(card, strips, windows)
 }
 
 fn uncut(take xs: List<Mm>, take ys: List<Mm>, strips: [Strip]) -> Sheet {
