@@ -1,5 +1,6 @@
 import ./design
 import ./helpers { design_of }
+import ./lines { Line }
 import ./parser
 import ./pictures { Element, Point, elements, length, lengths }
 
@@ -127,4 +128,21 @@ test "nothing but the three layers is drawn on the sheet, and the cuts come last
     == ["svg", "title", "g", "path", "g", "path", "g", "path", "g"]
   expect drawn.filter(each => each.tag.name == "g").map(each => each.get("id"))
     == ["inward", "outward", "cut", "key"]
+}
+
+const town_hall: [u8] = embed "../examples/town-hall.card"
+
+// The proofs end at a design's lines, so this follows those of a real card into the picture.
+test "the town hall's layers have just its lines, and a curve for each curved window" {
+  planned = design.plan(parser.parse(town_hall.utf8_lossy()))
+  drawn = elements(draw(planned))
+  for kind in Kind.all {
+    figures = layer(drawn, kind.name).figures()
+    straight = figures.join([]).filter(part => part.arc is none).map(part => {
+      Line { kind, x1: part.from.x, y1: part.from.y, x2: part.to.x, y2: part.to.y }
+    })
+
+    expect straight == planned.lines.filter(line => line.kind == kind)
+    expect figures.size - straight.size == if kind == :cut { 17 } else { 0 }
+  }
 }
