@@ -16,7 +16,12 @@ pub spec fn fill_the_sheet(strips: [Strip], card: Card) -> Bool {
     }
 }
 
-fn side_view(block: Block) -> Step { Step { depth: block.depth, height: block.top } }
+// The claims use this too, so it has one of its own.
+fn side_view(block: Block) -> Step {
+  claim result.depth == block.depth and result.height == block.top
+
+  Step { depth: block.depth, height: block.top }
+}
 
 // Whether the profile is the outside of the blocks that are just to the right of `x`.
 pub spec fn drapes(profile: Profile, blocks: [Block], x: Mm) -> Bool {
