@@ -17,11 +17,12 @@ data Options {
 
 Options is cli.Cli { scene as "SCENE", folder as "FOLDER" }
 
-fn run(options: Options) {
-  // A refused scene writes nothing.
-  claim before io.save(_, _, _) { design.plan returned _ }
-  claim before io.make_folders(_, _) { design.plan returned _ }
+// A refused scene writes nothing.
+claim before io.save(_, _, _) { design.plan returned _ }
+claim before io.make_folders(_, _) { design.plan returned _ }
+claim never uses files except [io.read_text, io.is_same_file, io.make_folders, io.save]
 
+fn run(options: Options) {
   source = options.scene.path()
   planned = design.plan(parser.parse(io.read_text(source)))
   var report = summary.describe(planned)
