@@ -35,6 +35,13 @@ pub fn Element.all_of(self, name: Str) -> List<Text> {
   (@parents + [@tag]).filter_map(tag => Text(try tag.get(name)))
 }
 
+// Whether the element's "fill" or its "stroke" is a color, and nothing hides it.
+pub fn Element.shows(self, paint: Str) -> Bool {
+  @all_of(paint).last() is some(color)
+    and color.starts_with("#")
+    and ["display", "visibility", "opacity"].all(name => @all_of(name).is_empty())
+}
+
 pub fn length(word: Str) -> Mm { Mm.read(word) else panic("{word} isn't a length") }
 
 // The numbers in a list such as "1 2" or "translate(1 2)".

@@ -84,7 +84,9 @@ test "each point shows the nearest paper, and windows show what's behind them" (
 test "every face shows the template's cuts and folds" {
   planned = design_of(hut + "window on hut width 10 height 15 arched")
   drawn = elements(draw(planned))
-  shown = drawn.filter(each => each.is_in("lines")).flat_map(path => path.figures())
+  paths = drawn.filter(each => each.is_in("lines"))
+  expect paths.all(path => path.shows("stroke"))
+  shown = paths.flat_map(path => path.figures())
   printed = elements(template.draw(planned)).filter(each => not each.is_in("key"))
   expect shown == printed.flat_map(each => each.figures())
 

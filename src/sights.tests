@@ -35,7 +35,9 @@ pub type Painting { coats: List<Coat> }
 pub fn Painting.of(picture: Str) -> Painting {
   drawn = elements(picture)
   painted = drawn.filter(each => {
-    each.tag.name == "path" and not each.parents.any(tag => tag.name is "defs" | "clippath")
+    each.tag.name == "path"
+      and each.shows("fill")
+      and not each.parents.any(tag => tag.name is "defs" | "clippath")
   })
 
   coats = painted.map(path => {

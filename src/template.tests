@@ -130,6 +130,21 @@ test "nothing but the three layers is drawn on the sheet, and the cuts come last
     == ["inward", "outward", "cut", "key"]
 }
 
+test "every line and word of the template shows, even beside a narrow card" {
+  drawn = elements(draw(design.plan(parser.parse("card width 20 height 20"))))
+  expect drawn.all(each => each.tag.name != "path" or each.shows("stroke"))
+
+  // The key begins a margin in from the page's side, and a letter is about half as wide as it's
+  // high.
+  room = lengths(drawn[0].get("viewbox"))[2] - margin * 2
+  for label in drawn.filter(each => each.tag.name == "text") {
+    size = length(label.all_of("font-size").last() else "")
+    x = if label.get("x") == "" { Mm.units(0) } else { length(label.get("x")) }
+    expect label.shows("fill") and size >= 2.5
+    expect x + (size * label.text.size).div(2, :up) <= room
+  }
+}
+
 const town_hall: [u8] = embed "../examples/town-hall.card"
 
 // The proofs end at a design's lines, so this follows those of a real card into the picture.
