@@ -26,6 +26,7 @@
 - A block may reach the side of the card, but some of the spine has to be left.
 - A window has to lie within its own block's front. One that doesn't is a mistake in the scene.
 - Square windows may overlap each other, or touch a fold or an edge. A curve can't touch anything.
+- Paper isn't joined where it only meets at a corner, and such a corner doesn't count as thin.
 - An arch is half as high as it's wide, or four fifths if it's pointed. Its window has to be taller.
 - Thin paper is measured to the box around a curve, which errs toward refusing. A fold that's shorter
   than the limit is too thin as well. Each flat piece reports only its thinnest place.

@@ -45,7 +45,8 @@ window is hidden or cuts a piece loose, or if any paper is too thin. With `heigh
 ## How sure it is
 
 The program divides the sheet into strips, folds each over its blocks, and then cuts the windows and
-traces the lines.
+traces the lines. The proofs run from the blocks and windows that were read to the list of straight
+cuts and folds. They count the whole box around a window's curve as a hole.
 
 **Proved**
 - A block that would stick out of the closed card is refused by name, and every block of an
@@ -54,14 +55,31 @@ traces the lines.
 - Before windows are cut, each strip is an unbroken chain from the wall to the floor. Its lengths
   match exactly, so that it stands square, closes flat and stays inside the closed card.
 - The strips follow the outside of the blocks, and are raised nowhere else.
-- Nothing is saved for a scene that's refused.
-- The search for hanging pieces reaches just those that a chain of folds holds. Finding the pieces
-  and folds to give it, and refusing the rest, is only tested.
+- Cutting the windows takes all of the paper inside them, and moves or takes no other.
+- Both sides of every fold meet at a right angle, at the same place in the open card.
+- The straight cuts and folds are just those that this paper needs. It's cut at the sheet's edge, at
+  a window's straight edges, and from paper beside it that isn't flush. It's folded, inward or
+  outward as the corner requires, wherever it turns. There's no line between paper that's flush.
+- All of an accepted card's paper is attached to both the wall and the floor, by flat paper and by
+  folds that lead toward each. A corner doesn't count as a join. Some of the spine is left.
+- Each flat piece of an accepted card is at least `thinnest` across, from side to side and from top
+  to bottom, and every fold is at least that long. Diagonal necks are only tested.
+- A scene that's refused changes no file or folder.
 
-**Checked on every run:** both sides of each fold meet at the same place in the open card, and a
-window takes paper only from its own front.
+**Checked on every run:** a window takes paper only from its own front, and nothing reaches past the
+sheet's edge when its grid is laid out.
 
-**Only tested:** reading scenes, tracing the cuts and folds, windows, thin paper, the note about
-loose steps, and both pictures. One test reads the templates of random scenes with square windows,
-folds them a millimeter at a time, and compares them with a model made of cubes. No template has
-been tried on real paper.
+**Only tested**
+- Reading scenes, including `mirrored` and grids of windows.
+- That a scene which can be made is accepted. A program that also refused good scenes could pass the
+  proofs.
+- Refusing a hidden window, a curve that touches something, or a thin diagonal neck.
+- The curves' own cuts, and that no line is drawn twice.
+- Writing the template: its lines, its size, its pens and its key.
+- The preview, the wording of messages, the counts and the note about loose steps.
+
+Two tests do much of that, on random scenes with every shape of window, mirrors and grids, against a
+model made of cubes. One reads each template back, cuts and folds it, and expects a scene to be
+refused just when the model is. Its cubes are from 0.01 to 450 mm, and `thinnest` is one to four of
+them. The other paints the preview, and expects each point to show the nearest paper. Neither uses a
+real SVG viewer, and no template has been tried on real paper.
