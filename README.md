@@ -46,7 +46,8 @@ window is hidden or cuts a piece loose, or if any paper is too thin. With `heigh
 
 The program divides the sheet into strips, folds each over its blocks, and then cuts the windows and
 traces the lines. The proofs run from the blocks and windows that were read to the list of straight
-cuts and folds. They count the whole box around a window's curve as a hole.
+cuts and folds. They count the whole box around a window's curve as a hole, and leave the
+cuts around that box to the curve.
 
 **Proved**
 - A block that would stick out of the closed card is refused by name, and every block of an

@@ -33,6 +33,8 @@ pub fn plan(scene: Scene) -> Design {
 
   claim if succeeds { fill_the_sheet(result.strips, scene.card) }
   claim if succeeds { follow_the_blocks(result.strips, scene.blocks) }
+
+  // The rest is about the sheet once its windows are cut, and the lines that are drawn on it.
   claim if succeeds { result.scene == scene }
   claim if succeeds {
     result.sheet.is_made_of(scene.card, result.strips, scene.windows)
