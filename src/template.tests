@@ -2,7 +2,7 @@ import ./design
 import ./helpers { design_of }
 import ./lines { Line }
 import ./parser
-import ./pictures { Element, Point, elements, length, lengths }
+import ./pictures { Element, Point, Stroke, elements, length, lengths }
 
 test "one unit of the template is one millimeter" {
   picture = draw(design_of(""))
@@ -160,4 +160,31 @@ test "the town hall's layers have just its lines, and a curve for each curved wi
     expect straight == planned.lines.filter(line => line.kind == kind)
     expect figures.size - straight.size == if kind == :cut { 17 } else { 0 }
   }
+}
+
+// How much bare paper shows along a fold. A viewer begins the dashes anew for each line.
+fn gaps_in(path: Element, fold: Stroke) -> Mm {
+  dashes = lengths(path.get("stroke-dasharray"))
+  var left = fold.to.x - fold.from.x, bare: Mm = 0, at = 0
+  while left > 0 {
+    part = min(dashes[at % dashes.size], left)
+    if at % 2 == 1 { bare += part }
+    left -= part
+    at += 1
+  }
+
+  bare
+}
+
+// In a black and white print, only its gaps tell a fold from a cut.
+fn expect_dashed_folds(scene: Str) {
+  drawn = elements(draw(design.plan(parser.parse(scene))))
+  for id in ["inward", "outward"] {
+    path = layer(drawn, id)
+    for fold in path.figures().join([]) { expect gaps_in(path, fold) >= 0.4 }
+  }
+}
+
+test "a flagpole's folds don't look like cuts" {
+  expect_dashed_folds("card width 80 height 60\nblock pole width 2 height 30 depth 10")
 }
