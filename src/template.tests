@@ -188,3 +188,13 @@ fn expect_dashed_folds(scene: Str) {
 test "a flagpole's folds don't look like cuts" {
   expect_dashed_folds("card width 80 height 60\nblock pole width 2 height 30 depth 10")
 }
+
+// In hundredths of a millimeter. Under 1 mm, there's no room for a dash and a gap.
+type ShortFold = Int where 100 <= it <= 500
+
+test "a fold shows a gap, however short the card lets it be" (size: ShortFold) {
+  width = show(Mm.units(size * 10))
+  expect_dashed_folds(
+    "card width 80 height 60 thinnest {width}\nblock pole width {width} height 30 depth 10"
+  )
+}
