@@ -33,6 +33,7 @@
 - Problems come in rounds: blocks, hidden windows, crowded curves, and then hanging and thin paper.
 - Positions in messages are in the open card, with x measured from its middle.
 - The count of cuts has one for each straight line or curve, and leaves out the sheet's four sides.
+- A fold of 1 mm or more always shows a gap. A shorter one may differ from a cut only by its color.
 - The template's page is the sheet plus a margin of 8 mm and a key of 130 x 20 mm. It's never scaled
   or split to fit a printer.
 - The folder is made if it's missing, and pictures in it are replaced, unless one is the scene itself.

@@ -9,9 +9,10 @@ const margin: Mm = 8
 const key_width: Mm = 130
 const key_height: Mm = 20
 
+// A fold's first dash is short, so that even a fold of 1 mm has a gap and can't be taken for a cut.
 table Pen | kind: Kind | color: Str | dashes: Str       | label: Str {
-  inward  | :inward    | "#1565c0"  | "1.2 0.8"         | "fold inward (valley)"
-  outward | :outward   | "#d32f2f"  | "2.2 0.6 0.4 0.6" | "fold outward (mountain)"
+  inward  | :inward    | "#1565c0"  | "0.6 0.4"         | "fold inward (valley)"
+  outward | :outward   | "#d32f2f"  | "0.4 0.6 2.2 0.6" | "fold outward (mountain)"
   cut     | :cut       | "#000000"  | "none"            | "cut"
 }
 
