@@ -19,3 +19,26 @@ test "steps of the same width are made, with a note that they're loose" {
   expect summary.describe(planned).last()
     == `Only their creases keep these square, so fold them firmly: "hall", "step"`
 }
+
+test "a front whose folds are all on one line is loose, since it can swing around them" {
+  planned = design_of("""
+    block shed x -15 width 10 height 20 depth 10
+    block low x -5 width 10 height 20 depth 20
+    block sign x 10 width 20 height 40 depth 20
+    block back x 25 width 10 height 40 depth 10
+    block porch x 25 width 30 height 20 depth 30
+    window on low width 10 height 10
+    window on sign x -5 width 10 height 10
+    window on sign up 30 width 20 height 10
+    """)
+  expect planned.loose_blocks == ["sign"]
+}
+
+test "blocks that only brace each other all together aren't loose" {
+  planned = design_of("""
+    block hall width 60 height 40 depth 20
+    block step x -5 width 70 height 10 depth 40
+    block annex x -25 width 30 height 30 depth 30
+    """)
+  expect planned.loose_blocks == []
+}
