@@ -1,24 +1,32 @@
 // Finds panels that opening the card may not pull upright. Two steps of the same width, for
 // example, are a loose chain of four panels, which only the stiffness of its creases keeps square.
+import ./geometry { Plane, floor, wall }
 import ./panels { Hinge, Panels }
 import ./scenes { Block }
 
 // The names of the blocks that such panels belong to.
 pub fn loose_blocks(pieces: Panels, blocks: [Block]) -> List<Text> {
-  hinges = pieces.hinges()
-  var braced = Set.of([pieces.wall(), pieces.floor()])
-  loop {
-    count = braced.size
-    brace_more(edit braced, hinges)
-    if braced.size == count { break }
-  }
-
+  braced = find_braced(pieces.corners.map(corner => corner.plane), pieces.hinges())
   var names = Set<Text>()
   for panel, corner in pieces.corners {
     if not braced.has(panel) { names.add(corner.owner(blocks)) }
   }
 
   names.keys()
+}
+
+// The panels that can't leave their planes while the wall and the floor are held still.
+fn find_braced(planes: [Plane], hinges: [Hinge]) -> Set<Size> {
+  var braced = Set<Size>()
+  for panel, plane in planes {
+    if plane == wall or plane == floor { braced.add(panel) }
+  }
+
+  loop {
+    count = braced.size
+    brace_more(edit braced, hinges)
+    if braced.size == count { return braced }
+  }
 }
 
 // A panel is braced if it spans two that are. So are a top and a front that span two between them,

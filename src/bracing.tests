@@ -1,4 +1,6 @@
+import random
 import ./helpers { design_of }
+import ./linkages { Linkage }
 import ./summary
 
 const hall = "block hall width 60 height 30 depth 30\n"
@@ -41,4 +43,26 @@ test "blocks that only brace each other all together aren't loose" {
     block annex x -25 width 30 height 30 depth 30
     """)
   expect planned.loose_blocks == []
+}
+
+test "a panel that can move is never called braced" (seed: u64) {
+  var rng = random.new(seed)
+  for raised in 1..=8 {
+    linkage = Linkage.random(raised, edit rng)
+    for panel in find_braced(linkage.planes, linkage.hinges) {
+      expect linkage.stays_in_plane(panel)
+    }
+  }
+}
+
+// Five panels can lock each other by their lengths alone, which the program doesn't look for.
+test "with up to four raised panels, each one that can't move is called braced" (seed: u64) {
+  var rng = random.new(seed)
+  for raised in 1..=4 {
+    linkage = Linkage.random(raised, edit rng)
+    braced = find_braced(linkage.planes, linkage.hinges)
+    for panel in 0..linkage.planes.size {
+      expect braced.has(panel) or not linkage.stays_in_plane(panel)
+    }
+  }
 }
