@@ -30,6 +30,8 @@
 - An arch is half as high as it's wide, or four fifths if it's pointed. Its window has to be taller.
 - Thin paper is measured to the box around a curve, which errs toward refusing. A fold that's shorter
   than the limit is too thin as well. Each flat piece reports only its thinnest place.
+- The note about loose blocks names one block for each flat piece that could move if its folds were
+  free hinges. It may also name blocks whose pieces only lock each other by their lengths.
 - Problems come in rounds: blocks, hidden windows, crowded curves, and then hanging and thin paper.
 - Positions in messages are in the open card, with x measured from its middle.
 - The count of cuts has one for each straight line or curve, and leaves out the sheet's four sides.

@@ -22,20 +22,23 @@ fn find_braced(planes: [Plane], hinges: [Hinge]) -> Set<Size> {
     if plane == wall or plane == floor { braced.add(panel) }
   }
 
+  // An anchored panel can't slide along its own plane, so it pins each neighbor at their fold. A
+  // panel that's pinned at one line can still swing around it, and a second line braces it. A line
+  // is known by the plane that meets the panel there.
+  var anchored = copy braced, first_pin = Map<Size, Plane>()
   loop {
-    count = braced.size
-    brace_more(edit braced, hinges)
-    if braced.size == count { return braced }
-  }
-}
+    known = braced.size + anchored.size + first_pin.size
+    for Hinge { upper, lower } in hinges {
+      for (panel, neighbor) in [(upper, lower), (lower, upper)] {
+        line = planes[neighbor]
+        if anchored.has(neighbor) and first_pin.get_or_insert(panel, line) != line {
+          braced.add(panel)
+        }
 
-// A panel is braced if it spans two that are. So are a top and a front that span two between them,
-// since they complete a parallelogram.
-fn brace_more(edit braced: Set<Size>, hinges: [Hinge]) {
-  held_above = Set.of(hinges.filter(hinge => braced.has(hinge.upper)).map(hinge => hinge.lower))
-  held_below = Set.of(hinges.filter(hinge => braced.has(hinge.lower)).map(hinge => hinge.upper))
-  braced.add_all(held_above.intersection(held_below))
-  for Hinge { upper, lower } in hinges {
-    if held_above.has(upper) and held_below.has(lower) { braced.extend([upper, lower]) }
+        if braced.has(panel) or first_pin.get(panel) == line { anchored.add(neighbor) }
+      }
+    }
+
+    if braced.size + anchored.size + first_pin.size == known { return braced }
   }
 }

@@ -36,11 +36,12 @@ test "a front whose folds are all on one line is loose, since it can swing aroun
   expect planned.loose_blocks == ["sign"]
 }
 
-test "blocks that only brace each other all together aren't loose" {
+test "a front that hangs from two roofs is braced, and so is a step below it" {
   planned = design_of("""
-    block hall width 60 height 40 depth 20
-    block step x -5 width 70 height 10 depth 40
-    block annex x -25 width 30 height 30 depth 30
+    block hall x 5 width 10 height 40 depth 50
+    block link x 15 width 10 height 40 depth 10
+    block tower x 25 width 10 height 50 depth 10
+    block step x 20 width 20 height 20 depth 40
     """)
   expect planned.loose_blocks == []
 }

@@ -51,7 +51,12 @@ pub fn Linkage.stays_in_plane(self, panel: Int) -> Bool {
     }
 
     for (way, arm) in [(outward, -up.units), (upward, out.units)] {
-      known.add(@equation([(upper, way, 1), (upper, turning, arm), (lower, way, -1), (lower, turning, -arm)]))
+      known.add(@equation([
+        (upper, way, 1),
+        (upper, turning, arm),
+        (lower, way, -1),
+        (lower, turning, -arm),
+      ]))
     }
   }
 
@@ -64,7 +69,9 @@ type Equations { rows: List<List<Int>> = [] }
 
 fn Equations.add(edit self, equation: [Int]) { @rows.push(@eliminate(equation)) }
 
-fn Equations.imply(self, equation: [Int]) -> Bool { @eliminate(equation).all(factor => factor == 0) }
+fn Equations.imply(self, equation: [Int]) -> Bool {
+  @eliminate(equation).all(factor => factor == 0)
+}
 
 fn Equations.eliminate(self, equation: [Int]) -> List<Int> {
   var rest = copy equation
