@@ -1,4 +1,10 @@
+import random
 import ./helpers { design_of }
+import ./parser
+import ./pictures { elements }
+import ./problems { Refusal }
+import ./sketches { Sketch }
+import ./template
 
 test "a notch in the side of the sheet adds just its own three cuts" {
   planned = design_of("""
@@ -6,4 +12,24 @@ test "a notch in the side of the sheet adds just its own three cuts" {
     window on hut x 15 up 5 width 10 height 5
     """)
   expect describe(planned)[1] == "4 cuts, 1 outward and 3 inward folds"
+}
+
+test "the count is of the template's cuts that aren't along the edge of the sheet" (seed: u64) {
+  var rng = random.new(seed), sketch = Sketch(:whole, 1)
+  for _ in 0..40 {
+    larger = sketch.with_more(edit rng)
+    planned = design.plan(parser.parse(larger.text)) catch Refusal(_) { continue }
+    sketch = larger
+
+    card = planned.scene.card
+    cuts = elements(template.draw(planned))
+      .filter(each => each.is_in("cut"))
+      .flat_map(path => path.figures())
+    inside = cuts.count(figure => {
+      middle = (figure[0].from.vector() + figure[0].to.vector()).scale(0.5)
+      middle.x.abs() < F64(card.width) / 2.0 and middle.y.abs() < F64(card.height)
+    })
+
+    expect describe(planned)[1].starts_with("{inside} cut")
+  }
 }
