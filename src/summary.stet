@@ -1,12 +1,13 @@
 // What the command prints about a card that can be made.
 import ./design { Design }
 import ./geometry { show }
-import ./lines { Kind }
+import ./lines { Kind, Line }
+import ./scenes { Card }
 
 pub fn describe(planned: Design) -> List<Text> {
   card = planned.scene.card
   curves = planned.scene.windows.count(window => window.shape != :square)
-  cuts = count(planned, :cut) + curves - 4  // The sheet's outline doesn't count.
+  cuts = planned.lines.count(line => line.kind == :cut and not is_outline(line, card)) + curves
   var report: List<Text> = [
     "{planned.scene.title}: a sheet of {show(card.width)} x {show(card.height * 2)} mm",
     "{cuts.with_noun("cut", "cuts")}, {count(planned, :outward)} outward and "
@@ -22,3 +23,7 @@ pub fn describe(planned: Design) -> List<Text> {
 }
 
 fn count(planned: Design, kind: Kind) -> Int { planned.lines.count(line => line.kind == kind) }
+
+fn is_outline(line: Line, card: Card) -> Bool {
+  if line.x1 == line.x2 { line.x1.abs() == card.side() } else { line.y1.abs() == card.height }
+}
