@@ -56,6 +56,11 @@ test "a window has to be on its block's front" {
 
 expect mistake(hall + "window on hall width 5 height 5 across 2") == "line 3: gap is missing"
 
+test "a gap with no number doesn't swallow the next word" {
+  expect mistake(hall + "window on hall width 6 height 10 gap arched")
+    == `line 3: gap must be in mm, with at most two decimal places, not "arched"`
+}
+
 expect mistake(hall + "window on hall width 5 height 5 rows 0")
   == "line 3: rows must be a whole number from 1 to 1000000"
 
