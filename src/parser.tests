@@ -94,3 +94,18 @@ expect mistake("title a\ntitle b") == "line 2: the title is given twice"
 
 expect mistake("block a width 5 height 5 depth 5\nblock a")
   == `line 2: there's already a block called "a"`
+
+test "no setting of any line lets a stray word pass" {
+  line = each(
+    "card width 200 height 100",
+    hall + "block porch width 5 height 5 depth 25",
+    hall + "window on hall width 5 height 5",
+  )
+  expect mistake(line) == "accepted"
+
+  // The program lists its own settings, so a new one is tried too.
+  settings = mistake("{line} stray").cut_text("isn't one of: ").1 else panic("they're listed")
+  for setting in settings.split_text(", ") {
+    expect mistake("{line} {setting} stray") != "accepted"
+  }
+}
