@@ -150,7 +150,7 @@ fn Series.read(given: Fields, count_key: Str, size_key: Str) -> Series {
   Series {
     count,
     size: given.length(size_key),
-    gap: if count > 1 { given.length("gap") } else { 0 },
+    gap: if count > 1 or given.has("gap") { given.length("gap") } else { 0 },
   }
 }
 
