@@ -47,6 +47,13 @@ test "a refused scene exits with 1, and writes nothing" with scenarios {
   })
 }
 
+test "a scene's words can't change how the terminal shows a message" with scenarios {
+  with_scene(hut + "block \u{1b}[8mshed width 110 height 10 depth 10", () => {
+    stderr = "popup: block \"\u{fffd}[8mshed\" would stick 5 mm out of the side of the card\n"
+    expect run_command("scene") == CommandResult { exit_code: 1, stderr }
+  })
+}
+
 test "the pictures are saved in the folder" with scenarios {
   with_scene(hut, () => {
     expect run_command("scene out")
