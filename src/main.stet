@@ -45,7 +45,10 @@ fn run(options: Options) {
 }
 
 fn complain(exit_code: u8, messages: [Text]) -> u8 {
-  for message in messages { io.print_error("popup: {message}") }
+  for message in messages {
+    io.print_error("popup: {printf.replace_control_chars(message)}")
+  }
+
   exit_code
 }
 
