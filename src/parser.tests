@@ -37,6 +37,35 @@ test "what stands on a mirrored block is mirrored with it" {
   expect scene.blocks.map(block => block.left) == [30, -70, 58, -62]
 }
 
+test "a window that lands on its own mirror image is cut once" {
+  scene = parse(
+    card_line + """
+      block wing x 10 width 40 height 30 depth 20 mirrored
+      window on wing x -10 up 5 width 10 height 10 round
+      """
+  )
+  expect scene.windows.map(window => window.left) == [-5]
+}
+
+test "a stack of mirrored blocks doesn't double where its images coincide" {
+  var text = card_line + "block b0 width 50 height 3 depth 9\n"
+  for i in 1..=12 {
+    text += "block b{i} on b{i - 1} x 1 width 20 height 3 depth 9 mirrored\n"
+  }
+
+  expect parse(text).blocks.count(block => block.name == "b12") == 13
+}
+
+test "a mirrored block in the middle still mirrors what's on it" {
+  scene = parse(
+    card_line + """
+      block hut width 40 height 30 depth 20 mirrored
+      window on hut x 10 up 5 width 6 height 10
+      """
+  )
+  expect scene.blocks.size == 1 and scene.windows.map(window => window.left) == [7, -13]
+}
+
 const hall = card_line + "block hall x 10 width 60 height 30 depth 20\n"
 
 test "a grid of windows is centered on its x, and mirrored about its block" {
