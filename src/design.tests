@@ -147,6 +147,7 @@ test "a scene is accepted just when the model is, and its template folds into th
   for _ in 0..40 {
     larger = sketch.with_more(edit rng)
     scene = parser.parse(larger.text)
+    expect Set.of(scene.blocks).size == scene.blocks.size
     if larger.model.can_be_made() {
       expect_to_fold_into(read_template(template.draw(plan(scene)), grain.size), larger.model)
       sketch = larger

@@ -72,7 +72,7 @@ fn Sketch.add_block(edit self, base: Named, on: Str, edit rng: Rng) -> Bool {
 
   block = Cuboid { left, right, bottom: under.top, top: under.top + height, depth }
   @named.push(Named { block, copies })
-  for mirrors in copies { @model.blocks.push(reflected(block, mirrors)) }
+  for mirrors in copies { @model.blocks.push_unique(reflected(block, mirrors)) }
   true
 }
 
@@ -97,7 +97,7 @@ fn Sketch.add_windows(edit self, base: Named, on: Str, edit rng: Rng) -> Bool {
     for (bottom, top) in rows {
       for mirrors in copies {
         area = reflected(Cuboid { left, right, bottom, top, depth: front.depth }, mirrors)
-        @model.windows.push(Window { area, shape, rise })
+        @model.windows.push_unique(Window { area, shape, rise })
       }
     }
   }
@@ -138,8 +138,7 @@ fn Sketch.place(
   if x.units % 10 != 0 { return none }
   if rng.below(3) > 0 { return ("x {typed(x)}", base.copies) }
 
-  // Something in the middle is its own image.
-  images = base.copies.filter(_ => x != 0).map(mirrors => mirrors + [mirror])
+  images = base.copies.map(mirrors => mirrors + [mirror])
   ("x {typed(x)} mirrored", base.copies + images)
 }
 
