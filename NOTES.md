@@ -21,6 +21,7 @@
 ## Other rules
 - A length has at most two decimal places and is at most 10 m. `across` and `rows` go up to a million.
 - A block's name is one word, and no two lines may give the same one.
+- Windows with the same shape, size and place count as one, and so do a block's images that coincide.
 - Every block reaches back to the wall. A stacked block may span several blocks, if each is at least
   as deep as it is.
 - A block may reach the side of the card, but some of the spine has to be left.

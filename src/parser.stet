@@ -32,7 +32,24 @@ pub fn parse(text: Str) -> Scene {
   card = draft.card
     else fail Mistake { message: "the scene needs a line such as: card width 180 height 120" }
   blocks = draft.blocks.values().flat_map(copies => copies.map(placed => placed.block))
-  Scene { title: draft.title else "Pop-up card", card, blocks, windows: draft.windows }
+
+  // Mirror images may land on each other.
+  Scene {
+    title: draft.title else "Pop-up card",
+    card,
+    blocks: Set.of(blocks).keys(),
+    windows: distinct(draft.windows),
+  }
+}
+
+// Keeps the first of any windows that are the same opening, whichever lines asked for them.
+fn distinct(windows: [Window]) -> List<Window> {
+  var by_opening = Map<Window, Window>()
+  for window in windows {
+    _ = by_opening.get_or_insert(Window { ..window, line: 0 }, window)
+  }
+
+  by_opening.values()
 }
 
 fn Draft.add_line(edit self, number: Int, line: Str) {
@@ -73,16 +90,16 @@ fn Draft.add_block(edit self, name: Str, words: [Str]) {
     [(Origin {}, 0)]
   }
 
-  var copies = List<Placed>()
+  var copies = Set<Placed>()
   for (base, bottom) in bases {
     for origin in base.moved_by(given) {
       left = origin.x - width.div(2, :down)
       block = Block { name, left, right: left + width, bottom, top: bottom + height, depth }
-      copies.push(Placed { block, origin })
+      copies.add(Placed { block, origin })
     }
   }
 
-  @blocks[name] = copies
+  @blocks[name] = copies.keys()
 }
 
 // One line makes a grid of windows, which is centered on its `x`.
@@ -138,7 +155,7 @@ fn Draft.copies_of(self, name: Str) -> List<Placed> {
 // Moves sideways by the line's `x`, and the other way too if the line says `mirrored`.
 fn Origin.moved_by(self, given: Fields) -> List<Origin> {
   x: Mm = if given.has("x") { given.offset("x") } else { 0 }
-  sides: List<Int> = if given.has("mirrored") and x != 0 { [1, -1] } else { [1] }
+  sides: List<Int> = if given.has("mirrored") { [1, -1] } else { [1] }
   sides.map(side => Origin { x: @x + x * (@direction * side), direction: @direction * side })
 }
 

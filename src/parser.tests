@@ -47,6 +47,11 @@ test "a window that lands on its own mirror image is cut once" {
   expect scene.windows.map(window => window.left) == [-5]
 }
 
+test "a window that two lines ask for is cut once" {
+  window = "window on hall up 5 width 10 height 10 arched\n"
+  expect parse(hall + window + window).windows.map(each => each.line) == [3]
+}
+
 test "a stack of mirrored blocks doesn't double where its images coincide" {
   var text = card_line + "block b0 width 50 height 3 depth 9\n"
   for i in 1..=12 {
