@@ -13,4 +13,8 @@ END
   grep -q 'the front of "hall" is too thin' err || { echo "$*: not refused in time"; exit 1; }
 }
 
-expect_refusal 2 0.01 0.01
+for thinnest in 2 100 10000; do
+  for width in 0.01 3; do
+    for height in 0.01 3; do expect_refusal $thinnest $width $height; done
+  done
+done
