@@ -15,11 +15,13 @@ data Span { panel: Size, x: Mm, y: Mm, size: Mm }
 // The thinnest place so far in each panel that has one under the limit.
 data Findings { limit: Mm, by_panel: Map<Size, Span> = Map() }
 
+fn Findings.size_to_beat(self, panel: Size) -> Mm { @by_panel.get(panel)?.size else @limit }
+
 fn Findings.note(edit self, span: Span) {
   claim @limit == old @limit
   claim @by_panel.is_empty() == ((old @by_panel).is_empty() and span.size >= @limit)
 
-  if span.size < (@by_panel.get(span.panel)?.size else @limit) { @by_panel[span.panel] = span }
+  if span.size < @size_to_beat(span.panel) { @by_panel[span.panel] = span }
 }
 
 // Reports the thinnest place in each panel that has one under the card's limit.
@@ -139,9 +141,12 @@ fn Findings.measure_necks(edit self, sheet: Sheet, pieces: Panels, corner: Corne
   panel = corner.juts_into(pieces) else return
   x = sheet.xs[corner.column]
   y = sheet.ys[corner.row]
-  for row in corner.row..sheet.ys.partition_point(each => each < y + @limit) {
+
+  // Looking as far as the limit would compare every pair of corners in a fine mesh.
+  reach = @size_to_beat(panel)
+  for row in corner.row..sheet.ys.partition_point(each => each < y + reach) {
     var column = corner.column
-    while sheet.xs.get(column) is some(far_x) and (far_x - x).abs() < @limit {
+    while sheet.xs.get(column) is some(far_x) and (far_x - x).abs() < reach {
       facing = Corner { column, row, sideways: -corner.sideways, down: -1 }
       if facing.juts_into(pieces) == panel {
         @note(Span { panel, x, y, size: diagonal(far_x - x, sheet.ys[row] - y) })
