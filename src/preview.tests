@@ -39,6 +39,23 @@ test "a window is see-through" {
     .contains(`<path fill="black" d="M-5,10 A5,5 0 0 1 5,10 L5,20 -5,20Z"/>`)
 }
 
+// Whether anything of a plane is painted within a hair to either side of a point on the sheet.
+fn is_painted_near(painting: Painting, plane: Plane, x: Mm, y: Mm) -> Bool {
+  hairs: List<Mm> = [-0.12, -0.05, 0.05, 0.12]
+  hairs.any(hair => {
+    painting.shows(project(plane, x + hair, y)) is some(seen)
+      and (seen - vec2(F64(x + hair), F64(y))).length() < 0.1
+  })
+}
+
+test "a window at the side of its block is open to that side" {
+  notched = hut + "window on hut x 15 up 8 width 10 height 14 mirrored"
+  painting = Painting.of(draw(design_of(notched)))
+  x: Mm = each(-20, 20)
+  expect is_painted_near(painting, :upright(20), x, 15)
+  expect not is_painted_near(painting, :upright(20), x, 5)
+}
+
 test "a face that runs under other blocks is drawn once" {
   planned = design_of(hut + "block chimney on hut x 10 width 4 height 5 depth 10 mirrored")
   fronts = tiles_of(planned.strips).filter(tile => tile.face.plane == :upright(20))
