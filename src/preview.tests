@@ -1,6 +1,6 @@
 import random
 import vectors { vec3 }
-import ./cubes { card_width }
+import ./cubes { Patch, card_width }
 import ./design
 import ./helpers { design_of }
 import ./parser
@@ -62,13 +62,37 @@ test "a face that runs under other blocks is drawn once" {
   expect fronts.map(tile => (tile.left, tile.right)) == [(-20, 20)]
 }
 
-test "each point shows the nearest paper, and windows show what's behind them" (seed: u64) {
-  var rng = random.new(seed), sketch = Sketch(Grain.huge, 1)
+fn good_sketch(edit rng: random.Rng) -> Sketch {
+  var sketch = Sketch(Grain.huge, 1)
   for _ in 0..40 {
     larger = sketch.with_more(edit rng)
     if larger.model.can_be_made() { sketch = larger }
   }
 
+  sketch
+}
+
+test "no paper or line is drawn at a side of a window that has no paper" (seed: u64) {
+  var rng = random.new(seed)
+  sketch = good_sketch(edit rng)
+  painting = Painting.of(draw(design.plan(parser.parse(sketch.text))))
+  (paper, half_cube) = (sketch.model.paper(), Grain.huge.size.div(2, :down))
+  for cubes.Window { area, rise, .. } in sketch.model.windows {
+    plane = Plane.upright(half_cube * 2 * area.depth)
+    for up in area.bottom + 1..=area.top - rise {
+      for side in [area.left, area.right] {
+        beside = Patch { x: side, out: area.depth, up, is_upright: true }
+        if paper.has(beside) or paper.has(beside.beside(-1)) { continue }
+        (x, y) = (half_cube * (side * 2 - card_width), half_cube * ((area.depth - up) * 2 + 1))
+        expect not is_painted_near(painting, plane, x, y)
+      }
+    }
+  }
+}
+
+test "each point shows the nearest paper, and windows show what's behind them" (seed: u64) {
+  var rng = random.new(seed)
+  sketch = good_sketch(edit rng)
   painting = Painting.of(draw(design.plan(parser.parse(sketch.text))))
   (grain, middle) = (F64(Grain.huge.size), F64(card_width) / 2.0)
 

@@ -35,8 +35,7 @@ pub type Painting { coats: List<Coat> }
 pub fn Painting.of(picture: Str) -> Painting {
   drawn = elements(picture)
   painted = drawn.filter(each => {
-    each.tag.name == "path"
-      and each.shows("fill")
+    (each.tag.name == "use" or (each.tag.name == "path" and each.shows("fill")))
       and not each.parents.any(tag => tag.name is "defs" | "clippath")
   })
 
@@ -44,7 +43,7 @@ pub fn Painting.of(picture: Str) -> Painting {
     [transform] = path.all_of("transform") else panic("a face is turned once")
     Coat {
       matrix: lengths(transform).map(number => F64(number)),
-      area: Area.of(path),
+      area: if path.tag.name == "use" { ink(drawn, path.get("href")) } else { Area.of(path) },
       clips: path.all_of("clip-path").map(link => linked(drawn, link)),
       masks: path.all_of("mask").map(link => linked(drawn, link)),
     }
@@ -58,14 +57,30 @@ fn linked(drawn: [Element], link: Str) -> List<Area> {
   drawn.filter(each => each.is_in(id)).map(Area.of)
 }
 
+// What the straight lines of a group cover. They all run rightward or downward.
+fn ink(drawn: [Element], link: Str) -> Area {
+  var figures = List<List<Vec2<F64>>>()
+  for path in drawn.filter(each => each.is_in(link.trim_prefix("#"))) {
+    width = path.all_of("stroke-width").last() else panic("a line has a width")
+    half = F64(pictures.length(width)) / 2.0
+    for line in path.figures().join([]).filter(part => part.arc is none) {
+      (from, to) = (line.from.vector(), line.to.vector())
+      side = if line.from.x == line.to.x { vec2(-half, 0.0) } else { vec2(0.0, half) }
+      figures.push([from - side, to - side, to + side, from + side])
+    }
+  }
+
+  Area { figures, fill: "" }
+}
+
 // The point of the sheet that's painted last at this point of the picture.
 pub fn Painting.shows(self, point: Vec2<F64>) -> Vec2<F64>? {
   for _, coat in reverse @coats {
     [a, b, c, d, e, f] = coat.matrix else panic("a matrix has six numbers")
     (x_axis, y_axis, offset) = (vec2(a, b), vec2(c, d), point - vec2(e, f))
     on_sheet = vec2(offset.cross(y_axis), x_axis.cross(offset)).scale(1.0 / x_axis.cross(y_axis))
-    if coat.area.has(on_sheet)
-        and coat.clips.all(clip => clip.any(area => area.has(on_sheet)))
+    if coat.clips.all(clip => clip.any(area => area.has(on_sheet)))
+        and coat.area.has(on_sheet)
         and coat.masks.all(mask => mask.last_where(area => area.has(on_sheet))?.fill == "white") {
       return on_sheet
     }
