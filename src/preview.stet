@@ -5,7 +5,7 @@ import vectors { Vec2, vec2 }
 import ./design { Design }
 import ./geometry { Mm, Plane, floor, show, wall }
 import ./profiles { Face }
-import ./scenes { Block, Card }
+import ./scenes { Block, Card, Window }
 import ./strips { Strip }
 import ./svg
 
@@ -16,6 +16,9 @@ const upward: Vec2<F64> = vec2(0.0, -0.927)
 
 // Faces overlap by this much, so that the background doesn't show through their seams.
 const overlap: Mm = 0.15
+
+// A mask reaches this far past a face, or a viewer would leave a hairline along its edge.
+const bleed: Mm = 2
 
 fn project(plane: Plane, x: Mm, y: Mm) -> Vec2<F64> {
   spot = plane.spot(y)
@@ -61,9 +64,15 @@ fn tiles_of(strips: [Strip]) -> List<Tile> {
 }
 
 pub fn draw(planned: Design) -> Text {
+  windows = planned.scene.windows
+  by_left = windows.group_by(window => (Plane.upright(window.depth), window.left))
+  by_right = windows.group_by(window => (Plane.upright(window.depth), window.right))
   var faces = List<Html>()
   for number, tile in tiles_of(planned.strips) {
-    faces.push(draw_tile(number, tile, planned.scene.blocks))
+    Tile { face, left, right } = tile
+    notches = open_sides(by_left.get((face.plane, left)) else [], left - bleed, left + overlap)
+      + open_sides(by_right.get((face.plane, right)) else [], right - overlap, right + bleed)
+    faces.push(draw_tile(number, tile, planned.scene.blocks, notches))
   }
 
   card = planned.scene.card
@@ -79,7 +88,7 @@ pub fn draw(planned: Design) -> Text {
     </radialGradient>
     <mask id="paper">
       <path fill="white" d="{svg.rectangle(-card.side(), -card.height, card.side(), card.height)}"/>
-      <path fill="black" d="{svg.windows_path(planned.scene.windows)}"/>
+      <path fill="black" d="{svg.windows_path(windows)}"/>
     </mask>
     <g id="lines" fill="none" stroke-width="0.16">
       <path stroke="#a3957a" d="{folds}"/>
@@ -101,18 +110,36 @@ table paper_color(plane: Plane) -> Str {
   :level(_)   => "#fffdf6"
 }
 
-fn draw_tile(number: Int, tile: Tile, blocks: [Block]) -> Html {
+// The areas to hide along a tile's side, where windows reach it. Otherwise the tile's overlap and
+// its neighbor's cut would be drawn across them like a frame.
+fn open_sides(windows: [Window], left: Mm, right: Mm) -> List<Text> {
+  windows.map(each => svg.rectangle(left, each.y(each.spring()), right, each.y(each.bottom)))
+}
+
+fn draw_tile(number: Int, tile: Tile, blocks: [Block], notches: [Text]) -> Html {
   Tile { face, left, right } = tile
   area = svg.rectangle(left - overlap, face.start - overlap, right + overlap, face.end + overlap)
   shadows = blocks.filter_map(block => shadow(block, tile)).join(" ")
+  var drawing: Html = """
+    <g mask="url(#paper)">
+      <path fill="{paper_color(face.plane)}" d="{area}"/>
+      <path fill="#3b3350" opacity="0.25" d="{shadows}"/>
+    </g>
+    <use href="#lines"/>
+    """
+  if not notches.is_empty() {
+    drawing = """
+      <mask id="notches{number}">
+        <path fill="white" d="{area}"/><path fill="black" d="{notches.join(" ")}"/>
+      </mask>
+      <g mask="url(#notches{number})">{drawing}</g>
+      """
+  }
+
   """
     <clipPath id="face{number}"><path d="{area}"/></clipPath>
     <g transform="{matrix(face.plane)}" clip-path="url(#face{number})">
-      <g mask="url(#paper)">
-        <path fill="{paper_color(face.plane)}" d="{area}"/>
-        <path fill="#3b3350" opacity="0.25" d="{shadows}"/>
-      </g>
-      <use href="#lines"/>
+    {drawing}
     </g>
 
     """
