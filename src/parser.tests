@@ -123,6 +123,18 @@ test "a mistake says what's wrong, and on which line" {
   expect mistake(card_line + line) == "line 2: {message}"
 }
 
+test "too many windows or blocks are a mistake" {
+  mesh = "window on hall width 0.01 height 0.01 gap 0.01 across 1001 rows 1000"
+  expect mistake(hall + mesh) == "line 3: a scene can't have more than 1,000,000 windows"
+
+  var tree = card_line + "block b0 width 1 height 1 depth 1\n"
+  for i in 1..=12 {
+    tree += "block b{i} on b{i - 1} x {1 << i} width 1 height 1 depth 1 mirrored\n"
+  }
+
+  expect mistake(tree) == "line 14: a scene can't have more than 5,000 blocks"
+}
+
 expect mistake("") == "the scene needs a line such as: card width 180 height 120"
 expect mistake("title a\ntitle b") == "line 2: the title is given twice"
 

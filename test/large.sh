@@ -17,3 +17,15 @@ window on offices up 2 width 2 height 3 across 200 rows 200 gap 2 arched
 END
 "$PROGRAM" offices.card offices > report
 grep -qx '160,002 cuts, 1 outward and 4 inward folds' report
+
+# A row and a column of windows divide the sheet into as many parts as a whole grid of them would.
+cat > cross.card <<END
+card width 200 height 200 thinnest 0.01
+block hall width 100 height 100 depth 20
+window on hall up 5 width 0.01 height 0.01 gap 0.01 across 2500
+window on hall up 10 width 0.01 height 0.01 gap 0.01 rows 2500
+END
+code=0
+"$PROGRAM" cross.card 2> report || code=$?
+[ "$code" = 1 ]
+grep -q 'too intricate' report
