@@ -50,4 +50,9 @@ pub spec fn Window.rise(self) -> Mm {
 // Where a height on the window's front is on the sheet.
 pub fn Window.y(self, up: Mm) -> Mm { @depth - up }
 
+// Mirrors and grids multiply, so a few lines could ask for more than fits in memory.
+pub const most_blocks = 5_000
+pub const most_windows = 1_000_000
+
 pub data Scene { title: Text, card: Card, blocks: List<Block>, windows: List<Window> }
+  where blocks.size <= most_blocks and windows.size <= most_windows

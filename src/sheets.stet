@@ -8,6 +8,9 @@ import ./problems { Problem, refuse_any }
 import ./scenes { Card, Window }
 import ./strips { Strip, fill_the_sheet }
 
+// The grid grows with the square of a scene's detail. This many cells take about a gigabyte.
+const most_cells = 25_000_000
+
 // `curve` is the box around the curved part of a window. The checks count all of it as a hole, and
 // the window draws its own cut there.
 pub type Cell = paper(Plane) | hole | curve
@@ -120,6 +123,7 @@ pub fn Sheet.new(card: Card, strips: [Strip], windows: [Window]) -> Sheet {
 
 fn uncut(take xs: List<Mm>, take ys: List<Mm>, strips: [Strip]) -> Sheet {
   proved require xs.size >= 2 and ascends(xs) and ys.size >= 2 and ascends(ys)
+  proved require xs.size - 1 <= most_cells / (ys.size - 1)
   proved require every j in 0..strips.size {
     strips[j].left < strips[j].right and every i in 0..j { strips[i].right <= strips[j].left }
   }
