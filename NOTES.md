@@ -8,6 +8,9 @@
 - The spec doesn't say how thin is too thin. It's under 2 mm, unless the scene says otherwise.
 - Should steps of the same width be refused? Opening the card doesn't pull them square, though firm
   creases keep them so. Such stairs are common, so they're made, with a note that names them.
+- The spec doesn't say how large a scene may be, and a few lines could use up all memory. So it may
+  have 5,000 blocks and a million windows, counting mirror images. It's also refused as too intricate
+  if lines through all of their edges would divide the sheet into more than 25 million parts.
 
 ## Rules that must always hold
 1. Every raised piece stays attached to the sheet, at both the wall and the floor.
@@ -33,7 +36,8 @@
   than the limit is too thin as well. Each flat piece reports only its thinnest place.
 - The note about loose blocks names one block for each flat piece that could move if its folds were
   free hinges. It may also name blocks whose pieces only lock each other by their lengths.
-- Problems come in rounds: blocks, hidden windows, crowded curves, and then hanging and thin paper.
+- Problems come in rounds: blocks, hidden windows, intricacy, crowded curves, and then hanging and
+  thin paper.
 - Positions in messages are in the open card, with x measured from its middle.
 - The count of cuts has one for each straight line or curve, and leaves out the sheet's four sides.
 - A fold of 1 mm or more always shows a gap. A shorter one may differ from a cut only by its color.

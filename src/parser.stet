@@ -1,7 +1,7 @@
 // Reads a scene from its text. README.md describes the format.
 import ./fields { BadLine, Fields, bad_line }
 import ./geometry { Mm, show }
-import ./scenes { Block, Card, Length, Scene, Shape, Window }
+import ./scenes { Block, Card, Length, Scene, Shape, Window, most_blocks, most_windows }
 
 const default_thinnest: Length = 2
 
@@ -17,7 +17,8 @@ data Placed { block: Block, origin: Origin }
 type Draft {
   title: Text? = none,
   card: Card? = none,
-  blocks: Map<Text, List<Placed>> = Map(),
+  by_name: Map<Text, List<Placed>> = Map(),
+  blocks: Set<Block> = Set(),  // Mirror images may land on each other.
   windows: List<Window> = [],
 }
 
@@ -31,13 +32,10 @@ pub fn parse(text: Str) -> Scene {
 
   card = draft.card
     else fail Mistake { message: "the scene needs a line such as: card width 180 height 120" }
-  blocks = draft.blocks.values().flat_map(copies => copies.map(placed => placed.block))
-
-  // Mirror images may land on each other.
   Scene {
     title: draft.title else "Pop-up card",
     card,
-    blocks: Set.of(blocks).keys(),
+    blocks: draft.blocks.keys(),
     windows: distinct(draft.windows),
   }
 }
@@ -79,7 +77,7 @@ fn Draft.set_card(edit self, words: [Str]) {
 }
 
 fn Draft.add_block(edit self, name: Str, words: [Str]) {
-  if @blocks.has(name) { fail bad_line("there's already a block called \"{name}\"") }
+  if @by_name.has(name) { fail bad_line("there's already a block called \"{name}\"") }
   given = Fields.read(words, ["on", "x", "width", "height", "depth"], ["mirrored"])
   width = given.length("width")
   height = given.length("height")
@@ -96,10 +94,12 @@ fn Draft.add_block(edit self, name: Str, words: [Str]) {
       left = origin.x - width.div(2, :down)
       block = Block { name, left, right: left + width, bottom, top: bottom + height, depth }
       copies.add(Placed { block, origin })
+      @blocks.add(block)
     }
   }
 
-  @blocks[name] = copies.keys()
+  if @blocks.size > most_blocks { fail too_many(most_blocks, "blocks") }
+  @by_name[name] = copies.keys()
 }
 
 // One line makes a grid of windows, which is centered on its `x`.
@@ -121,6 +121,10 @@ fn Draft.add_windows(edit self, line: Int, words: [Str]) {
         fail bad_line("a window runs off the front of \"{block.name}\"")
       }
 
+      if @windows.size + across.count * rows.count > most_windows {
+        fail too_many(most_windows, "windows")
+      }
+
       for (bottom, top) in rows.starting_at(sill) {
         for (left, right) in across.starting_at(first) {
           @add_window(Window { line, shape, left, right, bottom, top, depth: block.depth })
@@ -128,6 +132,10 @@ fn Draft.add_windows(edit self, line: Int, words: [Str]) {
       }
     }
   }
+}
+
+fn too_many(most: Int, things: Str) -> BadLine {
+  bad_line("a scene can't have more than {most.with_commas()} {things}")
 }
 
 fn read_shape(given: Fields) -> Shape {
@@ -149,7 +157,7 @@ fn Draft.add_window(edit self, window: Window) {
 }
 
 fn Draft.copies_of(self, name: Str) -> List<Placed> {
-  @blocks.get(name) else fail bad_line("there's no block called \"{name}\" above this line")
+  @by_name.get(name) else fail bad_line("there's no block called \"{name}\" above this line")
 }
 
 // Moves sideways by the line's `x`, and the other way too if the line says `mirrored`.

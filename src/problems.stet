@@ -6,6 +6,7 @@ pub type Problem =
   | off_the_side(block: Text, excess: Mm)
   | overhangs(block: Text, x: Mm)
   | hides_window(block: Text, line: Int)
+  | too_intricate
   | crowded_curve(line: Int)
   | no_spine
   | cut_off(piece: Text, position: Text, lost: Text)
@@ -25,6 +26,7 @@ pub fn Problem.message(self) -> Text {
     :overhangs(block, x) =>
       "block \"{block}\" is left hanging from x {show(x)}: nothing under it is as deep as it is"
     :hides_window(block, line) => "block \"{block}\" stands in front of a window from line {line}"
+    :too_intricate => "the scene is too intricate to work out: use fewer blocks or windows"
     :crowded_curve(line) =>
       "a curved window from line {line} touches a cut or a fold, which leaves paper too thin"
     :no_spine => "the blocks cover the whole spine, so the card wouldn't open: leave room at a side"

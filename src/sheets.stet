@@ -4,7 +4,7 @@ part proofs/sheets
 
 import ./geometry { Mm, Plane, ascends, floor, meet_at, wall }
 import ./grid { ends_at, has_every_level, has_every_side }
-import ./problems { Problem, refuse_any }
+import ./problems { Problem, Refusal, refuse_any }
 import ./scenes { Card, Window }
 import ./strips { Strip, fill_the_sheet }
 
@@ -88,13 +88,18 @@ pub spec fn Sheet.has_wall_and_floor(self) -> Bool {
     and (@cell(0, @ys.size - 2) is not :paper(_) or @cell(0, @ys.size - 2) == :paper(floor))
 }
 
-// Cuts the windows in the strips. It's refused if any curve touches another line.
+// Cuts the windows in the strips. It's refused if the grid is too large, or if any curve touches
+// another line.
 pub fn Sheet.new(card: Card, strips: [Strip], windows: [Window]) -> Sheet {
   proved require fill_the_sheet(strips, card)
   claim if succeeds { result.is_made_of(card, strips, windows) }
   claim if succeeds { result.folds_meet() and result.has_wall_and_floor() }
 
-  var sheet = uncut(grid.sides(card, strips, windows), grid.levels(card, strips, windows), strips)
+  xs = grid.sides(card, strips, windows)
+  ys = grid.levels(card, strips, windows)
+  if xs.size - 1 > most_cells / (ys.size - 1) { fail Refusal { problems: [:too_intricate] } }
+
+  var sheet = uncut(xs, ys, strips)
   spec whole = sheet
   for at, window in windows {
     invariant sheet.changes(whole, :hole, (x, y) => any done in windows[..at] {

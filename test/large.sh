@@ -29,3 +29,12 @@ code=0
 "$PROGRAM" cross.card 2> report || code=$?
 [ "$code" = 1 ]
 grep -q 'too intricate' report
+
+# This is as many windows as a scene may have.
+cat > mesh.card <<END
+card width 1200 height 1200 thinnest 0.5
+block hall width 1100 height 1100 depth 20
+window on hall up 5 width 0.5 height 0.5 gap 0.5 across 1000 rows 1000
+END
+"$PROGRAM" mesh.card > report
+grep -qx '4,000,002 cuts, 1 outward and 4 inward folds' report
