@@ -213,7 +213,12 @@ fn Sheet.fill(edit self, left: Int, right: Int, top: Int, bottom: Int, filling: 
 fn Sheet.column_at(self, x: Mm) -> Int { @xs.partition_point(each => each < x) }
 fn Sheet.row_at(self, y: Mm) -> Int { @ys.partition_point(each => each < y) }
 
-// All around the sheet is a hole, so its outline is a cut like any other.
+// All around the sheet is a hole, so its outline is a cut like any other. The claims read the sheet
+// through this too, so it has one of its own.
 pub fn Sheet.cell(self, column: Int, row: Int) -> Cell {
+  claim if column < 0 or row < 0 or column >= @xs.size - 1 or row >= @ys.size - 1 {
+    result == :hole
+  }
+
   if 0 <= column < @xs.size - 1 and 0 <= row < @ys.size - 1 { @columns[column][row] } else { :hole }
 }
