@@ -44,3 +44,6 @@
 - The template's page is the sheet plus a margin of 8 mm and a key of 130 x 20 mm. It's never scaled
   or split to fit a printer.
 - The folder is made if it's missing, and pictures in it are replaced, unless one is the scene itself.
+  Each is saved whole, and the template first. If saving the preview fails, the old preview stays.
+- A scene is UTF-8, and its lines end in LF or CR LF.
+- A title isn't wrapped, so the end of a long one may run off the template's page.

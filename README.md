@@ -12,7 +12,8 @@ mistake in the scene or the command line, and 3 if a file can't be read or saved
 
 ## Scenes
 
-One half of the open card is the floor, and the other is the wall. Lengths are in millimeters.
+One half of the open card is the floor, and the other is the wall. Lengths are in millimeters, and a
+`#` begins a comment, even in a title.
 
     title Chapel
     card width 120 height 100   # closed, so the sheet is 120 x 200
@@ -62,7 +63,8 @@ cuts around that box to the curve.
   a window's straight edges, and from paper beside it that isn't flush. It's folded, inward or
   outward as the corner requires, wherever it turns. There's no line between paper that's flush.
 - All of an accepted card's paper is attached to both the wall and the floor, by flat paper and by
-  folds that lead toward each. A corner doesn't count as a join. Some of the spine is left.
+  folds that lead toward each. A corner doesn't count as a join. Some of the spine is left. An
+  attached piece may still be loose, so that only its creases keep it square.
 - Each flat piece of an accepted card is at least `thinnest` across, from side to side and from top
   to bottom, and every fold is at least that long. Diagonal necks are only tested.
 - A scene that's refused changes no file or folder.
@@ -77,7 +79,9 @@ sheet's edge when its grid is laid out.
 - Refusing a hidden window, a curve that touches something, or a thin diagonal neck.
 - The curves' own cuts, and that no line is drawn twice.
 - Writing the template: its lines, its size, its pens and its key.
-- The preview, the wording of messages, the counts and the note about loose steps.
+- The preview, the counts, and the wording and numbers in messages.
+- The note that names loose blocks. Finding loose pieces is compared with the equations of random
+  linkages.
 
 Two tests do much of that, on random scenes with every shape of window, mirrors and grids, against a
 model made of cubes. One reads each template back, cuts and folds it, and expects a scene to be
