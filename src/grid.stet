@@ -113,6 +113,7 @@ pub fn runs<T: Equal + Plain>(edges: [Mm], value_at: fn(Int) -> T?) -> List<Run<
 
   var joined = List<Run<T>>()
   for i in 0..edges.size - 1 {
+    // The runs so far account for the cells before this one.
     invariant are_runs(joined, edges, i, value_at)
 
     value = value_at(i) else continue

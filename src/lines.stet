@@ -83,6 +83,7 @@ pub fn find(sheet: Sheet) -> List<Line> {
       is_on_grid(line, sheet) and line.x1 < line.x2 and sheet.ys[..row].has(line.y1)
     }
 
+    // A row's lines all lie on that row, so they can't spoil an earlier one.
     invariant every done in 0..row { trace_across(found, sheet, done) }
 
     found += find_across(sheet, row)
