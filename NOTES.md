@@ -1,16 +1,7 @@
 # Notes
 
 ## Open questions
-- The spec doesn't say how far the card opens. "Opens upright" is taken to mean a right angle, with
-  one half of the sheet as the floor and the other, of the same size, as the wall.
-- The spec doesn't say what to do about a hanging or thin part. The scene is refused and nothing is
-  written, since a template that tears wastes an evening of cutting.
-- The spec doesn't say how thin is too thin. It's under 2 mm, unless the scene says otherwise.
-- Should steps of the same width be refused? Opening the card doesn't pull them square, though firm
-  creases keep them so. Such stairs are common, so they're made, with a note that names them.
-- The spec doesn't say how large a scene may be, and a few lines could use up all memory. So it may
-  have 5,000 blocks and a million windows, counting mirror images. It's also refused as too intricate
-  if lines through all of their edges would divide the sheet into more than 25 million parts.
+None.
 
 ## Rules that must always hold
 1. Every raised piece stays attached to the sheet, at both the wall and the floor.
@@ -20,26 +11,48 @@
 5. What rises is the building that I described, with no cut or fold between blocks that are flush.
 6. No paper is left too thin to survive.
 7. The template is full size, and a refused scene writes nothing.
+8. A roof's paper is used once: the top loses exactly what the front gains.
+9. With its roofs, a card still closes flat, with nothing sticking out.
+10. No roof, or window in one, leaves paper hanging or too thin.
 
 ## Other rules
+The owner has settled these five, as built:
+- The card opens to a right angle, with one half of the sheet as the floor and the other, of the same
+  size, as the wall.
+- A scene with a hanging or thin part is refused, and nothing is written.
+- Paper is too thin under 2 mm, unless the scene says otherwise.
+- Loose pieces, such as steps of the same width, are made, with a note that names them.
+- A scene may have 5,000 blocks, and a million windows and roofs together, counting mirror images.
+  It's also refused as too intricate if lines through all of their edges would divide the sheet into
+  more than 25 million parts.
+
+The rest:
 - A length has at most two decimal places and is at most 10 m. `across` and `rows` go up to a million.
 - A block's name is one word, and no two lines may give the same one.
 - Windows with the same shape, size and place count as one, and so do a block's images that coincide.
+- Roofs with the same shape, size and place are cut once, and go by the first block that has one.
+  Toward the million, such a roof counts once for each block that it's on.
 - Every block reaches back to the wall. A stacked block may span several blocks, if each is at least
   as deep as it is.
 - A block may reach the side of the card, but some of the spine has to be left.
-- A window has to lie within its own block's front. One that doesn't is a mistake in the scene.
+- A window may span square roofs that touch. It can't use a roof of its block's mirror image, unless
+  the two images coincide.
+- Nothing may touch even a back corner of a gable's or a dome's box, and no other roof may lie inside
+  it. A cut may end at a front corner, as the fold does.
+- A window may notch a square roof's edge or a dome's straight side, as it may a block's side.
 - Square windows may overlap each other, or touch a fold or an edge. A curve can't touch anything.
 - Paper isn't joined where it only meets at a corner, and such a corner doesn't count as thin.
 - An arch is half as high as it's wide, or four fifths if it's pointed. Its window has to be taller.
-- Thin paper is measured to the box around a curve, which errs toward refusing. A fold that's shorter
-  than the limit is too thin as well. Each flat piece reports only its thinnest place.
+- Thin paper is measured to the box around a window's curve, which errs toward refusing. A fold that's
+  shorter than the limit is too thin as well. Each flat piece reports only its thinnest place, and
+  each line of windows only its nearest approach to a block's gables and domes.
 - The note about loose blocks names one block for each flat piece that could move if its folds were
   free hinges. It may also name blocks whose pieces only lock each other by their lengths.
-- Problems come in rounds: blocks, hidden windows, intricacy, crowded curves, and then hanging and
-  thin paper.
+- Problems come in rounds: blocks and roofs that don't fit, hidden windows, intricacy, crowded curves,
+  crowded gables and domes, and then hanging and thin paper.
 - Positions in messages are in the open card, with x measured from its middle.
 - The count of cuts has one for each straight line or curve, and leaves out the sheet's four sides.
+- In the preview, roofs cast no shadows.
 - A fold of 1 mm or more always shows a gap. A shorter one may differ from a cut only by its color.
 - The template's page is the sheet plus a margin of 8 mm and a key of 130 x 20 mm. It's never scaled
   or split to fit a printer.
