@@ -1,7 +1,7 @@
 // Works out a whole card from its scene, or refuses it.
 import ./attachment
 import ./bracing
-import ./fit { fits, says_it_sticks_out, stands }
+import ./fit { fits, roof_fits, says_it_sticks_out, says_roof_sticks_out, stands }
 import ./lines { Line }
 import ./panels { Panels }
 import ./problems { Refusal, refuse_any }
@@ -27,6 +27,13 @@ pub fn plan(scene: Scene) -> Design {
     }
   }
 
+  claim every roof in scene.roofs {
+    if not roof_fits(roof, scene.card) {
+      fails Refusal { problems: found }
+        and any problem in found { says_roof_sticks_out(problem, roof, scene) }
+    }
+  }
+
   claim if succeeds {
     every block in scene.blocks { stands(block, scene.blocks) }
   }
@@ -46,7 +53,7 @@ pub fn plan(scene: Scene) -> Design {
   claim if succeeds { attachment.has_spine(result.sheet) }
   claim if succeeds { thinness.is_sturdy(result.sheet, scene.card.thinnest) }
 
-  refuse_any(fit.block_problems(scene.blocks, scene.card))
+  refuse_any(fit.block_problems(scene.blocks, scene.card) + fit.roof_problems(scene))
   refuse_any(fit.window_problems(scene.windows, scene.blocks))
 
   divided = strips.divide(scene.blocks, scene.card)

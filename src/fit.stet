@@ -1,8 +1,8 @@
-// Checks that each block fits in the closed card and has something to stand on, and that each
-// window is in view.
+// Checks that each block fits in the closed card and has something to stand on, that each roof
+// fits too and has paper to be cut from, and that each window is in view.
 import ./geometry { Mm }
 import ./problems { Problem }
-import ./scenes { Block, Card, Window }
+import ./scenes { Block, Card, Roof, Scene, Window }
 
 // In the closed card, a block's front and top lie end to end, reaching away from the spine.
 pub spec fn fits(block: Block, card: Card) -> Bool {
@@ -83,6 +83,45 @@ pub spec fn stands(block: Block, blocks: [Block]) -> Bool {
   every x: Mm {
     if block.left <= x < block.right { stands_at(block, blocks, x) }
   }
+}
+
+// In the closed card, a roof lies beyond its front, reaching away from the spine.
+pub spec fn roof_fits(roof: Roof, card: Card) -> Bool { roof.top + roof.depth <= card.height }
+
+pub spec fn says_roof_sticks_out(problem: Problem, roof: Roof, scene: Scene) -> Bool {
+  problem is :roof_sticks_out(name, excess)
+    and scene.blocks.get(roof.block) is some(block)
+    and name == block.name
+    and excess == roof.top + roof.depth - scene.card.height
+}
+
+// Whether a block stands on the paper that the roof is cut from, or hides the front at its foot.
+fn is_in_the_way(block: Block, roof: Roof) -> Bool {
+  back = roof.depth - (roof.top - roof.bottom)
+  max(block.left, roof.left) < min(block.right, roof.right)
+    and ((block.top > roof.bottom and block.depth > back)
+      or (block.top == roof.bottom and block.depth > roof.depth))
+}
+
+pub fn roof_problems(scene: Scene) -> List<Problem> {
+  claim every roof in scene.roofs {
+    roof_fits(roof, scene.card)
+      or any problem in result { says_roof_sticks_out(problem, roof, scene) }
+  }
+
+  var found = Set<Problem>()  // All the roofs in a row often have the same problem.
+  for roof in scene.roofs {
+    name = scene.blocks[roof.block].name
+    excess = roof.top + roof.depth - scene.card.height
+    lack = roof.top - roof.bottom - roof.depth
+    if excess > 0 { found.add(:roof_sticks_out(name, excess)) }
+    if lack > 0 { found.add(:too_shallow(name, lack)) }
+    if scene.blocks.first_where(each => is_in_the_way(each, roof)) is some(other) {
+      found.add(:covers_roof(name, other.name))
+    }
+  }
+
+  found.keys()
 }
 
 // The paper behind a block is used for that block's own top and front, so it can't have a window.

@@ -44,3 +44,40 @@ test "a window may sit on a porch's roof, but not behind it" {
   expect refusals(porch + "window on hall up 9 width 10 height 10")
     == [`block "porch" stands in front of a window from line 4`]
 }
+
+test "a roof may reach the edge of the closed card, but not pass it" {
+  shape = each("gable", "dome", "square")
+  tower = "block tower width 24 height 60 depth 25\nroof on tower width 20 {shape}"
+  expect refusals("{tower} height 15") == []
+  expect refusals("{tower} height 15.01")
+    == [`a roof on "tower" would stick 0.01 mm out of the closed card: make it lower`]
+}
+
+test "a roof can't be higher than its block is deep" {
+  expect refusals(hall + "roof on hall width 20 height 30 square") == []
+  expect refusals("block hut width 40 height 30 depth 20\nroof on hut width 20 height 20.5 square")
+    == [`block "hut" is 0.5 mm too shallow for a roof to be cut from its top`]
+}
+
+test "a roof needs bare paper, and its front in view at its foot" {
+  (clear, in_the_way) = each(
+    ("on hall width 30 height 9 depth 20", "on hall width 30 height 9 depth 20.01"),
+    ("x 15 width 10 height 50 depth 30", "x 14.99 width 10 height 50 depth 30"),
+    ("width 10 height 38 depth 40", "width 10 height 40 depth 40"),
+    ("width 80 height 40 depth 30", "width 80 height 45 depth 35"),
+  )
+  roofed = hall + "roof on hall width 20 height 10 square\n"
+  expect refusals("{roofed}block other {clear}") == []
+  expect refusals("{roofed}block other {in_the_way}")
+    == [`a roof on "hall" needs bare paper, but block "other" is in the way`]
+}
+
+test "a roof may stand before a window that's farther back" {
+  expect refusals(
+    hall + """
+      block porch width 30 height 10 depth 50
+      roof on porch width 20 height 15
+      window on hall up 12 width 10 height 10
+      """
+  ) == []
+}

@@ -1,7 +1,9 @@
 // Reads a scene from its text. README.md describes the format.
 import ./fields { BadLine, Fields, bad_line }
 import ./geometry { Mm, show }
-import ./scenes { Block, Card, Length, Scene, Shape, Window, most_blocks, most_windows }
+import ./scenes {
+  Block, Card, Length, Roof, RoofShape, Scene, Shape, Window, most_blocks, most_windows,
+}
 
 const default_thinnest: Length = 2
 
@@ -20,6 +22,7 @@ type Draft {
   by_name: Map<Text, List<Placed>> = Map(),
   blocks: Set<Block> = Set(),  // Mirror images may land on each other.
   windows: List<Window> = [],
+  roofs: Set<Roof> = Set(),
 }
 
 pub fn parse(text: Str) -> Scene {
@@ -36,18 +39,17 @@ pub fn parse(text: Str) -> Scene {
     title: draft.title else "Pop-up card",
     card,
     blocks: draft.blocks.keys(),
-    windows: distinct(draft.windows),
+    windows: distinct(draft.windows, window => Window { ..window, line: 0 }),
+    roofs: distinct(draft.roofs.keys(), roof => Roof { ..roof, block: 0 }),
   }
 }
 
-// Keeps the first of any windows that are the same opening, whichever lines asked for them.
-fn distinct(windows: [Window]) -> List<Window> {
-  var by_opening = Map<Window, Window>()
-  for window in windows {
-    _ = by_opening.get_or_insert(Window { ..window, line: 0 }, window)
-  }
-
-  by_opening.values()
+// Keeps the first of any windows or roofs that have the same outline, whichever lines asked for
+// them.
+fn distinct<T: Key + Plain>(items: [T], outline: fn(T) -> T) -> List<T> {
+  var by_outline = Map<T, T>()
+  for item in items { _ = by_outline.get_or_insert(outline(item), item) }
+  by_outline.values()
 }
 
 fn Draft.add_line(edit self, number: Int, line: Str) {
@@ -60,7 +62,8 @@ fn Draft.add_line(edit self, number: Int, line: Str) {
     ["block"] => fail bad_line("a block needs a name")
     ["block", name, ..] => @add_block(name, words[2..])
     ["window", ..] => @add_windows(number, words[1..])
-    [other, ..] => fail bad_line("\"{other}\" isn't one of: title, card, block, window")
+    ["roof", ..] => @add_roofs(words[1..])
+    [other, ..] => fail bad_line("\"{other}\" isn't one of: title, card, block, window, roof")
   }
 }
 
@@ -106,7 +109,7 @@ fn Draft.add_block(edit self, name: Str, words: [Str]) {
 fn Draft.add_windows(edit self, line: Int, words: [Str]) {
   keys = ["on", "x", "up", "width", "height", "across", "rows", "gap"]
   given = Fields.read(words, keys, Shape.all.map(shape => shape.name) + ["mirrored"])
-  shape = read_shape(given)
+  shape = only_shape("window", Shape.all.filter(each => given.has(each.name))) else Shape.square
   fronts = @copies_of(given.word("on"))
   across = Series.read(given, "across", "width")
   rows = Series.read(given, "rows", "height")
@@ -121,10 +124,7 @@ fn Draft.add_windows(edit self, line: Int, words: [Str]) {
         fail bad_line("a window runs off the front of \"{block.name}\"")
       }
 
-      if @windows.size + across.count * rows.count > most_windows {
-        fail too_many(most_windows, "windows")
-      }
-
+      @check_room_for(across.count * rows.count)
       for (bottom, top) in rows.starting_at(sill) {
         for (left, right) in across.starting_at(first) {
           @add_window(Window { line, shape, left, right, bottom, top, depth: block.depth })
@@ -134,16 +134,56 @@ fn Draft.add_windows(edit self, line: Int, words: [Str]) {
   }
 }
 
+// One line makes a row of roofs, which is centered on its `x`.
+fn Draft.add_roofs(edit self, words: [Str]) {
+  keys = ["on", "x", "width", "height", "across", "gap"]
+  given = Fields.read(words, keys, RoofShape.all.map(shape => shape.name) + ["mirrored"])
+  shape =
+    only_shape("roof", RoofShape.all.filter(each => given.has(each.name))) else RoofShape.gable
+  fronts = @copies_of(given.word("on"))
+  across = Series.read(given, "across", "width")
+  height = given.length("height")
+  radius = across.size.div(2, :down)
+  if shape == :dome and height < radius {
+    fail bad_line(
+      "a dome on \"{given.word("on")}\" can't be lower than half its width, which is {show(radius)} mm"
+    )
+  }
+
+  for Placed { block, origin } in fronts {
+    number = @blocks.position(block) else panic("every copy is one of the blocks")
+    (bottom, top, depth) = (block.top, block.top + height, block.depth)
+    for center in origin.moved_by(given) {
+      first = center.x - across.span().div(2, :down)
+      if first < block.left or first + across.span() > block.right {
+        fail bad_line("a roof runs past the side of \"{block.name}\"")
+      }
+
+      for (left, right) in across.starting_at(first) {
+        @add_roof(Roof { block: number, shape, left, right, bottom, top, depth })
+      }
+    }
+  }
+}
+
+fn Draft.add_roof(edit self, roof: Roof) {
+  if @roofs.add(roof) { @check_room_for(0) }
+}
+
+// Fails unless the windows and roofs so far leave room for this many more.
+fn Draft.check_room_for(self, more: Int) {
+  if @windows.size + @roofs.size + more > most_windows {
+    fail too_many(most_windows, if @roofs.is_empty() { "windows" } else { "windows and roofs" })
+  }
+}
+
 fn too_many(most: Int, things: Str) -> BadLine {
   bad_line("a scene can't have more than {most.with_commas()} {things}")
 }
 
-fn read_shape(given: Fields) -> Shape {
-  match Shape.all.filter(shape => given.has(shape.name)) {
-    [] => :square
-    [shape] => shape
-    else => fail bad_line("a window can only have one shape")
-  }
+fn only_shape<T: Plain>(thing: Str, named: [T]) -> T? {
+  if named.size > 1 { fail bad_line("a {thing} can only have one shape") }
+  named.first()
 }
 
 fn Draft.add_window(edit self, window: Window) {

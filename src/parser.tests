@@ -105,7 +105,8 @@ expect mistake(hall + "window on hall width 10 height 8 pointed")
 
 test "a mistake says what's wrong, and on which line" {
   (line, message) = each(
-    ("roof", `"roof" isn't one of: title, card, block, window`),
+    ("door", `"door" isn't one of: title, card, block, window, roof`),
+    ("roof", "on is missing"),
     ("block", "a block needs a name"),
     ("card width 1 height 1", "the card is given twice"),
     ("block a width 5 height 5", "depth is missing"),
@@ -146,6 +147,7 @@ test "no setting of any line lets a stray word pass" {
     "card width 200 height 100",
     hall + "block porch width 5 height 5 depth 25",
     hall + "window on hall width 5 height 5",
+    hall + "roof on hall width 5 height 5",
   )
   expect mistake(line) == "accepted"
 
@@ -154,4 +156,50 @@ test "no setting of any line lets a stray word pass" {
   for setting in settings.split_text(", ") {
     expect mistake("{line} {setting} stray") != "accepted"
   }
+}
+
+test "a row of roofs is centered on its x, and mirrored about its block" {
+  scene = parse(hall + "roof on hall x 15 width 4 height 6 across 2 gap 2 mirrored")
+  expect scene.roofs[0]
+    == Roof { block: 0, shape: :gable, left: 20, right: 24, bottom: 30, top: 36, depth: 20 }
+  expect scene.roofs.map(roof => roof.left) == [20, 26, -10, -4]
+}
+
+test "identical roofs count as one, even on different blocks" {
+  scene = parse(
+    hall + """
+      block wing x 10 width 40 height 30 depth 20
+      roof on wing width 10 height 5 dome mirrored
+      roof on hall width 10 height 5 dome
+      roof on hall width 10 height 5 square
+      """
+  )
+  expect scene.roofs.map(roof => (roof.block, roof.shape)) == [(1, :dome), (0, :square)]
+}
+
+test "a mistake in a roof says what's wrong" {
+  (settings, message) = each(
+    ("width 10", "height is missing"),
+    ("height 10", "width is missing"),
+    ("width 10 height 5 across 2", "gap is missing"),
+    ("width 10 height 5 dome gable", "a roof can only have one shape"),
+    ("width 10 height 5 x 25.01", `a roof runs past the side of "hall"`),
+    ("width 10 height 5 x -25.01", `a roof runs past the side of "hall"`),
+    ("width 10 height 5 across 1000000 gap 10000", `a roof runs past the side of "hall"`),
+    (
+      "width 10.01 height 5 dome",
+      `a dome on "hall" can't be lower than half its width, which is 5.005 mm`,
+    ),
+    (
+      "rows 2",
+      `"rows" isn't one of: on, x, width, height, across, gap, gable, dome, square, mirrored`,
+    ),
+  )
+  expect mistake("{hall}roof on hall {settings}") == "line 3: {message}"
+}
+
+test "roofs count toward the million windows" {
+  mesh = "window on hall width 0.01 height 0.01 gap 0.01 across 1000 rows 1000"
+  expect mistake("{hall}roof on hall width 10 height 5\n{mesh}")
+    == "line 4: a scene can't have more than 1,000,000 windows and roofs"
 }

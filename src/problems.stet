@@ -5,6 +5,9 @@ pub type Problem =
   | sticks_out(block: Text, excess: Mm)
   | off_the_side(block: Text, excess: Mm)
   | overhangs(block: Text, x: Mm)
+  | roof_sticks_out(block: Text, excess: Mm)
+  | too_shallow(block: Text, lack: Mm)
+  | covers_roof(block: Text, other: Text)
   | hides_window(block: Text, line: Int)
   | too_intricate
   | crowded_curve(line: Int)
@@ -25,6 +28,12 @@ pub fn Problem.message(self) -> Text {
       "block \"{block}\" would stick {show(excess)} mm out of the side of the card"
     :overhangs(block, x) =>
       "block \"{block}\" is left hanging from x {show(x)}: nothing under it is as deep as it is"
+    :roof_sticks_out(block, excess) =>
+      "a roof on \"{block}\" would stick {show(excess)} mm out of the closed card: make it lower"
+    :too_shallow(block, lack) =>
+      "block \"{block}\" is {show(lack)} mm too shallow for a roof to be cut from its top"
+    :covers_roof(block, other) =>
+      "a roof on \"{block}\" needs bare paper, but block \"{other}\" is in the way"
     :hides_window(block, line) => "block \"{block}\" stands in front of a window from line {line}"
     :too_intricate => "the scene is too intricate to work out: use fewer blocks or windows"
     :crowded_curve(line) =>

@@ -50,9 +50,40 @@ pub spec fn Window.rise(self) -> Mm {
 // Where a height on the window's front is on the sheet.
 pub fn Window.y(self, up: Mm) -> Mm { @depth - up }
 
+pub type RoofShape = gable | dome | square
+
+// A block's front, carried on upward from the fold at `bottom`, with paper from the block's top.
+// `block` is a position in the scene's blocks.
+pub data Roof {
+  block: Size,
+  shape: RoofShape,
+  left: Mm,
+  right: Mm,
+  bottom: Mm,
+  top: Mm,
+  depth: Length,
+} where left < right and 0 < bottom < top and (shape != :dome or right - left <= (top - bottom) * 2)
+
+// Whether the roof's foot is along the top of its block's front.
+pub fn Roof.sits_on(self, blocks: [Block]) -> Bool {
+  blocks.get(@block) is some(block)
+    and block.left <= @left
+    and @right <= block.right
+    and @bottom == block.top
+    and @depth == block.depth
+}
+
 // Mirrors and grids multiply, so a few lines could ask for more than fits in memory.
 pub const most_blocks = 5_000
-pub const most_windows = 1_000_000
+pub const most_windows = 1_000_000  // Roofs count toward this too.
 
-pub data Scene { title: Text, card: Card, blocks: List<Block>, windows: List<Window> }
-  where blocks.size <= most_blocks and windows.size <= most_windows
+pub data Scene {
+  title: Text,
+  card: Card,
+  blocks: List<Block>,
+  windows: List<Window>,
+  roofs: List<Roof>,
+}
+  where blocks.size <= most_blocks
+    and windows.size + roofs.size <= most_windows
+    and every roof in roofs { roof.sits_on(blocks) }
