@@ -5,7 +5,7 @@ part proofs/attachment
 import ./geometry { floor, wall }
 import ./panels { Hinge, Panels, keeps_flat_paper_whole }
 import ./problems { Problem }
-import ./scenes { Block }
+import ./scenes { Scene }
 import ./sheets { Sheet }
 
 data Link { source: Size, target: Size }
@@ -43,20 +43,18 @@ spec fn reaches_all_paper(sheet: Sheet, first_row: Int, step: Int) -> Bool {
 
 spec fn has_no_way_out(part: SpecSet<(Int, Int)>, sheet: Sheet, step: Int) -> Bool {
   keeps_flat_paper_whole(part, sheet) and every column: Int, row: Int, next: Int {
-    if next == row + step
-        and sheet.cell(column, row) is :paper(_)
-        and sheet.cell(column, next) is :paper(_) {
+    if next == row + step and sheet.is_hinged(column, max(row, next)) {
       not part.has((column, row)) or part.has((column, next))
     }
   }
 }
 
-pub fn find_problems(sheet: Sheet, pieces: Panels, blocks: [Block]) -> List<Problem> {
+pub fn find_problems(sheet: Sheet, pieces: Panels, scene: Scene) -> List<Problem> {
   proved require pieces.divide(sheet) and sheet.has_wall_and_floor()
   claim if result.is_empty() { is_all_attached(sheet) }
   claim if result.is_empty() { has_spine(sheet) }
 
-  hinges = pieces.hinges()
+  hinges = pieces.hinges(sheet)
   downward = hinges.map(hinge => Link { source: hinge.upper, target: hinge.lower })
   upward = hinges.reversed().map(hinge => Link { source: hinge.lower, target: hinge.upper })
   from_wall = chain_lengths(pieces.wall(), downward, pieces.corners.size)
@@ -76,7 +74,7 @@ pub fn find_problems(sheet: Sheet, pieces: Panels, blocks: [Block]) -> List<Prob
       (none, none) => "both the wall and the floor"
     }
 
-    found.push(:cut_off(corner.part(blocks), corner.position(), lost))
+    found.push(:cut_off(corner.part(scene.blocks), corner.position(), cause(scene), lost))
   }
 
   prove if found.is_empty() { is_all_attached(sheet) } by {
@@ -85,6 +83,11 @@ pub fn find_problems(sheet: Sheet, pieces: Panels, blocks: [Block]) -> List<Prob
   }
 
   found
+}
+
+fn cause(scene: Scene) -> Text {
+  if scene.roofs.is_empty() { return "windows" }
+  if scene.windows.is_empty() { "roofs" } else { "roofs or windows" }
 }
 
 // For each panel, the length of a chain of links that reaches it from the root, if there's any.

@@ -52,3 +52,23 @@ test "a chain is followed whatever the order of its links, and a ring doesn't ho
   links = [(1, 2), (0, 1), (3, 4), (4, 3)].map(((source, target)) => Link { source, target })
   expect chain_lengths(0, links, 5) == [0, 1, 2, none, none]
 }
+
+test "a roof right across a block leaves its top and its front hanging" {
+  expect refusals(hut + "roof on hut width 40 height 5 square") == [
+    `the top of "hut" is left hanging at x -20, 0 mm out: roofs cut it off from the floor`,
+    `the front of "hut" is left hanging at x -20, 35 mm up: roofs cut it off from the wall`,
+  ]
+}
+
+test "a flush neighbor can hold such a top" {
+  annex = "block annex x 25 width 10 height 30 depth 20\n"
+  expect refusals(hut + annex + "roof on hut width 40 height 5 square") == []
+}
+
+test "a roof doesn't hold the front that it's cut away from" {
+  tower = "block tower on hut width 10 height 10 depth 12\n"
+  expect refusals(hut + tower + "roof on hut width 10 height 8 square") == [
+    `the top of "tower" is left hanging at x -5, 0 mm out: roofs cut it off from the floor`,
+    `the front of "tower" is left hanging at x -5, 40 mm up: roofs cut it off from the floor`,
+  ]
+}

@@ -3,10 +3,11 @@
 import ./geometry { Plane, floor, wall }
 import ./panels { Hinge, Panels }
 import ./scenes { Block }
+import ./sheets { Sheet }
 
 // The names of the blocks that such panels belong to.
-pub fn loose_blocks(pieces: Panels, blocks: [Block]) -> List<Text> {
-  braced = find_braced(pieces.corners.map(corner => corner.plane), pieces.hinges())
+pub fn loose_blocks(sheet: Sheet, pieces: Panels, blocks: [Block]) -> List<Text> {
+  braced = find_braced(pieces.corners.map(corner => corner.plane), pieces.hinges(sheet))
   var names = Set<Text>()
   for panel, corner in pieces.corners {
     if not braced.has(panel) { names.add(corner.owner(blocks)) }

@@ -41,13 +41,12 @@ pub fn plan(scene: Scene) -> Design {
   claim if succeeds { fill_the_sheet(result.strips, scene.card) }
   claim if succeeds { follow_the_blocks(result.strips, scene.blocks) }
 
-  // The rest is about the sheet once its windows are cut, and the lines that are drawn on it.
+  // The rest is about the sheet once its roofs and windows are cut, and the lines that are drawn on
+  // it.
   claim if succeeds { result.scene == scene }
-  claim if succeeds {
-    result.sheet.is_made_of(scene.card, result.strips, scene.windows)
-  }
+  claim if succeeds { result.sheet.is_made_of(scene, result.strips) }
 
-  claim if succeeds { result.sheet.folds_meet() }
+  claim if succeeds { result.sheet.folds_meet(scene.roofs) }
   claim if succeeds { lines.trace(result.lines, result.sheet) }
   claim if succeeds { attachment.is_all_attached(result.sheet) }
   claim if succeeds { attachment.has_spine(result.sheet) }
@@ -57,14 +56,13 @@ pub fn plan(scene: Scene) -> Design {
   refuse_any(fit.window_problems(scene.windows, scene.blocks))
 
   divided = strips.divide(scene.blocks, scene.card)
-  sheet = Sheet(scene.card, divided, scene.windows)
+  sheet = Sheet(scene, divided)
   pieces = Panels.of(sheet)
   refuse_any(
-    attachment.find_problems(sheet, pieces, scene.blocks)
-      + thinness.find_problems(sheet, pieces, scene)
+    attachment.find_problems(sheet, pieces, scene) + thinness.find_problems(sheet, pieces, scene)
   )
 
-  loose_blocks = bracing.loose_blocks(pieces, scene.blocks)
+  loose_blocks = bracing.loose_blocks(sheet, pieces, scene.blocks)
   Design {
     scene,
     strips: divided,

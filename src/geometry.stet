@@ -55,6 +55,13 @@ pub spec fn meet_at(upper: Plane, lower: Plane, y: Mm) -> Bool {
   }
 }
 
+// Whether a fold at `y` leads from this plane into the one below it on the sheet.
+pub fn Plane.folds_into(self, lower: Plane, y: Mm) -> Bool {
+  claim result == meet_at(self, lower, y)
+
+  self != lower and @spot(y) == lower.spot(y)
+}
+
 expect show(12.5) == "12.5" and show(100) == "100" and show(0) == "0" and show(-0.125) == "-0.125"
 expect Plane.upright(30).spot(-10) == Spot { out: 30, up: 40 }
 expect Plane.level(40).spot(-10) == Spot { out: 30, up: 40 }

@@ -1,21 +1,26 @@
-// The lines of the sheet's grid, which are wherever a strip, a face or a window begins or ends.
+// The lines of the sheet's grid, which are wherever a strip, a face, a window or a roof begins or
+// ends.
 import ./geometry { Mm, ascends, in_order }
-import ./scenes { Card, Window }
+import ./scenes { Card, Roof, Window }
 import ./strips { Strip }
 
 pub spec fn ends_at(edges: [Mm], limit: Mm) -> Bool {
   edges.size >= 2 and edges[0] == -limit and edges[edges.size - 1] == limit
 }
 
-pub spec fn has_every_side(xs: [Mm], strips: [Strip], windows: [Window]) -> Bool {
+pub spec fn has_every_side(xs: [Mm], strips: [Strip], windows: [Window], roofs: [Roof]) -> Bool {
   (every strip in strips { xs.has(strip.left) and xs.has(strip.right) })
+    and (every roof in roofs { xs.has(roof.left) and xs.has(roof.right) })
     and every window in windows { xs.has(window.left) and xs.has(window.right) }
 }
 
-pub spec fn has_every_level(ys: [Mm], strips: [Strip], windows: [Window]) -> Bool {
+pub spec fn has_every_level(ys: [Mm], strips: [Strip], windows: [Window], roofs: [Roof]) -> Bool {
   (every strip in strips {
     every face in strip.profile.faces { ys.has(face.start) and ys.has(face.end) }
   })
+    and (every roof in roofs {
+      ys.has(roof.depth - roof.top) and ys.has(roof.depth - roof.bottom)
+    })
     and every window in windows {
       ys.has(window.depth - window.top)
         and ys.has(window.depth - window.top + window.rise())
@@ -23,36 +28,42 @@ pub spec fn has_every_level(ys: [Mm], strips: [Strip], windows: [Window]) -> Boo
     }
 }
 
-pub fn sides(card: Card, strips: [Strip], windows: [Window]) -> List<Mm> {
+pub fn sides(card: Card, strips: [Strip], windows: [Window], roofs: [Roof]) -> List<Mm> {
   claim ascends(result) and ends_at(result, card.side())
-  claim has_every_side(result, strips, windows)
+  claim has_every_side(result, strips, windows, roofs)
 
   var found = List<Mm>()
   for at, strip in strips {
-    invariant has_every_side(found, strips[..at], [])
+    invariant has_every_side(found, strips[..at], [], [])
 
     found += [strip.left, strip.right]
   }
 
   for at, window in windows {
-    invariant has_every_side(found, strips, windows[..at])
+    invariant has_every_side(found, strips, windows[..at], [])
 
     found += [window.left, window.right]
+  }
+
+  for at, roof in roofs {
+    invariant has_every_side(found, strips, windows, roofs[..at])
+
+    found += [roof.left, roof.right]
   }
 
   grid_lines(found, card.side())
 }
 
-pub fn levels(card: Card, strips: [Strip], windows: [Window]) -> List<Mm> {
+pub fn levels(card: Card, strips: [Strip], windows: [Window], roofs: [Roof]) -> List<Mm> {
   claim ascends(result) and ends_at(result, card.height)
-  claim has_every_level(result, strips, windows)
+  claim has_every_level(result, strips, windows, roofs)
 
   var found = List<Mm>()
   for at, strip in strips {
-    invariant has_every_level(found, strips[..at], [])
+    invariant has_every_level(found, strips[..at], [], [])
 
     for next, face in strip.profile.faces {
-      invariant has_every_level(found, strips[..at], [])
+      invariant has_every_level(found, strips[..at], [], [])
       invariant every done in strip.profile.faces[..next] {
         found.has(done.start) and found.has(done.end)
       }
@@ -62,9 +73,15 @@ pub fn levels(card: Card, strips: [Strip], windows: [Window]) -> List<Mm> {
   }
 
   for at, window in windows {
-    invariant has_every_level(found, strips, windows[..at])
+    invariant has_every_level(found, strips, windows[..at], [])
 
     found += [window.y(window.top), window.y(window.spring()), window.y(window.bottom)]
+  }
+
+  for at, roof in roofs {
+    invariant has_every_level(found, strips, windows, roofs[..at])
+
+    found += [roof.y(roof.top), roof.y(roof.bottom)]
   }
 
   grid_lines(found, card.height)
@@ -76,7 +93,7 @@ fn grid_lines(positions: [Mm], limit: Mm) -> List<Mm> {
 
   edges = in_order(positions)
   if edges.size < 2 or edges[0] != -limit or edges[edges.size - 1] != limit {
-    panic("a window is on a block, and so it's on the sheet")
+    panic("a window or a roof is on a block, and so it's on the sheet")
   }
 
   edges

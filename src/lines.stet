@@ -1,5 +1,5 @@
 // Finds the straight cuts and the folds, which lie wherever neighboring cells of the sheet differ.
-import ./geometry { Mm, Plane }
+import ./geometry { Mm, meet_at }
 import ./grid { runs }
 import ./sheets { Cell, Sheet }
 
@@ -27,7 +27,7 @@ spec fn is_on_grid(line: Line, sheet: Sheet) -> Bool {
 
 spec fn trace_across(lines: [Line], sheet: Sheet, row: Int) -> Bool {
   0 <= row < sheet.ys.size and every column in 0..sheet.xs.size - 1 {
-    needed = needed_across(sheet.cell(column, row - 1), sheet.cell(column, row))
+    needed = needed_across(sheet.cell(column, row - 1), sheet.cell(column, row), sheet.ys[row])
     are_just(
       needed,
       lines,
@@ -53,10 +53,12 @@ spec fn are_just(needed: Kind?, lines: [Line], is_here: fn(Line) -> Bool) -> Boo
   }) and (needed is none or any line in lines { is_here(line) })
 }
 
-// Paper that carries on down the sheet is never cut. It folds where it turns a corner.
-spec fn needed_across(upper: Cell, lower: Cell) -> Kind? {
+// Paper that carries on down the sheet is never cut. It folds where it turns a corner, and is
+// cut where the two sides go to different places, as they do at the back of a roof.
+spec fn needed_across(upper: Cell, lower: Cell, y: Mm) -> Kind? {
   match (upper, lower) {
     (:paper(_), :hole) | (:hole, :paper(_)) => :cut
+    (:paper(above), :paper(below)) if above != below and not meet_at(above, below, y) => :cut
     (:paper(:level(_)), :paper(:upright(_))) => :outward
     (:paper(:upright(_)), :paper(:level(_))) => :inward
     else => none
@@ -74,7 +76,6 @@ spec fn needed_down(left: Cell, right: Cell) -> Kind? {
 
 // Each line is as long as it can be. The horizontal ones come first, from the top down.
 pub fn find(sheet: Sheet) -> List<Line> {
-  proved require sheet.folds_meet()
   claim trace(result, sheet)
 
   var found = List<Line>()
@@ -101,14 +102,13 @@ pub fn find(sheet: Sheet) -> List<Line> {
 }
 
 fn find_across(sheet: Sheet, row: Int) -> List<Line> {
-  proved require sheet.folds_meet()
   claim trace_across(result, sheet, row)
   claim every line in result {
     is_on_grid(line, sheet) and line.y1 == sheet.ys[row] == line.y2
   }
 
   y = sheet.ys[row]
-  runs(sheet.xs, column => across(sheet.cell(column, row - 1), sheet.cell(column, row)))
+  runs(sheet.xs, column => across(sheet.cell(column, row - 1), sheet.cell(column, row), y))
     .map(run => Line { kind: run.value, x1: run.start, y1: y, x2: run.end, y2: y })
 }
 
@@ -126,20 +126,14 @@ fn find_down(sheet: Sheet, column: Int) -> List<Line> {
 fn are_divided(a: Cell, b: Cell) -> Bool { a != b and a != :curve and b != :curve }
 
 // The line across the sheet between a cell and the one below it.
-fn across(upper: Cell, lower: Cell) -> Kind? {
+fn across(upper: Cell, lower: Cell, y: Mm) -> Kind? {
   if not are_divided(upper, lower) { return none }
-  if (upper, lower) is (:paper(above), :paper(below)) { fold(above, below) } else { :cut }
+  (:paper(above), :paper(below)) = (upper, lower) else return :cut
+  if not above.folds_into(below, y) { return :cut }
+  if above is :level(_) { :outward } else { :inward }
 }
 
 // The line down the sheet between two cells. A fold that way would stop the card from closing.
 fn down(left: Cell, right: Cell) -> Kind? {
   if are_divided(left, right) { :cut } else { none }
-}
-
-fn fold(above: Plane, below: Plane) -> Kind {
-  match (above, below) {
-    (:level(_), :upright(_)) => :outward
-    (:upright(_), :level(_)) => :inward
-    else => panic("parallel planes can't meet in a fold")
-  }
 }

@@ -51,3 +51,36 @@ test "windows that touch or overlap make one hole" {
   expect design_of("{hut} {each("x 5 width 10", "x 4 width 12")} mirrored").lines
     == design_of("{hut} width 20").lines
 }
+
+const hall = "block hall width 60 height 40 depth 30\n"
+
+test "a square roof is cut on three sides, and has no line along its foot" {
+  plain = design_of(hall).lines
+  roofed = design_of(hall + "roof on hall width 20 height 5 square").lines
+  expect roofed.filter(line => not plain.has(line)) == [
+    Line { kind: :cut, x1: -10, y1: -15, x2: 10, y2: -15 },
+    Line { kind: :outward, x1: -30, y1: -10, x2: -10, y2: -10 },
+    Line { kind: :outward, x1: 10, y1: -10, x2: 30, y2: -10 },
+    Line { kind: :cut, x1: -10, y1: -15, x2: -10, y2: -10 },
+    Line { kind: :cut, x1: 10, y1: -15, x2: 10, y2: -10 },
+  ]
+}
+
+test "square roofs that touch or overlap merge" {
+  roof = hall + "roof on hall height 5 square"
+  expect design_of("{roof} {each("x 5 width 10", "x 4 width 12")} mirrored").lines
+    == design_of("{roof} width 20").lines
+}
+
+test "a square roof that reaches the back of the top is cut from the wall" {
+  expect design_of(hall + "roof on hall width 20 height 30 square").lines
+    .has(Line { kind: :cut, x1: -10, y1: -40, x2: 10, y2: -40 })
+}
+
+test "there's no line between a roof and a flush front beside it" {
+  planned = design_of(
+    hall + "block keep x 40 width 20 height 60 depth 30\nroof on hall x 25 width 10 height 5 square"
+  )
+  expect planned.lines.filter(line => line.x1 == 30 and line.x2 == 30)
+    == [Line { kind: :cut, x1: 30, y1: -60, x2: 30, y2: -15 }]
+}

@@ -128,30 +128,33 @@ pub fn Panels.floor(self) -> Size {
 }
 
 // The fold along a cell's top edge, if it has one.
-pub fn Panels.hinge_above(self, column: Int, row: Int) -> Hinge? {
+pub fn Panels.hinge_above(self, sheet: Sheet, column: Int, row: Int) -> Hinge? {
   upper = try @at(column, row - 1)
   lower = try @at(column, row)
-  if upper == lower { none } else { Hinge { upper, lower } }
+  if upper != lower and sheet.has_fold_above(column, row) { Hinge { upper, lower } } else { none }
 }
 
-// Whether a cell of `target` is just below one of `source` if `step` is 1, or just above if
-// it's -1.
-pub spec fn Panels.joins(self, source: Size, target: Size, step: Int) -> Bool {
+// Whether a cell of `target` is just across a fold from one of `source`: below it if `step` is 1,
+// or above if it's -1.
+pub spec fn Panels.joins(self, sheet: Sheet, source: Size, target: Size, step: Int) -> Bool {
   any column: Int, row: Int, next: Int {
-    next == row + step and @at(column, row) == source and @at(column, next) == target
+    next == row + step
+      and @at(column, row) == source
+      and @at(column, next) == target
+      and sheet.is_hinged(column, max(row, next))
   }
 }
 
 // Each pair is listed once, from the top of the sheet down.
-pub fn Panels.hinges(self) -> List<Hinge> {
-  claim every hinge in result { @joins(hinge.upper, hinge.lower, 1) }
+pub fn Panels.hinges(self, sheet: Sheet) -> List<Hinge> {
+  claim every hinge in result { @joins(sheet, hinge.upper, hinge.lower, 1) }
 
   var found = Set<Hinge>()
   for row, labels in @rows {
-    invariant every hinge in found { @joins(hinge.upper, hinge.lower, 1) }
+    invariant every hinge in found { @joins(sheet, hinge.upper, hinge.lower, 1) }
 
     for column in 0..labels.size {
-      if @hinge_above(column, row) is some(hinge) { found.add(hinge) }
+      if @hinge_above(sheet, column, row) is some(hinge) { found.add(hinge) }
     }
   }
 

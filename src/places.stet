@@ -15,7 +15,11 @@ pub fn Place.part(self, blocks: [Block]) -> Text {
 
 // The name of the block that raises this paper, which can't be the wall or the floor.
 pub fn Place.owner(self, blocks: [Block]) -> Text {
-  block = blocks.first_where(each => @is_on(each)) else panic("raised paper lies on a block")
+  if blocks.first_where(each => @is_on(each)) is some(block) { return block.name }
+
+  // Any other raised paper is a roof, which carries on from the highest front below it.
+  fronts = blocks.filter(each => each.left <= @x < each.right and @plane == :upright(each.depth))
+  block = fronts.max_by(each => each.top) else panic("a roof is above a front")
   block.name
 }
 

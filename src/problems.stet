@@ -12,7 +12,7 @@ pub type Problem =
   | too_intricate
   | crowded_curve(line: Int)
   | no_spine
-  | cut_off(piece: Text, position: Text, lost: Text)
+  | cut_off(piece: Text, position: Text, cause: Text, lost: Text)
   | too_thin(piece: Text, position: Text, size: Mm, limit: Mm)
 
 pub data Refusal { problems: List<Problem> }
@@ -39,8 +39,8 @@ pub fn Problem.message(self) -> Text {
     :crowded_curve(line) =>
       "a curved window from line {line} touches a cut or a fold, which leaves paper too thin"
     :no_spine => "the blocks cover the whole spine, so the card wouldn't open: leave room at a side"
-    :cut_off(piece, position, lost) =>
-      "{piece} is left hanging at {position}: windows cut it off from {lost}"
+    :cut_off(piece, position, cause, lost) =>
+      "{piece} is left hanging at {position}: {cause} cut it off from {lost}"
     :too_thin(piece, position, size, limit) =>
       "{piece} is too thin at {position}: {show(size)} mm, where it needs {show(limit)}"
   }

@@ -64,6 +64,9 @@ pub data Roof {
   depth: Length,
 } where left < right and 0 < bottom < top and (shape != :dome or right - left <= (top - bottom) * 2)
 
+// Where a height on the roof is on the sheet.
+pub fn Roof.y(self, up: Mm) -> Mm { @depth - up }
+
 // Whether the roof's foot is along the top of its block's front.
 pub fn Roof.sits_on(self, blocks: [Block]) -> Bool {
   blocks.get(@block) is some(block)

@@ -5,7 +5,7 @@ part proofs/sheets
 import ./geometry { Mm, Plane, ascends, floor, meet_at, wall }
 import ./grid { ends_at, has_every_level, has_every_side }
 import ./problems { Problem, Refusal, refuse_any }
-import ./scenes { Card, Window }
+import ./scenes { Card, Roof, Scene, Window }
 import ./strips { Strip, fill_the_sheet }
 
 // The grid grows with the square of a scene's detail. This many cells take about a gigabyte.
@@ -19,15 +19,15 @@ pub type Sheet { pub readonly xs: List<Mm>, pub readonly ys: List<Mm>, columns: 
   claim @xs.size >= 2 and ascends(@xs) and @ys.size >= 2 and ascends(@ys)
   claim @columns.size == @xs.size - 1 and every cells in @columns { cells.size == @ys.size - 1 }
 
-// Whether the grid is just the card's sheet, and every point of it is what the strips and the
-// windows make it.
-pub spec fn Sheet.is_made_of(self, card: Card, strips: [Strip], windows: [Window]) -> Bool {
-  @spans(card) and every column in 0..@xs.size - 1 {
+// Whether the grid is just the card's sheet, and every point of it is what the strips, the
+// roofs and the windows make it.
+pub spec fn Sheet.is_made_of(self, scene: Scene, strips: [Strip]) -> Bool {
+  @spans(scene.card) and every column in 0..@xs.size - 1 {
     every row in 0..@ys.size - 1 {
       every x: Mm {
         every y: Mm {
           if @xs[column] <= x < @xs[column + 1] and @ys[row] <= y < @ys[row + 1] {
-            belongs_at(@cell(column, row), x, y, strips, windows)
+            belongs_at(@cell(column, row), x, y, scene, strips)
           }
         }
       }
@@ -39,14 +39,26 @@ spec fn Sheet.spans(self, card: Card) -> Bool {
   ends_at(@xs, card.side()) and ends_at(@ys, card.height)
 }
 
-spec fn belongs_at(cell: Cell, x: Mm, y: Mm, strips: [Strip], windows: [Window]) -> Bool {
+spec fn belongs_at(cell: Cell, x: Mm, y: Mm, scene: Scene, strips: [Strip]) -> Bool {
+  windows = scene.windows
   match cell {
-    :paper(plane) => is_folded_into(plane, x, y, strips) and every window in windows {
+    :paper(plane) => stands_in(plane, x, y, strips, scene.roofs) and every window in windows {
       not in_straight_part(window, x, y) and not in_curve(window, x, y)
     }
     :hole => any window in windows { in_straight_part(window, x, y) }
     :curve => any window in windows { in_curve(window, x, y) }
   }
+}
+
+// Paper is where its strip puts it, unless a roof carries it into a front.
+spec fn stands_in(plane: Plane, x: Mm, y: Mm, strips: [Strip], roofs: [Roof]) -> Bool {
+  (every roof in roofs {
+    if in_box(roof, x, y) { plane == :upright(roof.depth) }
+  }) and (is_folded_into(plane, x, y, strips) or any roof in roofs { in_box(roof, x, y) })
+}
+
+spec fn in_box(roof: Roof, x: Mm, y: Mm) -> Bool {
+  roof.left <= x < roof.right and roof.bottom < roof.depth - y <= roof.top
 }
 
 spec fn is_folded_into(plane: Plane, x: Mm, y: Mm, strips: [Strip]) -> Bool {
@@ -66,12 +78,18 @@ spec fn in_curve(window: Window, x: Mm, y: Mm) -> Bool {
 }
 
 // Whether both sides of each fold arrive at the same spot. If not, opening the card would tear it.
-pub spec fn Sheet.folds_meet(self) -> Bool {
+// The back of a roof is the only place where paper doesn't follow on from the paper above it.
+pub spec fn Sheet.folds_meet(self, roofs: [Roof]) -> Bool {
   every column in 0..@xs.size - 1 {
     every row in 1..@ys.size - 1 {
       can_follow(@cell(column, row - 1), @cell(column, row), @ys[row])
+        or any roof in roofs { is_back_of(roof, @xs[column], @ys[row]) }
     }
   }
+}
+
+spec fn is_back_of(roof: Roof, x: Mm, y: Mm) -> Bool {
+  roof.left <= x < roof.right and roof.depth - y == roof.top
 }
 
 spec fn can_follow(upper: Cell, lower: Cell, y: Mm) -> Bool {
@@ -88,18 +106,23 @@ pub spec fn Sheet.has_wall_and_floor(self) -> Bool {
     and (@cell(0, @ys.size - 2) is not :paper(_) or @cell(0, @ys.size - 2) == :paper(floor))
 }
 
-// Cuts the windows in the strips. It's refused if the grid is too large, or if any curve touches
-// another line.
-pub fn Sheet.new(card: Card, strips: [Strip], windows: [Window]) -> Sheet {
-  proved require fill_the_sheet(strips, card)
-  claim if succeeds { result.is_made_of(card, strips, windows) }
-  claim if succeeds { result.folds_meet() and result.has_wall_and_floor() }
+// Cuts the roofs and the windows in the strips. It's refused if the grid is too large, or if any
+// curve touches another line.
+pub fn Sheet.new(scene: Scene, strips: [Strip]) -> Sheet {
+  proved require fill_the_sheet(strips, scene.card)
+  claim if succeeds { result.is_made_of(scene, strips) }
+  claim if succeeds {
+    result.folds_meet(scene.roofs) and result.has_wall_and_floor()
+  }
 
-  xs = grid.sides(card, strips, windows)
-  ys = grid.levels(card, strips, windows)
+  Scene { card, windows, roofs, .. } = scene
+  xs = grid.sides(card, strips, windows, roofs)
+  ys = grid.levels(card, strips, windows, roofs)
   if xs.size - 1 > most_cells / (ys.size - 1) { fail Refusal { problems: [:too_intricate] } }
 
   var sheet = uncut(xs, ys, strips)
+  for roof in roofs { sheet.raise(roof) }
+
   spec whole = sheet
   for at, window in windows {
     invariant sheet.changes(whole, :hole, (x, y) => any done in windows[..at] {
@@ -120,9 +143,9 @@ pub fn Sheet.new(card: Card, strips: [Strip], windows: [Window]) -> Sheet {
   }
 
   refuse_any(crowded)
-  proof corners_stand_for_cells(sheet, card, strips, windows)
-  proof strips_only_turn_at_hinges(sheet, card, strips, windows)
-  proof corners_are_flat(sheet, card, strips, windows)
+  proof corners_stand_for_cells(sheet, scene, strips)
+  proof strips_only_turn_at_hinges(sheet, scene, strips)
+  proof corners_are_flat(sheet, scene, strips)
   sheet
 }
 
@@ -158,6 +181,15 @@ spec fn Sheet.changes(self, before: Sheet, filling: Cell, area: fn(Mm, Mm) -> Bo
         == if area(@xs[column], @ys[row]) { filling } else { before.cell(column, row) }
     }
   }
+}
+
+// Moves all of a roof's box from the top to the front.
+fn Sheet.raise(edit self, roof: Roof) {
+  claim @changes(old self, :paper(:upright(roof.depth)), (x, y) => in_box(roof, x, y))
+
+  (left, right) = (@column_at(roof.left), @column_at(roof.right))
+  (top, bottom) = (@row_at(roof.y(roof.top)), @row_at(roof.y(roof.bottom)))
+  @fill(left, right, top, bottom, :paper(:upright(roof.depth)))
 }
 
 fn Sheet.cut_straight_part(edit self, window: Window) {
@@ -221,4 +253,18 @@ pub fn Sheet.cell(self, column: Int, row: Int) -> Cell {
   }
 
   if 0 <= column < @xs.size - 1 and 0 <= row < @ys.size - 1 { @columns[column][row] } else { :hole }
+}
+
+// Whether a cell's top edge is a fold. Paper that's cut from the paper above it isn't held by it.
+pub fn Sheet.has_fold_above(self, column: Int, row: Int) -> Bool {
+  claim result == @is_hinged(column, row)
+
+  (@cell(column, row - 1), @cell(column, row)) is (:paper(above), :paper(below))
+    and above.folds_into(below, @ys[row])
+}
+
+pub spec fn Sheet.is_hinged(self, column: Int, row: Int) -> Bool {
+  0 < row < @ys.size
+    and (@cell(column, row - 1), @cell(column, row)) is (:paper(above), :paper(below))
+    and meet_at(above, below, @ys[row])
 }

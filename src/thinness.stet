@@ -90,7 +90,7 @@ fn Findings.measure_folds(edit self, sheet: Sheet, pieces: Panels, row: Int) {
     (old @by_panel).is_empty() and has_long_folds(sheet, row, @limit)
   }
 
-  folds = runs(sheet.xs, column => pieces.hinge_above(column, row))
+  folds = runs(sheet.xs, column => pieces.hinge_above(sheet, column, row))
   proof folds_are_runs(sheet, pieces, row, folds, @limit)
   for fold in folds {
     @note(Span {
@@ -189,7 +189,7 @@ spec fn is_tall(sheet: Sheet, column: Int, limit: Mm) -> Bool {
 spec fn has_long_folds(sheet: Sheet, row: Int, limit: Mm) -> Bool {
   row >= 0 and every column in 0..sheet.xs.size - 1 {
     (upper, lower) = (sheet.cell(column, row - 1), sheet.cell(column, row))
-    if upper is :paper(_) and lower is :paper(_) and upper != lower {
+    if sheet.is_hinged(column, row) {
       goes_on(
         sheet.xs,
         column,

@@ -71,3 +71,24 @@ test "the paper over an arch is measured from its crown" {
   expect refusals("{door} height 29")
     == [`the front of "hut" is too thin at x -5, 30 mm up: 1 mm, where it needs 2`]
 }
+
+test "a roof's whole box counts as gone from the top, and added to the front" {
+  roof = "{hut}roof on hut {each("gable", "dome", "square")}"
+  size = "1.99 mm, where it needs 2"
+  expect refusals("{roof} width 36 height 18") == []
+  expect refusals("{roof} width 35 x 0.51 height 18") == [
+    "the top of \"hut\" is too thin at x 18.01, 2 mm out: {size}",
+    "the front of \"hut\" is too thin at x 18.01, 30 mm up: {size}",
+  ]
+
+  expect refusals("{roof} width 10 height 18.01")
+    == ["the top of \"hut\" is too thin at x -5, 0 mm out: {size}"]
+  expect refusals("{roof} width 2 height 5") == []
+  expect refusals("{roof} width 1.99 height 5")
+    == ["the front of \"hut\" is too thin at x -0.995, 35 mm up: {size}"]
+}
+
+test "a short cut behind a roof isn't taken for a short fold" {
+  expect refusals(hut + "roof on hut width 10 height 4 square\nroof on hut width 9 height 8 square")
+    == []
+}

@@ -11,7 +11,7 @@ proof fn chains_reach_all_paper(
   lengths: [Int?],
 ) {
   require pieces.divide(sheet) and pieces.at(0, first_row) == root
-  require every link in links { pieces.joins(link.source, link.target, step) }
+  require every link in links { pieces.joins(sheet, link.source, link.target, step) }
   require lengths.size == pieces.corners.size and leads_back(lengths, root, links)
   require every length in lengths { length is some(n) and n >= 0 }
   claim reaches_all_paper(sheet, first_row, step)

@@ -3,21 +3,23 @@ part of thinness
 
 proof fn folds_are_runs(sheet: Sheet, pieces: Panels, row: Int, folds: [Run<Hinge>], limit: Mm) {
   require pieces.divide(sheet) and row >= 0
-  require are_runs(folds, sheet.xs, sheet.xs.size - 1, column => pieces.hinge_above(column, row))
+  require are_runs(
+    folds,
+    sheet.xs,
+    sheet.xs.size - 1,
+    column => pieces.hinge_above(sheet, column, row),
+  )
   claim if every fold in folds { fold.end - fold.start >= limit } {
     has_long_folds(sheet, row, limit)
   }
 
   prove every column in 0..sheet.xs.size - 1 {
-    (upper, lower) = (sheet.cell(column, row - 1), sheet.cell(column, row))
-    if upper is :paper(_) and lower is :paper(_) and upper != lower {
-      pieces.hinge_above(column, row) is not none
-    }
+    if sheet.is_hinged(column, row) { pieces.hinge_above(sheet, column, row) is not none }
   }
 
   prove every column in 0..sheet.xs.size - 1, other in 0..sheet.xs.size - 1 {
-    if pieces.hinge_above(column, row) is not none
-        and pieces.hinge_above(column, row) == pieces.hinge_above(other, row) {
+    if pieces.hinge_above(sheet, column, row) is not none
+        and pieces.hinge_above(sheet, column, row) == pieces.hinge_above(sheet, other, row) {
       sheet.cell(other, row - 1) == sheet.cell(column, row - 1)
         and sheet.cell(other, row) == sheet.cell(column, row)
     }
