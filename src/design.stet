@@ -1,6 +1,7 @@
 // Works out a whole card from its scene, or refuses it.
 import ./attachment
 import ./bracing
+import ./caps
 import ./fit { fits, roof_fits, says_it_sticks_out, says_roof_sticks_out, stands }
 import ./lines { Line }
 import ./panels { Panels }
@@ -57,6 +58,8 @@ pub fn plan(scene: Scene) -> Design {
 
   divided = strips.divide(scene.blocks, scene.card)
   sheet = Sheet(scene, divided)
+  refuse_any(caps.crowding_problems(sheet, scene))
+
   pieces = Panels.of(sheet)
   refuse_any(
     attachment.find_problems(sheet, pieces, scene) + thinness.find_problems(sheet, pieces, scene)

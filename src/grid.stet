@@ -19,7 +19,9 @@ pub spec fn has_every_level(ys: [Mm], strips: [Strip], windows: [Window], roofs:
     every face in strip.profile.faces { ys.has(face.start) and ys.has(face.end) }
   })
     and (every roof in roofs {
-      ys.has(roof.depth - roof.top) and ys.has(roof.depth - roof.bottom)
+      ys.has(roof.depth - roof.top)
+        and ys.has(roof.depth - roof.top + roof.rise())
+        and ys.has(roof.depth - roof.bottom)
     })
     and every window in windows {
       ys.has(window.depth - window.top)
@@ -81,7 +83,7 @@ pub fn levels(card: Card, strips: [Strip], windows: [Window], roofs: [Roof]) -> 
   for at, roof in roofs {
     invariant has_every_level(found, strips, windows, roofs[..at])
 
-    found += [roof.y(roof.top), roof.y(roof.bottom)]
+    found += [roof.y(roof.top), roof.y(roof.spring()), roof.y(roof.bottom)]
   }
 
   grid_lines(found, card.height)

@@ -1,5 +1,5 @@
 // Finds the straight cuts and the folds, which lie wherever neighboring cells of the sheet differ.
-import ./geometry { Mm, meet_at }
+import ./geometry { Mm }
 import ./grid { runs }
 import ./sheets { Cell, Sheet }
 
@@ -27,7 +27,7 @@ spec fn is_on_grid(line: Line, sheet: Sheet) -> Bool {
 
 spec fn trace_across(lines: [Line], sheet: Sheet, row: Int) -> Bool {
   0 <= row < sheet.ys.size and every column in 0..sheet.xs.size - 1 {
-    needed = needed_across(sheet.cell(column, row - 1), sheet.cell(column, row), sheet.ys[row])
+    needed = needed_across(sheet, column, row)
     are_just(
       needed,
       lines,
@@ -38,7 +38,7 @@ spec fn trace_across(lines: [Line], sheet: Sheet, row: Int) -> Bool {
 
 spec fn trace_down(lines: [Line], sheet: Sheet, column: Int) -> Bool {
   0 <= column < sheet.xs.size and every row in 0..sheet.ys.size - 1 {
-    needed = needed_down(sheet.cell(column - 1, row), sheet.cell(column, row))
+    needed = needed_down(sheet, column, row)
     are_just(
       needed,
       lines,
@@ -53,23 +53,26 @@ spec fn are_just(needed: Kind?, lines: [Line], is_here: fn(Line) -> Bool) -> Boo
   }) and (needed is none or any line in lines { is_here(line) })
 }
 
-// Paper that carries on down the sheet is never cut. It folds where it turns a corner, and is
-// cut where the two sides go to different places, as they do at the back of a roof.
-spec fn needed_across(upper: Cell, lower: Cell, y: Mm) -> Kind? {
-  match (upper, lower) {
+// Paper that carries on down the sheet is never cut. It folds where it turns a corner, and is cut
+// where the two sides go to different places, as they do at the back of a roof. A roof's cap has
+// its own cut, in place of any around its box.
+spec fn needed_across(sheet: Sheet, column: Size, row: Size) -> Kind? {
+  is_hinged = sheet.is_hinged(column, row)
+  match (sheet.cell(column, row - 1), sheet.cell(column, row)) {
     (:paper(_), :hole) | (:hole, :paper(_)) => :cut
-    (:paper(above), :paper(below)) if above != below and not meet_at(above, below, y) => :cut
-    (:paper(:level(_)), :paper(:upright(_))) => :outward
-    (:paper(:upright(_)), :paper(:level(_))) => :inward
+    (:paper(:level(_)), :paper(:upright(_))) if is_hinged => :outward
+    (:paper(:upright(_)), :paper(:level(_))) if is_hinged => :inward
+    (:paper(one), :paper(other)) if one != other and not sheet.is_cap(column, row) => :cut
     else => none
   }
 }
 
-// Paper is cut from the paper beside it unless they're flush.
-spec fn needed_down(left: Cell, right: Cell) -> Kind? {
-  match (left, right) {
+// Paper is cut from the paper beside it unless they're flush, or one is a cap.
+spec fn needed_down(sheet: Sheet, column: Size, row: Size) -> Kind? {
+  has_cap = sheet.is_cap(column - 1, row) or sheet.is_cap(column, row)
+  match (sheet.cell(column - 1, row), sheet.cell(column, row)) {
     (:paper(_), :hole) | (:hole, :paper(_)) => :cut
-    (:paper(one), :paper(other)) if one != other => :cut
+    (:paper(one), :paper(other)) if one != other and not has_cap => :cut
     else => none
   }
 }
@@ -108,7 +111,7 @@ fn find_across(sheet: Sheet, row: Int) -> List<Line> {
   }
 
   y = sheet.ys[row]
-  runs(sheet.xs, column => across(sheet.cell(column, row - 1), sheet.cell(column, row), y))
+  runs(sheet.xs, column => across(sheet, column, row))
     .map(run => Line { kind: run.value, x1: run.start, y1: y, x2: run.end, y2: y })
 }
 
@@ -119,21 +122,28 @@ fn find_down(sheet: Sheet, column: Int) -> List<Line> {
   }
 
   x = sheet.xs[column]
-  runs(sheet.ys, row => down(sheet.cell(column - 1, row), sheet.cell(column, row)))
+  runs(sheet.ys, row => down(sheet, column, row))
     .map(run => Line { kind: run.value, x1: x, y1: run.start, x2: x, y2: run.end })
 }
 
 fn are_divided(a: Cell, b: Cell) -> Bool { a != b and a != :curve and b != :curve }
 
-// The line across the sheet between a cell and the one below it.
-fn across(upper: Cell, lower: Cell, y: Mm) -> Kind? {
+// The line along a cell's top edge.
+fn across(sheet: Sheet, column: Int, row: Int) -> Kind? {
+  (upper, lower) = (sheet.cell(column, row - 1), sheet.cell(column, row))
   if not are_divided(upper, lower) { return none }
-  (:paper(above), :paper(below)) = (upper, lower) else return :cut
-  if not above.folds_into(below, y) { return :cut }
-  if above is :level(_) { :outward } else { :inward }
+  (:paper(above), :paper(_)) = (upper, lower) else return :cut
+  if sheet.has_fold_above(column, row) {
+    return if above is :level(_) { :outward } else { :inward }
+  }
+
+  if sheet.is_cap(column, row) { none } else { :cut }
 }
 
-// The line down the sheet between two cells. A fold that way would stop the card from closing.
-fn down(left: Cell, right: Cell) -> Kind? {
-  if are_divided(left, right) { :cut } else { none }
+// The line down a cell's left edge. A fold that way would stop the card from closing.
+fn down(sheet: Sheet, column: Int, row: Int) -> Kind? {
+  (left, right) = (sheet.cell(column - 1, row), sheet.cell(column, row))
+  if not are_divided(left, right) { return none }
+  if left == :hole or right == :hole { return :cut }
+  if sheet.is_cap(column - 1, row) or sheet.is_cap(column, row) { none } else { :cut }
 }

@@ -101,3 +101,55 @@ test "a scene with typos is drawn or explained, and never crashes" (typos: [(u16
   expect template.draw(planned).ends_with("</svg>\n")
   expect preview.draw(planned).ends_with("</svg>\n")
 }
+
+const small_card = "card width 120 height 100\n"
+const hall = "block hall width 60 height 40 depth 30\n"
+
+test "battlements merge with a flush keep" with scenarios {
+  castle = """
+    title Castle
+    block rampart width 50 height 20 depth 20
+    block keep x 35 width 20 height 40 depth 20
+    roof on rampart width 6 height 5 across 5 gap 5 square
+    """
+  with_scene(small_card + castle, () => {
+    stdout = "Castle: a sheet of 120 x 200 mm\n16 cuts, 5 outward and 5 inward folds\n"
+    expect run_command("scene") == CommandResult { stdout }
+  })
+}
+
+test "a dome's half circle and its straight sides are a cut each" with scenarios {
+  domes = """
+    title Domes
+    block tower x 30 width 24 height 60 depth 25 mirrored
+    roof on tower width 20 height 15 dome
+    block shrine width 24 height 20 depth 12
+    roof on shrine width 20 height 10 dome
+    """
+  with_scene(small_card + domes, () => {
+    stdout = "Domes: a sheet of 120 x 200 mm\n13 cuts, 6 outward and 10 inward folds\n"
+    expect run_command("scene") == CommandResult { stdout }
+  })
+}
+
+test "a bad roof is explained, and nothing is written" with scenarios {
+  (scene, exit_code, word) = each(
+    (
+      "block tower width 24 height 60 depth 25\n" + "roof on tower width 20 height 16 gable",
+      1,
+      "tower",
+    ),
+    (
+      hall + "block tower on hall width 20 height 20 depth 20\nroof on hall width 40 height 15",
+      1,
+      "hall",
+    ),
+    (hall + "roof on hall width 60 height 5 square", 1, "hanging"),
+    (hall + "roof on hall x 11 width 40 height 15", 2, "hall"),
+  )
+  with_scene(small_card + scene, () => {
+    ran = run_command("scene out")
+    expect ran.exit_code == exit_code and ran.stdout == "" and ran.stderr.contains(word)
+    expect read_file("out/template.svg") is none
+  })
+}

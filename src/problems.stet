@@ -11,6 +11,7 @@ pub type Problem =
   | hides_window(block: Text, line: Int)
   | too_intricate
   | crowded_curve(line: Int)
+  | crowded_cap(block: Text)
   | no_spine
   | cut_off(piece: Text, position: Text, cause: Text, lost: Text)
   | too_thin(piece: Text, position: Text, size: Mm, limit: Mm)
@@ -38,6 +39,7 @@ pub fn Problem.message(self) -> Text {
     :too_intricate => "the scene is too intricate to work out: use fewer blocks or windows"
     :crowded_curve(line) =>
       "a curved window from line {line} touches a cut or a fold, which leaves paper too thin"
+    :crowded_cap(block) => "a gable or dome on \"{block}\" meets another roof, a cut or a fold, which leaves paper too thin"
     :no_spine => "the blocks cover the whole spine, so the card wouldn't open: leave room at a side"
     :cut_off(piece, position, cause, lost) =>
       "{piece} is left hanging at {position}: {cause} cut it off from {lost}"

@@ -64,6 +64,30 @@ pub data Roof {
   depth: Length,
 } where left < right and 0 < bottom < top and (shape != :dome or right - left <= (top - bottom) * 2)
 
+// The height at which the roof's straight sides end. Above it is the roof's cap, which is all of a
+// gable, or a dome's half circle.
+pub fn Roof.spring(self) -> Mm {
+  claim result == @top - @rise()
+
+  match @shape {
+    :gable => @bottom
+    :dome => @top - @half_width()
+    :square => @top
+  }
+}
+
+pub spec fn Roof.rise(self) -> Mm {
+  match @shape {
+    :gable => @top - @bottom
+    :dome => Mm.units((@right.units - @left.units) / 2)
+    :square => 0
+  }
+}
+
+pub fn Roof.has_cap(self) -> Bool { @shape != :square }
+
+pub fn Roof.half_width(self) -> Mm { (@right - @left).div(2, :down) }
+
 // Where a height on the roof is on the sheet.
 pub fn Roof.y(self, up: Mm) -> Mm { @depth - up }
 

@@ -15,7 +15,14 @@ const most_cells = 25_000_000
 // the window draws its own cut there.
 pub type Cell = paper(Plane) | hole | curve
 
-pub type Sheet { pub readonly xs: List<Mm>, pub readonly ys: List<Mm>, columns: List<List<Cell>> }
+// `caps` marks the cells in the box around each roof's slopes or half circle. The checks count all
+// of that as the front's paper, and the roof draws its own cut there.
+pub type Sheet {
+  pub readonly xs: List<Mm>,
+  pub readonly ys: List<Mm>,
+  columns: List<List<Cell>>,
+  caps: List<List<Bool>>,
+}
   claim @xs.size >= 2 and ascends(@xs) and @ys.size >= 2 and ascends(@ys)
   claim @columns.size == @xs.size - 1 and every cells in @columns { cells.size == @ys.size - 1 }
 
@@ -28,6 +35,7 @@ pub spec fn Sheet.is_made_of(self, scene: Scene, strips: [Strip]) -> Bool {
         every y: Mm {
           if @xs[column] <= x < @xs[column + 1] and @ys[row] <= y < @ys[row + 1] {
             belongs_at(@cell(column, row), x, y, scene, strips)
+              and @is_cap(column, row) == any roof in scene.roofs { in_cap(roof, x, y) }
           }
         }
       }
@@ -59,6 +67,10 @@ spec fn stands_in(plane: Plane, x: Mm, y: Mm, strips: [Strip], roofs: [Roof]) ->
 
 spec fn in_box(roof: Roof, x: Mm, y: Mm) -> Bool {
   roof.left <= x < roof.right and roof.bottom < roof.depth - y <= roof.top
+}
+
+spec fn in_cap(roof: Roof, x: Mm, y: Mm) -> Bool {
+  roof.left <= x < roof.right and roof.top - roof.rise() < roof.depth - y <= roof.top
 }
 
 spec fn is_folded_into(plane: Plane, x: Mm, y: Mm, strips: [Strip]) -> Bool {
@@ -120,7 +132,7 @@ pub fn Sheet.new(scene: Scene, strips: [Strip]) -> Sheet {
   ys = grid.levels(card, strips, windows, roofs)
   if xs.size - 1 > most_cells / (ys.size - 1) { fail Refusal { problems: [:too_intricate] } }
 
-  var sheet = uncut(xs, ys, strips)
+  var sheet = uncut(xs, ys, strips, roofs)
   for roof in roofs { sheet.raise(roof) }
 
   spec whole = sheet
@@ -149,7 +161,7 @@ pub fn Sheet.new(scene: Scene, strips: [Strip]) -> Sheet {
   sheet
 }
 
-fn uncut(take xs: List<Mm>, take ys: List<Mm>, strips: [Strip]) -> Sheet {
+fn uncut(take xs: List<Mm>, take ys: List<Mm>, strips: [Strip], roofs: [Roof]) -> Sheet {
   proved require xs.size >= 2 and ascends(xs) and ys.size >= 2 and ascends(ys)
   proved require xs.size - 1 <= most_cells / (ys.size - 1)
   proved require every j in 0..strips.size {
@@ -161,6 +173,8 @@ fn uncut(take xs: List<Mm>, take ys: List<Mm>, strips: [Strip]) -> Sheet {
     every row in 0..result.ys.size - 1 {
       result.cell(column, row) is :paper(plane)
         and is_folded_into(plane, result.xs[column], result.ys[row], strips)
+        and result.is_cap(column, row)
+          == any roof in roofs { in_cap(roof, result.xs[column], result.ys[row]) }
     }
   }
 
@@ -169,7 +183,20 @@ fn uncut(take xs: List<Mm>, take ys: List<Mm>, strips: [Strip]) -> Sheet {
     ys[..ys.size - 1].map(y => Cell.paper(strip.profile.plane_at(y)))
   })
 
-  Sheet { xs, ys, columns }
+  caps = mark_caps(xs, ys, roofs)
+  Sheet { xs, ys, columns, caps }
+}
+
+fn mark_caps(xs: [Mm], ys: [Mm], roofs: [Roof]) -> List<List<Bool>> {
+  var caps = List.filled(xs.size - 1, List.filled(ys.size - 1, false))
+  for roof in roofs {
+    (top, bottom) = (cell_at(ys, roof.y(roof.top)), cell_at(ys, roof.y(roof.spring())))
+    for column in cell_at(xs, roof.left)..cell_at(xs, roof.right) {
+      for row in top..bottom { caps[column][row] = true }
+    }
+  }
+
+  caps
 }
 
 // Whether this is the sheet from `before`, with a filling in each cell whose top left corner is in
@@ -242,8 +269,9 @@ fn Sheet.fill(edit self, left: Int, right: Int, top: Int, bottom: Int, filling: 
 }
 
 // The column, or the row, that begins at a line of the grid.
-fn Sheet.column_at(self, x: Mm) -> Int { @xs.partition_point(each => each < x) }
-fn Sheet.row_at(self, y: Mm) -> Int { @ys.partition_point(each => each < y) }
+fn cell_at(edges: [Mm], edge: Mm) -> Int { edges.partition_point(each => each < edge) }
+pub fn Sheet.column_at(self, x: Mm) -> Int { cell_at(@xs, x) }
+pub fn Sheet.row_at(self, y: Mm) -> Int { cell_at(@ys, y) }
 
 // All around the sheet is a hole, so its outline is a cut like any other. The claims read the sheet
 // through this too, so it has one of its own.
@@ -253,6 +281,10 @@ pub fn Sheet.cell(self, column: Int, row: Int) -> Cell {
   }
 
   if 0 <= column < @xs.size - 1 and 0 <= row < @ys.size - 1 { @columns[column][row] } else { :hole }
+}
+
+pub fn Sheet.is_cap(self, column: Int, row: Int) -> Bool {
+  @caps.get(column) is some(marks) and marks.get(row) == true
 }
 
 // Whether a cell's top edge is a fold. Paper that's cut from the paper above it isn't held by it.

@@ -2,12 +2,14 @@
 import ./design { Design }
 import ./geometry { show }
 import ./lines { Kind, Line }
-import ./scenes { Card }
+import ./scenes { Card, RoofShape }
 
 pub fn describe(planned: Design) -> List<Text> {
   card = planned.scene.card
   curves = planned.scene.windows.count(window => window.shape != :square)
-  cuts = planned.lines.count(line => line.kind == :cut and not is_outline(line, card)) + curves
+  caps = planned.scene.roofs.sum(roof => cuts_in_cap(roof.shape))
+  cuts =
+    planned.lines.count(line => line.kind == :cut and not is_outline(line, card)) + curves + caps
   var report: List<Text> = [
     "{planned.scene.title}: a sheet of {show(card.width)} x {show(card.height * 2)} mm",
     "{cuts.with_noun("cut", "cuts")}, {count(planned, :outward)} outward and "
@@ -20,6 +22,12 @@ pub fn describe(planned: Design) -> List<Text> {
   }
 
   report
+}
+
+table cuts_in_cap(shape: RoofShape) -> Int {
+  :gable  => 2
+  :dome   => 1
+  :square => 0
 }
 
 fn count(planned: Design, kind: Kind) -> Int { planned.lines.count(line => line.kind == kind) }

@@ -2,7 +2,7 @@
 import ./design { Design }
 import ./geometry { Mm, show }
 import ./lines { Kind }
-import ./scenes { Window }
+import ./scenes { Roof, Window }
 
 fn point(x: Mm, y: Mm) -> Text { "{show(x)},{show(y)}" }
 
@@ -28,8 +28,22 @@ pub fn lines_path(planned: Design, kind: Kind) -> Text {
   straight = planned.lines
     .filter(line => line.kind == kind)
     .map(line => "M{point(line.x1, line.y1)} L{point(line.x2, line.y2)}")
-  curved: List<Text> = if kind == :cut { planned.scene.windows.filter_map(curve_path) } else { [] }
+  if kind != :cut { return straight.join(" ") }
+  curved = planned.scene.windows.filter_map(curve_path) + planned.scene.roofs.filter_map(cap_path)
   (curved + straight).join(" ")
+}
+
+// A roof's slopes or its half circle, clockwise from its left side.
+fn cap_path(roof: Roof) -> Text? {
+  Roof { left, right, .. } = roof
+  half = roof.half_width()
+  spring = roof.y(roof.spring())
+  match roof.shape {
+    :gable =>
+      "M{point(left, spring)} L{point(left + half, roof.y(roof.top))} L{point(right, spring)}"
+    :dome => "M{point(left, spring)} {arc(half, half, right, spring)}"
+    :square => none
+  }
 }
 
 // The curved part of a window, clockwise from its left side.

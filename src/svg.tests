@@ -19,3 +19,21 @@ test "each shape of window is cut as a closed outline" {
     == ["-5,10 A10,10 0 0 1 0,2 A10,10 0 0 1 5,10", "-5,16 L5,16", "-5,10 L-5,16", "5,10 L5,16"]
   expect outline("round") == ["-5,9 A5,7 0 0 1 5,9 A5,7 0 0 1 -5,9"]
 }
+
+// The cuts that a roof adds.
+fn roof_cuts(settings: Str) -> List<Text> {
+  plain = cuts(hut)
+  cuts("{hut}roof on hut width 20 {settings}").filter(cut => not plain.has(cut))
+}
+
+test roof_cuts {
+  "height 15"      => ["-10,-10 L0,-25 L10,-10"]
+  "height 10 dome" => ["-10,-10 A10,10 0 0 1 10,-10"]
+  "height 15 dome" => ["-10,-15 A10,10 0 0 1 10,-15", "-10,-15 L-10,-10", "10,-15 L10,-10"]
+}
+
+test "the outward fold runs only outside a gable" {
+  planned = design_of("block hall width 60 height 40 depth 30\nroof on hall width 40 height 15")
+  expect lines_path(planned, :cut).starts_with("M-20,-10 L0,-25 L20,-10 M")
+  expect lines_path(planned, :outward) == "M-30,-10 L-20,-10 M20,-10 L30,-10"
+}
