@@ -1,7 +1,8 @@
 // Checks the caps of roofs, which are gables' slopes and domes' half circles. The other checks only
 // see the box around a roof.
+import ./geometry { Mm, diagonal }
 import ./problems { Problem }
-import ./scenes { Length, Roof, Scene }
+import ./scenes { Length, Roof, Scene, Window }
 import ./sheets { Cell, Sheet }
 
 // Where a cap's box touches any other line, the paper between them may taper to nothing.
@@ -42,4 +43,72 @@ fn has_top_all_around(sheet: Sheet, roof: Roof) -> Bool {
   }
 
   true
+}
+
+// Reports the least paper that each line's windows leave under each block's caps, if it's too thin.
+// No cap may be crowded.
+pub fn window_problems(scene: Scene) -> List<Problem> {
+  rows = rows_by_depth(scene.roofs.filter(roof => roof.has_cap()))
+  limit: Mm = scene.card.thinnest
+  var thinnest = Map<(Int, Size), Mm>()
+  for window in scene.windows {
+    row = rows.get(window.depth) else continue
+    for roof in nearest(row, window) {
+      size = clearance(roof, window)
+      pair = (window.line, roof.block)
+      if size < (thinnest.get(pair) else limit) { thinnest[pair] = size }
+    }
+  }
+
+  thinnest.map((pair, size) => Problem.near_cap(pair.0, scene.blocks[pair.1].name, size, limit))
+}
+
+// The roofs over a window, and the next one on each side. If any beyond that is too near, then the
+// one in between is itself too narrow, and the scene is refused for that.
+fn nearest(row: [Roof], window: Window) -> [Roof] {
+  first = row.partition_point(roof => roof.right <= window.left)
+  end = row.partition_point(roof => roof.left < window.right)
+  row[max(first - 1, 0)..min(end + 1, row.size)]
+}
+
+// The shortest distance from a window's box to a cap, rounded down. It's 0 if the box crosses the
+// cap, or lies beyond it.
+fn clearance(roof: Roof, window: Window) -> Mm {
+  // A cap is symmetrical, so fold the window onto its right half, and measure from the middle of
+  // the cap's base.
+  (half, rise) = (roof.half_width(), roof.top - roof.spring())
+  (left, right) = (window.left - roof.left - half, window.right - roof.left - half)
+  (inner, outer) = (max(max(left, -right), 0), max(-left, right))
+  (bottom, top) = (window.bottom - roof.spring(), window.top - roof.spring())
+
+  to_end = diagonal(half - half.clamp(inner, outer), max(max(bottom, -top), 0))
+
+  // Beside the box, only the cap's end matters. Any higher, the block's top lies between the window
+  // and the box, and is measured like other paper.
+  if inner >= half { return to_end }
+  if roof.shape == :gable {
+    return min(to_end, under_slope(min(outer, half), top, half, rise))
+  }
+
+  if top > 0 { under_circle(outer, top, half) } else { to_end }
+}
+
+// How far (x, y) is under the slope from (half, 0) to (0, rise).
+fn under_slope(x: Mm, y: Mm, half: Mm, rise: Mm) -> Mm {
+  (run, climb) = (i128(half.units), i128(rise.units))
+  (inward, upward) = (i128((half - x).units), i128(y.units))
+  squared_length = run * run + climb * climb
+  along = inward * run + upward * climb
+  under = inward * climb - upward * run
+  if under <= 0 { return 0 }
+  if along <= 0 { return diagonal(half - x, y) }
+  Mm.units(Int(under * under / squared_length).isqrt())
+}
+
+// How far (x, y) is inside a circle around (0, 0).
+fn under_circle(x: Mm, y: Mm, radius: Mm) -> Mm {
+  rounded_down = diagonal(x, y)
+  is_exact = rounded_down.units.pow(2) == x.units.pow(2) + y.units.pow(2)
+  from_center = if is_exact { rounded_down } else { rounded_down + 0.001 }
+  max(radius - from_center, 0)
 }

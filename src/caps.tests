@@ -36,3 +36,60 @@ test "a gable may reach the side of its block where a flush top carries on" {
     hall + "block wing x 35 width 10 height 40 depth 30 mirrored\nroof on hall width 60 height 10"
   ) == []
 }
+
+fn too_near(size: Str) -> Text {
+  "a window from line 4 leaves a roof on \"hall\" too thin: {size} mm, where it needs 2"
+}
+
+test "a window may be just the limit from a slope or a half circle, and no nearer" {
+  (roof, window, good, bad, size) = each(
+    ("width 40 height 15", "width 12 height 12 round", "up 36", "up 36.01", "1.992"),
+    ("width 40 height 15", "up 44 width 4 height 4", "x -4", "x -4.01", "1.994"),
+    ("width 24 height 20 dome", "width 12 height 10 arched", "up 46", "up 46.01", "1.991"),
+    ("width 24 height 20 dome", "x 10 width 4 height 3", "up 43", "up 43.01", "1.99"),
+    ("width 40 height 15", "up 30 width 4 height 9", "x 16", "x 16.01", "1.994"),
+  )
+  scene = "{hall}roof on hall {roof}\nwindow on hall {window}"
+  expect refusals("{scene} {good}") == []
+  expect refusals("{scene} {bad}") == [too_near(size)]
+}
+
+test "a window can't cross a cap, lie beyond it or touch its end" {
+  window = each(
+    "up 45 width 34 height 8",
+    "x -17 up 56 width 2 height 2",
+    "up 45 width 40 height 4",
+    "x 22 up 36 width 4 height 4",
+    "x -22 up 36 width 4 height 4",
+    "up 36 width 50 height 4",
+  )
+  roof = "roof on hall width 40 height 20 {each("gable", "dome")}"
+  expect refusals("{hall}{roof}\nwindow on hall {window}").has(too_near("0"))
+}
+
+test "a window in a flush neighbor has to keep clear of a slope too" {
+  scene = hall + "block wing x 20 width 40 height 40 depth 30\nwindow on wing x 2 width 4 height 4"
+  roof = "roof on hall width 40 height 15"
+  expect refusals("{scene} up 34\n{roof}") == []
+  expect refusals("{scene} up 36\n{roof}") == [too_near("0")]
+}
+
+test "a window may touch the fold beside a cap" {
+  roof = "roof on hall width 40 height 20 {each("gable", "dome")}"
+  expect refusals("{hall}{roof}\nwindow on hall x 24 up 36 width 4 height 4 mirrored") == []
+}
+
+test "a window in a tower beside a roof isn't beyond it" {
+  tower = "block keep x 32 width 20 height 70 depth 30\nwindow on keep x -8 up 38 width 4 height 4 rows 5 gap 2"
+  expect refusals("{hall}roof on hall width 40 height 20 {each("gable", "dome")}\n{tower}") == []
+}
+
+test "a window can't leave a roof hanging or thin" {
+  scene = hall + "roof on hall width 10 height 10 square\nwindow on hall up 42 height 3"
+  expect refusals("{scene} width 6") == []
+  expect refusals("{scene} width 8")
+    == [`the front of "hall" is too thin at x -5, 45 mm up: 1 mm, where it needs 2`]
+  expect refusals("{scene} width 10") == [
+    `the front of "hall" is left hanging at x -5, 50 mm up: roofs or windows cut it off from both the wall and the floor`,
+  ]
+}

@@ -62,7 +62,9 @@ pub fn plan(scene: Scene) -> Design {
 
   pieces = Panels.of(sheet)
   refuse_any(
-    attachment.find_problems(sheet, pieces, scene) + thinness.find_problems(sheet, pieces, scene)
+    attachment.find_problems(sheet, pieces, scene)
+      + thinness.find_problems(sheet, pieces, scene)
+      + caps.window_problems(scene)
   )
 
   loose_blocks = bracing.loose_blocks(sheet, pieces, scene.blocks)

@@ -10,6 +10,11 @@ pub type Mm = Decimal(3)
 // A length as people write it, such as 12 or 12.5.
 pub fn show(length: Mm) -> Text { length.text().without_trailing_zeros() }
 
+// This rounds down, so paper that's just under the limit can't pass.
+pub fn diagonal(width: Mm, height: Mm) -> Mm {
+  Mm.units((width.units * width.units + height.units * height.units).isqrt())
+}
+
 pub spec fn ascends(positions: [Mm]) -> Bool {
   every j in 0..positions.size {
     every i in 0..j { positions[i] < positions[j] }

@@ -105,6 +105,22 @@ test "a scene with typos is drawn or explained, and never crashes" (typos: [(u16
 const small_card = "card width 120 height 100\n"
 const hall = "block hall width 60 height 40 depth 30\n"
 
+const clock_gable =
+  hall + "roof on hall width 40 height 15\nwindow on hall width 12 height 12 round"
+
+test "a clock may reach up into a gable" with scenarios {
+  with_scene("title Clock gable\n{small_card}{clock_gable} up 36", () => {
+    stdout = """
+      Clock gable: a sheet of 120 x 200 mm
+      5 cuts, 2 outward and 4 inward folds
+      Saved template.svg
+      Saved preview.svg
+
+      """
+    expect run_command("scene out") == CommandResult { stdout }
+  })
+}
+
 test "battlements merge with a flush keep" with scenarios {
   castle = """
     title Castle
@@ -145,6 +161,7 @@ test "a bad roof is explained, and nothing is written" with scenarios {
       "hall",
     ),
     (hall + "roof on hall width 60 height 5 square", 1, "hanging"),
+    (clock_gable + " up 36.01", 1, "thin"),
     (hall + "roof on hall x 11 width 40 height 15", 2, "hall"),
   )
   with_scene(small_card + scene, () => {

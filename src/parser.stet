@@ -4,6 +4,7 @@ import ./geometry { Mm, show }
 import ./scenes {
   Block, Card, Length, Roof, RoofShape, Scene, Shape, Window, most_blocks, most_windows,
 }
+import ./skylines { Skyline }
 
 const default_thinnest: Length = 2
 
@@ -23,6 +24,7 @@ type Draft {
   blocks: Set<Block> = Set(),  // Mirror images may land on each other.
   windows: List<Window> = [],
   roofs: Set<Roof> = Set(),
+  skylines: Map<Size, Skyline> = Map(),  // The roofs so far on each block that has any.
 }
 
 pub fn parse(text: Str) -> Scene {
@@ -120,7 +122,7 @@ fn Draft.add_windows(edit self, line: Int, words: [Str]) {
       first = center.x - across.span().div(2, :down)
       sill = block.bottom + up
       is_within_sides = block.left <= first and first + across.span() <= block.right
-      if not is_within_sides or up < 0 or sill + rows.span() > block.top {
+      if not is_within_sides or up < 0 or not @reaches(block, sill + rows.span(), across, first) {
         fail bad_line("a window runs off the front of \"{block.name}\"")
       }
 
@@ -132,6 +134,15 @@ fn Draft.add_windows(edit self, line: Int, words: [Str]) {
       }
     }
   }
+}
+
+// Whether the block's front, or the boxes of its roofs, reach this high at each of a row of
+// openings.
+fn Draft.reaches(self, block: Block, top: Mm, across: Series, first: Mm) -> Bool {
+  if top <= block.top { return true }
+  skyline = @skylines.get(@number_of(block)) else return false
+  across.starting_at(first)
+    .all(((left, right)) => { skyline.between(left, right).all(run => run.value >= top) })
 }
 
 // One line makes a row of roofs, which is centered on its `x`.
@@ -151,7 +162,7 @@ fn Draft.add_roofs(edit self, words: [Str]) {
   }
 
   for Placed { block, origin } in fronts {
-    number = @blocks.position(block) else panic("every copy is one of the blocks")
+    number = @number_of(block)
     (bottom, top, depth) = (block.top, block.top + height, block.depth)
     for center in origin.moved_by(given) {
       first = center.x - across.span().div(2, :down)
@@ -167,7 +178,13 @@ fn Draft.add_roofs(edit self, words: [Str]) {
 }
 
 fn Draft.add_roof(edit self, roof: Roof) {
-  if @roofs.add(roof) { @check_room_for(0) }
+  if not @roofs.add(roof) { return }
+  @check_room_for(0)
+  @skylines.get_or_insert(roof.block, Skyline()).add(roof)
+}
+
+fn Draft.number_of(self, block: Block) -> Size {
+  @blocks.position(block) else panic("every copy is one of the blocks")
 }
 
 // Fails unless the windows and roofs so far leave room for this many more.

@@ -203,3 +203,31 @@ test "roofs count toward the million windows" {
   expect mistake("{hall}roof on hall width 10 height 5\n{mesh}")
     == "line 4: a scene can't have more than 1,000,000 windows and roofs"
 }
+
+test "a window may reach into its own block's roofs from earlier lines" {
+  roofs = """
+    roof on hall x -5 width 10 height 8 square
+    roof on hall x 5 width 10 height 12 square
+    roof on hall x 20 width 10 height 12 mirrored
+    block wing x 10 width 60 height 30 depth 20
+
+    """
+  (inside, outside) = each(
+    ("up 28 width 20 height 10", "up 28 width 20.01 height 10"),
+    ("up 32 width 4 height 6", "up 32 width 4 height 6.01"),
+    ("x 2 up 38 width 4 height 4", "x 2 up 38 width 4 height 4 mirrored"),
+    ("up 32 width 4 height 4 across 3 gap 16", "up 32 width 4 height 4 across 3 gap 10"),
+    ("up 22 width 4 height 4 rows 3 gap 2", "up 22 width 4 height 4 rows 4 gap 2"),
+  )
+  expect mistake("{hall}{roofs}window on hall {inside}") == "accepted"
+
+  runs_off = "a window runs off the front of"
+  expect mistake("{hall}{roofs}window on hall {outside}") == "line 7: {runs_off} \"hall\""
+  expect mistake("{hall}{roofs}window on wing {inside}") == "line 7: {runs_off} \"wing\""
+  expect mistake("{hall}window on hall {inside}\n{roofs}") == "line 3: {runs_off} \"hall\""
+}
+
+test "images of a block that coincide share their roofs" {
+  hut = "block hut width 40 height 30 depth 20 mirrored\nroof on hut x 10 width 10 height 9\n"
+  expect mistake(card_line + hut + "window on hut x -10 up 30 width 2 height 2") == "accepted"
+}

@@ -15,6 +15,7 @@ pub type Problem =
   | no_spine
   | cut_off(piece: Text, position: Text, cause: Text, lost: Text)
   | too_thin(piece: Text, position: Text, size: Mm, limit: Mm)
+  | near_cap(line: Int, block: Text, size: Mm, limit: Mm)
 
 pub data Refusal { problems: List<Problem> }
 
@@ -45,6 +46,7 @@ pub fn Problem.message(self) -> Text {
       "{piece} is left hanging at {position}: {cause} cut it off from {lost}"
     :too_thin(piece, position, size, limit) =>
       "{piece} is too thin at {position}: {show(size)} mm, where it needs {show(limit)}"
+    :near_cap(line, block, size, limit) => "a window from line {line} leaves a roof on \"{block}\" too thin: {show(size)} mm, where it needs {show(limit)}"
   }
 }
 

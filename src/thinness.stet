@@ -1,7 +1,7 @@
 // Looks for paper that's too thin to survive.
 part proofs/thinness
 
-import ./geometry { Mm }
+import ./geometry { Mm, diagonal }
 import ./grid { Run, are_runs, runs }
 import ./panels { Hinge, Panels }
 import ./places { Place }
@@ -155,11 +155,6 @@ fn Findings.measure_necks(edit self, sheet: Sheet, pieces: Panels, corner: Corne
       column += corner.sideways
     }
   }
-}
-
-// This rounds down, so a neck that's just under the limit can't pass.
-fn diagonal(width: Mm, height: Mm) -> Mm {
-  Mm.units((width.units * width.units + height.units * height.units).isqrt())
 }
 
 // Whether flat paper is at least this wide and this tall everywhere, and every fold is this long.
