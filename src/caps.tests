@@ -1,3 +1,5 @@
+import random
+import ./cubes { Cuboid }
 import ./helpers { refusals }
 
 const hall = "block hall width 60 height 40 depth 30\n"
@@ -92,4 +94,24 @@ test "a window can't leave a roof hanging or thin" {
   expect refusals("{scene} width 10") == [
     `the front of "hall" is left hanging at x -5, 50 mm up: roofs or windows cut it off from both the wall and the floor`,
   ]
+}
+
+// The random scenes of design.tests have too little room to put many windows near a cap.
+test "a window is too near a cap just when the model says so" (seed: u64, is_gable: Bool) {
+  var rng = random.new(seed)
+  half = 2 + rng.below(20)
+  height = if is_gable { 1 + rng.below(28) } else { half + rng.below(8) }
+  (shape, rise) = if is_gable { ("gable", height) } else { ("dome", half) }
+  area = Cuboid { left: -half, right: half, bottom: 40, top: 40 + height, depth: 30 }
+  roofed = "{hall}roof on hall width {half * 2} height {height} {shape}\n"
+  for _ in 0..40 {
+    (x, reach) = (rng.below(half * 2 + 9) - half - 4, 1 + rng.below(4))
+    (top, tall) = (37 + rng.below(height + 4), 1 + rng.below(6))
+    if top > 40 and x.abs() + reach > half { continue }
+
+    window = Cuboid { left: x - reach, right: x + reach, bottom: top - tall, top, depth: 30 }
+    told = refusals("{roofed}window on hall x {x} up {top - tall} width {reach * 2} height {tall}")
+    expect told.any(message => message.contains("leaves a roof"))
+      == cubes.Roof { area, shape, rise }.is_spoiled_by(window, 2)
+  }
 }

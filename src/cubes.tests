@@ -1,4 +1,6 @@
 // A slow model of a card, built from cubes. It calls none of the program's code.
+import math { pi }
+import vectors { Vec2, vec2 }
 
 // Here x runs from the card's left side. The width is odd, so that a card's middle is halfway
 // across a cube, and the smallest cubes have sides with three decimal places.
@@ -11,7 +13,15 @@ pub data Cuboid { left: Int, right: Int, bottom: Int, top: Int, depth: Int }
 // program, the model counts all of that box as a hole.
 pub data Window { area: Cuboid, shape: Text, rise: Int }
 
-pub data Model { thinnest: Int, blocks: List<Cuboid> = [], windows: List<Window> = [] }
+// A roof is the front of a cuboid too, and the model counts all of that box as paper.
+pub data Roof { area: Cuboid, shape: Text, rise: Int }
+
+pub data Model {
+  thinnest: Int,
+  blocks: List<Cuboid> = [],
+  windows: List<Window> = [],
+  roofs: List<Roof> = [],
+}
 
 // A cube-sized square of the open card, placed by its top edge, or its back edge if it's level.
 pub data Patch { x: Int, out: Int, up: Int, is_upright: Bool }
@@ -35,7 +45,7 @@ fn Model.is_solid(self, x: Int, out: Int, up: Int) -> Bool {
 }
 
 // The fronts and tops of cubes that are open to the air.
-pub fn Model.surface(self) -> Set<Patch> {
+pub fn Model.steps(self) -> Set<Patch> {
   var patches = Set<Patch>()
   for x in 0..card_width {
     for out in 0..half {
@@ -48,6 +58,22 @@ pub fn Model.surface(self) -> Set<Patch> {
   }
 
   patches
+}
+
+// All of the sheet, once the roofs are stood up.
+pub fn Model.surface(self) -> Set<Patch> {
+  taken = Set.of(@roofs.flat_map(roof => roof.area.laid_back()))
+  @steps().difference(taken).union(Set.of(@roofs.flat_map(roof => roof.area.front())))
+}
+
+// Where the front would be if it fell over backward.
+fn Cuboid.laid_back(self) -> List<Patch> {
+  @front().map(patch => Patch {
+    x: patch.x,
+    out: @depth - (patch.up - @bottom),
+    up: @bottom,
+    is_upright: false,
+  })
 }
 
 fn Cuboid.front(self) -> List<Patch> {
@@ -85,6 +111,57 @@ fn Model.curves_have_room(self) -> Bool {
   true
 }
 
+fn Model.roofs_have_room(self) -> Bool {
+  steps = @steps()
+  for at, Roof { area, shape, .. } in @roofs {
+    foot = Cuboid { ..area, bottom: area.bottom - 1, top: area.bottom }
+    if area.top + area.depth > half { return false }
+    if not steps.has_all(Set.of(area.laid_back() + foot.front())) { return false }
+    if shape == "square" { continue }
+
+    around = Cuboid { ..area, left: area.left - 1, right: area.right + 1, top: area.top + 1 }
+    others = Set.of((@roofs[..at] + @roofs[at + 1..]).flat_map(other => other.area.laid_back()))
+    if around.laid_back().any(patch => not steps.has(patch) or others.has(patch)) { return false }
+  }
+
+  true
+}
+
+// The point of a gable's slopes or a dome's half circle that's this far along, from 0 to 1.
+fn Roof.edge_at(self, part: F64) -> Vec2<F64> {
+  (x, up) = if @shape == "gable" {
+    (part, 1.0 - (part * 2.0 - 1.0).abs())
+  } else {
+    ((1.0 - (part * pi).cos()) / 2.0, (part * pi).sin())
+  }
+
+  vec2(
+    F64(@area.left) + x * F64(@area.right - @area.left),
+    F64(@area.top) - (1.0 - up) * F64(@rise),
+  )
+}
+
+// Whether a point is in the roof's true shape.
+pub fn Roof.has(self, x: F64, up: F64) -> Bool {
+  across = ((x * 2.0 - F64(@area.left + @area.right)) / F64(@area.right - @area.left)).abs()
+  if across > 1.0 or up < F64(@area.bottom) { return false }
+  drop = if @shape == "gable" { across } else { 1.0 - (1.0 - across * across).sqrt() }
+  up <= F64(@area.top) - drop * F64(@rise)
+}
+
+// Whether a window is beyond the roof's edge, or too near any of many points along it.
+pub fn Roof.is_spoiled_by(self, window: Cuboid, thinnest: Int) -> Bool {
+  if @shape == "square" or window.depth != @area.depth { return false }
+  (low, high) =
+    (vec2(F64(window.left), F64(window.bottom)), vec2(F64(window.right), F64(window.top)))
+  is_in_box = Set.of(window.front()).has_any(Set.of(@area.front()))
+  if is_in_box and not @has(high.x, high.y) { return true }
+  range(1001).any(i => {
+    point = @edge_at(F64(i) / 1000.0)
+    (point - point.max(low).min(high)).length() < F64(thinnest) - 0.000_000_001
+  })
+}
+
 pub fn Model.paper(self) -> Set<Patch> { @surface().difference(@holes()) }
 
 pub fn Model.can_be_made(self) -> Bool {
@@ -93,6 +170,11 @@ pub fn Model.can_be_made(self) -> Bool {
     for x in block.left..block.right {
       if not @is_solid(x, block.depth - 1, block.bottom - 1) { return false }
     }
+  }
+
+  if not @roofs_have_room() { return false }
+  for roof in @roofs {
+    if @windows.any(window => roof.is_spoiled_by(window.area, @thinnest)) { return false }
   }
 
   paper = @paper()

@@ -61,7 +61,13 @@ fn Drawing.add_curve(edit self, curve: Curve, layer: Str) {
 
 // Follows the arcs as a viewer would, so one that bulged or turned the wrong way would be noticed.
 fn read_curve(figure: [Stroke], grain: Mm) -> Curve {
-  expect figure.all(part => part.arc is not none)
+  is_gable = figure.size == 2 and figure.all(part => part.arc is none)
+  if is_gable {
+    expect figure[0].to.x * 2 == figure[0].from.x + figure[1].to.x
+  } else {
+    expect figure.all(part => part.arc is not none)
+  }
+
   var low = figure[0].from.vector(), high = low
   for point in figure.flat_map(part => part.points()) {
     low = low.min(point)
@@ -74,7 +80,8 @@ fn read_curve(figure: [Stroke], grain: Mm) -> Curve {
 
   // An arch has to meet the window's straight sides.
   expect in_cubes(start, grain) == (left, bottom) and in_cubes(end, grain) == (right, bottom)
-  Curve { shape: if figure.size == 1 { "arched" } else { "pointed" }, left, top, right, bottom }
+  shape = if is_gable { "gable" } else if figure.size == 1 { "arched" } else { "pointed" }
+  Curve { shape, left, top, right, bottom }
 }
 
 fn nearest(point: Vec2<F64>) -> Point {
@@ -112,7 +119,13 @@ fn fold_up(edges: Map<Edge, Text>) -> Map<(Int, Int), Patch> {
 }
 
 fn expect_to_fold_into(drawing: Drawing, model: Model) {
-  curved = model.windows.filter(window => window.shape != "square")
+  // A dome is cut just as an arch is.
+  caps = model.roofs.map(roof => {
+    shape = if roof.shape == "dome" { "arched" } else { roof.shape }
+    cubes.Window { area: roof.area, shape, rise: roof.rise }
+  })
+
+  curved = (model.windows + caps).filter(window => window.shape != "square")
   expect drawing.curves.size == curved.size
   for cubes.Window { area, shape, rise } in curved {
     top = area.depth - area.top
@@ -138,21 +151,29 @@ fn expect_to_fold_into(drawing: Drawing, model: Model) {
   }
 }
 
-test "a scene is accepted just when the model is, and its template folds into the model" (
-  seed: u64,
-  grain: Grain,
-  thinnest: Thinnest,
-) {
-  var rng = random.new(seed), sketch = Sketch(grain, thinnest)
+fn expect_to_match_the_model(seed: u64, empty: Sketch) {
+  var rng = random.new(seed), sketch = empty
   for _ in 0..40 {
     larger = sketch.with_more(edit rng)
     scene = parser.parse(larger.text)
     expect Set.of(scene.blocks).size == scene.blocks.size
     if larger.model.can_be_made() {
-      expect_to_fold_into(read_template(template.draw(plan(scene)), grain.size), larger.model)
+      expect_to_fold_into(read_template(template.draw(plan(scene)), sketch.grain), larger.model)
       sketch = larger
     } else {
       expect plan(scene) fails Refusal { .. }
     }
   }
+}
+
+test "a scene is accepted just when the model is, and its template folds into the model" (
+  seed: u64,
+  grain: Grain,
+  thinnest: Thinnest,
+) {
+  expect_to_match_the_model(seed, Sketch(grain, thinnest))
+}
+
+test "a scene with roofs matches the model too" (seed: u64, grain: Grain, thinnest: Thinnest) {
+  expect_to_match_the_model(seed, Sketch(grain, thinnest, has_roofs: true))
 }

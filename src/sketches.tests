@@ -1,6 +1,6 @@
 // Grows a random scene a line at a time, both as text and as a model made of cubes.
 import random { Rng }
-import ./cubes { Cuboid, Model, Window, card_width, half }
+import ./cubes { Cuboid, Model, Roof, Window, card_width, half }
 import ./geometry { Mm }
 
 // How large a cube is, from the least that a scene can say to nearly the most.
@@ -18,7 +18,7 @@ pub type Thinnest = Int where 1 <= it <= 4
 
 // What a `block` line made: the block that it describes, and the mirrors that make each copy of it.
 // A mirror is the sum of any x and its image, and the last in a list is the first to be used.
-data Named { block: Cuboid, copies: List<List<Int>> }
+data Named { block: Cuboid, copies: List<List<Int>>, roofs: List<Cuboid> = [] }
 
 const ground = Named {
   block: Cuboid { left: 0, right: card_width, bottom: 0, top: 0, depth: 11 },
@@ -28,18 +28,19 @@ const ground = Named {
 pub type Sketch {
   pub readonly text: Text,
   pub readonly model: Model,
-  grain: Mm,
+  pub readonly grain: Mm,
+  has_roofs: Bool,
   named: List<Named> = [],
 }
 
-pub fn Sketch.new(grain: Grain, thinnest: Thinnest) -> Sketch {
+pub fn Sketch.new(grain: Grain, thinnest: Thinnest, has_roofs: Bool = false) -> Sketch {
   size = grain.size
   text = "card width {typed(size * card_width)} height {typed(size * half)} "
     + "thinnest {typed(size * thinnest)}\n"
-  Sketch { grain: size, text, model: Model { thinnest } }
+  Sketch { grain: size, has_roofs, text, model: Model { thinnest } }
 }
 
-// The same scene with one more block or window, which may spoil it.
+// The same scene with one more block, roof or window, which may spoil it.
 pub fn Sketch.with_more(self, edit rng: Rng) -> Sketch {
   loop {
     var larger = self
@@ -54,6 +55,7 @@ fn Sketch.add_something(edit self, edit rng: Rng) -> Bool {
   number = rng.below(@named.size)
   base = @named[number]
   if kind == 1 { return @add_block(base, "on b{number}", edit rng) }
+  if @has_roofs and kind < 7 { return @add_roofs(number, edit rng) }
   @add_windows(base, "on b{number}", edit rng)
 }
 
@@ -76,8 +78,49 @@ fn Sketch.add_block(edit self, base: Named, on: Str, edit rng: Rng) -> Bool {
   true
 }
 
+fn Sketch.add_roofs(edit self, number: Int, edit rng: Rng) -> Bool {
+  base = @named[number]
+  Cuboid { top: bottom, depth, .. } = base.block
+  (size, tall) = (1 + rng.below(7), 1 + rng.below(max(min(depth, half - depth - bottom), 0) + 1))
+  (shape, width, height, rise) = match rng.below(8) {
+    0..=2 => ("gable", size * 2 - rng.below(2), tall, tall)
+    3..=6 => ("dome", size * 2, max(size, tall), size)
+    else => ("square", size, tall, 0)
+  }
+
+  margin = if rng.below(3) == 0 { 0 } else { @model.thinnest }
+  gap = max(margin + rng.below(2), 1)
+  columns = spaced(base.block.left + margin, base.block.right - margin, width, gap, edit rng)
+  if columns.is_empty() { return false }
+
+  (place, copies) =
+    @place(base, columns[0].0, columns[columns.size - 1].1, edit rng) else return false
+  row = "across {columns.size} gap {@length(gap)}"
+  @text += "roof on b{number} {place} width {@length(width)} height {@length(height)} {row} {shape}\n"
+
+  for (left, right) in columns {
+    area = Cuboid { left, right, bottom, top: bottom + height, depth }
+    @named[number].roofs.push(area)
+    if copies != base.copies { @named[number].roofs.push(base.image_of(area)) }
+    for mirrors in copies {
+      @model.roofs.push_unique(Roof { area: reflected(area, mirrors), shape, rise })
+    }
+  }
+
+  true
+}
+
+fn Named.image_of(self, area: Cuboid) -> Cuboid { reflected(area, [@block.left + @block.right]) }
+
+// Where windows may go: the block's front, or one of its roofs and a little of the front below it.
+fn Named.room(self, edit rng: Rng) -> Cuboid {
+  if @roofs.is_empty() or rng.below(3) == 0 { return @block }
+  roof = @roofs[rng.below(@roofs.size)]
+  Cuboid { ..roof, bottom: max(roof.bottom - 2, @block.bottom) }
+}
+
 fn Sketch.add_windows(edit self, base: Named, on: Str, edit rng: Rng) -> Bool {
-  front = base.block
+  front = base.room(edit rng)
   (shape, width, height, rise) = opening(edit rng)
 
   // Few windows would be accepted if they didn't often leave just enough paper around them.
@@ -89,9 +132,14 @@ fn Sketch.add_windows(edit self, base: Named, on: Str, edit rng: Rng) -> Bool {
 
   (place, copies) =
     @place(base, columns[0].0, columns[columns.size - 1].1, edit rng) else return false
+
+  // A mirrored window in a roof needs a roof on the other side too.
+  image = Cuboid { ..base.image_of(front), bottom: base.block.top }
+  if front != base.block and copies != base.copies and not base.roofs.has(image) { return false }
+
   size = "width {@length(width)} height {@length(height)}"
   grid = "across {columns.size} rows {rows.size} gap {@length(gap)}"
-  @text += "window {on} {place} up {@length(rows[0].0 - front.bottom)} {size} {grid} {shape}\n"
+  @text += "window {on} {place} up {@length(rows[0].0 - base.block.bottom)} {size} {grid} {shape}\n"
 
   for (left, right) in columns {
     for (bottom, top) in rows {

@@ -15,7 +15,7 @@ test "a notch in the side of the sheet adds just its own three cuts" {
 }
 
 test "the count is of the template's cuts that aren't along the edge of the sheet" (seed: u64) {
-  var rng = random.new(seed), sketch = Sketch(:whole, 1)
+  var rng = random.new(seed), sketch = Sketch(:whole, 1, has_roofs: each(false, true))
   for _ in 0..40 {
     larger = sketch.with_more(edit rng)
     planned = design.plan(parser.parse(larger.text)) catch Refusal(_) { continue }
@@ -30,6 +30,8 @@ test "the count is of the template's cuts that aren't along the edge of the shee
       middle.x.abs() < F64(card.width) / 2.0 and middle.y.abs() < F64(card.height)
     })
 
-    expect describe(planned)[1].starts_with("{inside} cut")
+    // A gable's two slopes are drawn without lifting the pen.
+    gables = cuts.count(figure => figure is [_, second] and second.arc is none)
+    expect describe(planned)[1].starts_with("{inside + gables} cut")
   }
 }
