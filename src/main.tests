@@ -81,8 +81,16 @@ test "the town hall can be made, with every step braced" with scenarios {
   })
 }
 
+const castle_card: [u8] = embed "../examples/castle.card"
+
+test "the castle can be made, with all three shapes of roof" {
+  planned = design.plan(parser.parse(castle_card.utf8_lossy()))
+  expect Set.of(planned.scene.roofs.map(roof => roof.shape)).size == 3
+  expect planned.loose_blocks == []
+}
+
 test "a scene with typos is drawn or explained, and never crashes" (typos: [(u16, u8); 2]) {
-  var damaged = copy town_hall
+  var damaged = copy each(town_hall, castle_card)
   digits = List.filled_by(damaged.size, i => i).filter(i => damaged[i].is_digit())
   keys = "0123456789.-# \n"
   for (place, key) in typos {

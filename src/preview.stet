@@ -1,11 +1,14 @@
 // Draws the card standing open, from above and to the right. Each face is the template's own
 // drawing, trimmed to that face and turned into its plane.
+part preview_roofs
+
 import markup
 import vectors { Vec2, vec2 }
 import ./design { Design }
 import ./geometry { Mm, Plane, floor, show, wall }
 import ./profiles { Face }
-import ./scenes { Block, Card, Window }
+import ./scenes { Block, Card, Roof, Scene, Window }
+import ./skylines { Skyline }
 import ./strips { Strip }
 import ./svg
 
@@ -42,21 +45,30 @@ fn frame(card: Card) -> (Vec2<F64>, Vec2<F64>) {
   (low - margin, high - low + margin.scale(2.0))
 }
 
-// A face, across all of the neighboring strips that share it.
-data Tile { face: Face, left: Mm, right: Mm }
+// A face, across all of the neighboring strips that share it. `behind` has the positions of the
+// tiles that are just above it on the sheet, from left to right.
+data Tile { face: Face, left: Mm, right: Mm, behind: List<Size> = [] }
 
 // Lists the tiles from the farthest to the nearest, which is from left to right. No face hides
 // another in its own strip, so a tile can be drawn with the first strip that has it.
 fn tiles_of(strips: [Strip]) -> List<Tile> {
   var tiles = List<Tile>(), latest = Map<Face, Size>()
   for strip in strips {
+    var previous: Size? = none
     for face in strip.profile.faces {
-      if latest.get(face) is some(at) and tiles[at].right == strip.left {
+      edit at = latest.get_or_insert(face, tiles.size)
+      if at < tiles.size and tiles[at].right == strip.left {
         tiles[at].right = strip.right
       } else {
-        latest[face] = tiles.size
+        at = tiles.size
         tiles.push(Tile { face, left: strip.left, right: strip.right })
       }
+
+      if previous is some(above) and tiles[at].behind.last() != above {
+        tiles[at].behind.push(above)
+      }
+
+      previous = at
     }
   }
 
@@ -67,12 +79,21 @@ pub fn draw(planned: Design) -> Text {
   windows = planned.scene.windows
   by_left = windows.group_by(window => (Plane.upright(window.depth), window.left))
   by_right = windows.group_by(window => (Plane.upright(window.depth), window.right))
+  roofing = Roofing.of(planned.scene.roofs)
+  trim: Trim = if planned.scene.roofs.is_empty() { :whole } else { :without_roofs }
+  tiles = tiles_of(planned.strips)
   var faces = List<Html>()
-  for number, tile in tiles_of(planned.strips) {
-    Tile { face, left, right } = tile
+  for at in roofing.order(tiles) {
+    tile = tiles[at]
+    Tile { face, left, right, .. } = tile
     notches = open_sides(by_left.get((face.plane, left)) else [], left - bleed, left + overlap)
       + open_sides(by_right.get((face.plane, right)) else [], right - overlap, right + bleed)
-    faces.push(draw_tile(number, tile, planned.scene.blocks, notches))
+      + roofing.open_sides(tile)
+    faces.push(draw_tile(faces.size, tile, planned.scene.blocks, notches, trim))
+    if roofing.depth_of_roofs(tile) is some(depth) {
+      roofs = Tile { face: Face { ..face, plane: :upright(depth) }, left, right }
+      faces.push(draw_tile(faces.size, roofs, planned.scene.blocks, [], :just_roofs(depth)))
+    }
   }
 
   card = planned.scene.card
@@ -90,7 +111,7 @@ pub fn draw(planned: Design) -> Text {
       <path fill="white" d="{svg.rectangle(-card.side(), -card.height, card.side(), card.height)}"/>
       <path fill="black" d="{svg.windows_path(windows)}"/>
     </mask>
-    <g id="lines" fill="none" stroke-width="0.16">
+    {roofing.masks(planned.scene)}<g id="lines" fill="none" stroke-width="0.16">
       <path stroke="#a3957a" d="{folds}"/>
       <path stroke="#7d725e" d="{svg.lines_path(planned, :cut)}"/>
     </g>
@@ -116,8 +137,8 @@ fn open_sides(windows: [Window], left: Mm, right: Mm) -> List<Text> {
   windows.map(each => svg.rectangle(left, each.y(each.spring()), right, each.y(each.bottom)))
 }
 
-fn draw_tile(number: Int, tile: Tile, blocks: [Block], notches: [Text]) -> Html {
-  Tile { face, left, right } = tile
+fn draw_tile(number: Int, tile: Tile, blocks: [Block], notches: [Text], trim: Trim) -> Html {
+  Tile { face, left, right, .. } = tile
   area = svg.rectangle(left - overlap, face.start - overlap, right + overlap, face.end + overlap)
   shadows = blocks.filter_map(block => shadow(block, tile)).join(" ")
   var drawing: Html = """
@@ -134,6 +155,12 @@ fn draw_tile(number: Int, tile: Tile, blocks: [Block], notches: [Text]) -> Html 
       </mask>
       <g mask="url(#notches{number})">{drawing}</g>
       """
+  }
+
+  match trim {
+    :whole => {}
+    :without_roofs => drawing = "<g mask=\"url(#holes)\">{drawing}</g>"
+    :just_roofs(depth) => drawing = "<g mask=\"url(#roofs{depth.units})\">{drawing}</g>"
   }
 
   """

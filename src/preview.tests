@@ -62,8 +62,8 @@ test "a face that runs under other blocks is drawn once" {
   expect fronts.map(tile => (tile.left, tile.right)) == [(-20, 20)]
 }
 
-fn good_sketch(edit rng: random.Rng) -> Sketch {
-  var sketch = Sketch(Grain.huge, 1)
+fn good_sketch(edit rng: random.Rng, has_roofs: Bool) -> Sketch {
+  var sketch = Sketch(Grain.huge, 1, has_roofs)
   for _ in 0..40 {
     larger = sketch.with_more(edit rng)
     if larger.model.can_be_made() { sketch = larger }
@@ -74,7 +74,7 @@ fn good_sketch(edit rng: random.Rng) -> Sketch {
 
 test "no paper or line is drawn at a side of a window that has no paper" (seed: u64) {
   var rng = random.new(seed)
-  sketch = good_sketch(edit rng)
+  sketch = good_sketch(edit rng, each(false, true))
   painting = Painting.of(draw(design.plan(parser.parse(sketch.text))))
   (paper, half_cube) = (sketch.model.paper(), Grain.huge.size.div(2, :down))
   for cubes.Window { area, rise, .. } in sketch.model.windows {
@@ -92,7 +92,7 @@ test "no paper or line is drawn at a side of a window that has no paper" (seed: 
 
 test "each point shows the nearest paper, and windows show what's behind them" (seed: u64) {
   var rng = random.new(seed)
-  sketch = good_sketch(edit rng)
+  sketch = good_sketch(edit rng, each(false, true))
   painting = Painting.of(draw(design.plan(parser.parse(sketch.text))))
   (grain, middle) = (F64(Grain.huge.size), F64(card_width) / 2.0)
 
@@ -100,8 +100,8 @@ test "each point shows the nearest paper, and windows show what's behind them" (
   toward = vec3(outward.cross(upward), upward.cross(rightward), rightward.cross(outward))
   expect toward.x > 0.0 and toward.y > 0.0 and toward.z > 0.0
 
-  // Aim at every square of the card, including those that windows took.
-  surface = sketch.model.surface()
+  // Aim at every square of the card, including those that windows and roofs took.
+  surface = sketch.model.surface().union(sketch.model.steps())
   var unclear = 0
   for patch in surface {
     (x, along) = (F64(patch.x) + rng.float(), rng.float())
@@ -134,4 +134,52 @@ test "every face shows the template's cuts and folds" {
   faces = drawn.filter(each => each.get("clip-path") != "").map(each => each.all_of("clip-path"))
   uses = drawn.filter(each => each.get("href") == "#lines").map(each => each.all_of("clip-path"))
   expect uses == faces
+}
+
+// Whether the paper that shows at a point of a plane is that plane's own.
+fn is_seen(painting: Painting, plane: Plane, x: Mm, y: Mm) -> Bool {
+  painting.shows(project(plane, x, y)) is some(seen)
+    and (seen - vec2(F64(x), F64(y))).length() < 0.1
+}
+
+test "a roof stands in its true shape, with its window, and leaves a hole of that shape" {
+  roofed = "{hut}roof on hut width 30 height 15 {each("gable", "dome")}\nwindow on hut up 32 width 4 height 4"
+  painting = Painting.of(draw(design_of(roofed)))
+  expect is_seen(painting, :upright(20), 0, -24)
+  expect not is_seen(painting, :upright(20), 14, -24)
+  expect not is_seen(painting, :upright(20), 0, -14)
+  expect is_seen(painting, :level(30), 14, -24)
+  expect not is_seen(painting, :level(30), 13.9, -11)
+}
+
+test "a roof hides the blocks and roofs behind it, even those that begin farther right" {
+  painting = Painting.of(draw(design_of("""
+    block porch width 70 height 10 depth 50
+    roof on porch width 60 height 28 square
+    block tower on porch width 10 height 4 depth 15
+    roof on tower width 6 height 6
+    """)))
+  for x in -29..=29 {
+    for y in 13..=39 {
+      expect is_seen(painting, :upright(50), Mm.units(x * 1000), Mm.units(y * 1000))
+    }
+  }
+}
+
+test "nothing is drawn along an edge where a roof leaves no paper" {
+  painting = Painting.of(draw(design_of("""
+    block hall width 60 height 30 depth 30
+    block tower on hall x -10 width 20 height 30 depth 10
+    window on tower width 10 height 10
+    roof on hall x -10 width 4 height 20 square
+    roof on hall x 20 width 20 height 20 square
+    window on hall x 16 up 46 width 4 height 4
+    window on hall x 28 up 42 width 4 height 4
+    """)))
+  hair: Mm = each(-0.12, -0.05, 0.05, 0.12)
+  expect not is_seen(painting, :level(30), hair + 30, -10)
+  expect not is_seen(painting, :upright(30), hair + 30, -14)
+  expect not is_seen(painting, :upright(30), 16, hair - 20)
+  expect not is_seen(painting, :upright(10), -10, hair - 20)
+  expect is_seen(painting, :upright(30), 24, hair.abs() - 20)
 }

@@ -92,7 +92,8 @@ pub fn Painting.shows(self, point: Vec2<F64>) -> Vec2<F64>? {
 // Points of the open card are in cubes, as (x, out, up). A sight is unclear if it grazes an edge.
 pub type Sight = paper(Vec3<F64>) | background | unclear
 
-// The nearest paper on the line that runs through `point` and toward the viewer.
+// The nearest paper on the line that runs through `point` and toward the viewer. `surface` has each
+// roof's box both upright and level.
 pub fn look(model: Model, surface: Set<Patch>, point: Vec3<F64>, toward: Vec3<F64>) -> Sight {
   var crossings = List<(Vec3<F64>, Bool)>()
   for level in 0..=cubes.half {
@@ -106,12 +107,33 @@ pub fn look(model: Model, surface: Set<Patch>, point: Vec3<F64>, toward: Vec3<F6
     )
     if not near.any(patch => surface.has(patch)) { continue }
     if near.any(patch => patch != near[0]) { return :unclear }
+
+    // A roof's own shape stands upright, and the rest of its box stays level.
+    in_roof = [(-0.03, 0.0), (0.03, 0.0), (0.0, -0.03), (0.0, 0.03)].map(
+      ((x, up)) => is_in_roof(model, spot, is_upright, vec2(x, up))
+    )
+    if in_roof.any(answer => answer != in_roof[0]) { return :unclear }
+    if in_roof[0] == (not is_upright) { continue }
     if not is_upright { return :paper(spot) }
     sight = look_at_front(model, spot)
     if sight is not :background { return sight }
   }
 
   :background
+}
+
+// Whether a spot is part of a roof, after a nudge. It's none if the spot is in no roof's box.
+fn is_in_roof(model: Model, spot: Vec3<F64>, is_upright: Bool, nudge: Vec2<F64>) -> Bool? {
+  for roof in model.roofs {
+    cubes.Cuboid { left, right, bottom, top, depth } = roof.area
+    up = spot.z + F64(depth) - spot.y
+    is_in_plane = if is_upright { depth == whole(spot.y) } else { bottom == whole(spot.z) }
+    if is_in_plane and F64(left) < spot.x < F64(right) and F64(bottom) < up < F64(top) {
+      return roof.has(spot.x + nudge.x, up + nudge.y)
+    }
+  }
+
+  none
 }
 
 fn patch_at(spot: Vec3<F64>, is_upright: Bool) -> Patch {

@@ -23,6 +23,15 @@ fn window_outline(window: Window) -> Text {
   "{curve} L{point(window.right, sill)} {point(window.left, sill)}Z"
 }
 
+// The whole outline of every roof. These go clockwise too.
+pub fn roofs_path(roofs: [Roof]) -> Text { roofs.map(roof_outline).join(" ") }
+
+fn roof_outline(roof: Roof) -> Text {
+  foot = roof.y(roof.bottom)
+  cap = cap_path(roof) else return rectangle(roof.left, roof.y(roof.top), roof.right, foot)
+  "{cap} L{point(roof.right, foot)} {point(roof.left, foot)}Z"
+}
+
 // Every cut, or every fold in one direction.
 pub fn lines_path(planned: Design, kind: Kind) -> Text {
   straight = planned.lines
