@@ -8,7 +8,7 @@ import ./panels { Panels }
 import ./problems { Refusal, refuse_any }
 import ./scenes { Scene }
 import ./sheets { Sheet }
-import ./strips { Strip, fill_the_sheet, follow_the_blocks }
+import ./strips { Strip, fill_the_sheet, follow_the_blocks, have_a_top_for }
 import ./thinness
 
 // The pictures don't need the sheet, so it's only kept for the claims to speak of.
@@ -41,6 +41,9 @@ pub fn plan(scene: Scene) -> Design {
 
   claim if succeeds { fill_the_sheet(result.strips, scene.card) }
   claim if succeeds { follow_the_blocks(result.strips, scene.blocks) }
+  claim if succeeds {
+    every roof in scene.roofs { have_a_top_for(result.strips, roof) }
+  }
 
   // The rest is about the sheet once its roofs and windows are cut, and the lines that are drawn on
   // it.
@@ -48,6 +51,7 @@ pub fn plan(scene: Scene) -> Design {
   claim if succeeds { result.sheet.is_made_of(scene, result.strips) }
 
   claim if succeeds { result.sheet.folds_meet(scene.roofs) }
+  claim if succeeds { result.sheet.closes_inside(scene.card) }
   claim if succeeds { lines.trace(result.lines, result.sheet) }
   claim if succeeds { attachment.is_all_attached(result.sheet) }
   claim if succeeds { attachment.has_spine(result.sheet) }
@@ -57,6 +61,10 @@ pub fn plan(scene: Scene) -> Design {
   refuse_any(fit.window_problems(scene.windows, scene.blocks))
 
   divided = strips.divide(scene.blocks, scene.card)
+  prove every roof in scene.roofs { have_a_top_for(divided, roof) } by {
+    strips.bare_paper_is_a_top(divided, scene.blocks, roof)
+  }
+
   sheet = Sheet(scene, divided)
   refuse_any(caps.crowding_problems(sheet, scene))
 

@@ -95,6 +95,19 @@ pub spec fn says_roof_sticks_out(problem: Problem, roof: Roof, scene: Scene) -> 
     and excess == roof.top + roof.depth - scene.card.height
 }
 
+// Whether the roof's box lies between the wall and its fold, and every block that shares an x with
+// it is lower, is behind the box, or has a top that's flush with it and ends no farther out.
+pub spec fn has_bare_paper(roof: Roof, blocks: [Block]) -> Bool {
+  height = roof.top - roof.bottom
+  height <= roof.depth and every block in blocks {
+    block.right <= roof.left
+      or roof.right <= block.left
+      or block.top < roof.bottom
+      or block.depth + height <= roof.depth
+      or (block.top == roof.bottom and block.depth <= roof.depth)
+  }
+}
+
 // Whether a block stands on the paper that the roof is cut from, or hides the front at its foot.
 fn is_in_the_way(block: Block, roof: Roof) -> Bool {
   back = roof.depth - (roof.top - roof.bottom)
@@ -109,8 +122,21 @@ pub fn roof_problems(scene: Scene) -> List<Problem> {
       or any problem in result { says_roof_sticks_out(problem, roof, scene) }
   }
 
+  claim result.is_empty() == every roof in scene.roofs {
+    roof_fits(roof, scene.card) and has_bare_paper(roof, scene.blocks)
+  }
+
   var found = Set<Problem>()  // All the roofs in a row often have the same problem.
-  for roof in scene.roofs {
+  for at, roof in scene.roofs {
+    invariant every done in scene.roofs[..at] {
+      roof_fits(done, scene.card)
+        or any problem in found { says_roof_sticks_out(problem, done, scene) }
+    }
+
+    invariant found.is_empty() == every done in scene.roofs[..at] {
+      roof_fits(done, scene.card) and has_bare_paper(done, scene.blocks)
+    }
+
     name = scene.blocks[roof.block].name
     excess = roof.top + roof.depth - scene.card.height
     lack = roof.top - roof.bottom - roof.depth

@@ -64,7 +64,11 @@ pub spec fn meet_at(upper: Plane, lower: Plane, y: Mm) -> Bool {
 pub fn Plane.folds_into(self, lower: Plane, y: Mm) -> Bool {
   claim result == meet_at(self, lower, y)
 
-  self != lower and @spot(y) == lower.spot(y)
+  match (self, lower) {
+    (:upright(depth), :level(height)) | (:level(height), :upright(depth)) =>
+      depth.checked_sub(height) == y
+    else => false
+  }
 }
 
 expect show(12.5) == "12.5" and show(100) == "100" and show(0) == "0" and show(-0.125) == "-0.125"

@@ -148,10 +148,12 @@ pub spec fn Panels.joins(self, sheet: Sheet, source: Size, target: Size, step: I
 // Each pair is listed once, from the top of the sheet down.
 pub fn Panels.hinges(self, sheet: Sheet) -> List<Hinge> {
   claim every hinge in result { @joins(sheet, hinge.upper, hinge.lower, 1) }
+  claim every hinge in result { @joins(sheet, hinge.lower, hinge.upper, -1) }
 
   var found = Set<Hinge>()
   for row, labels in @rows {
     invariant every hinge in found { @joins(sheet, hinge.upper, hinge.lower, 1) }
+    invariant every hinge in found { @joins(sheet, hinge.lower, hinge.upper, -1) }
 
     for column in 0..labels.size {
       if @hinge_above(sheet, column, row) is some(hinge) { found.add(hinge) }

@@ -22,7 +22,7 @@ spec fn are_hinged(upper: Face, lower: Face) -> Bool {
 }
 
 // Closing the card lays the wall on the floor, so a point ends up `out + up` from the spine.
-spec fn stays_inside(face: Face, half: Mm) -> Bool {
+pub spec fn stays_inside(face: Face, half: Mm) -> Bool {
   match face.plane {
     :upright(depth) => depth >= 0 and depth - face.end >= 0 and depth + (depth - face.start) <= half
     :level(height) =>

@@ -2,11 +2,13 @@
 // one place in the open card. Cells don't know their blocks, so blocks that are flush merge.
 part proofs/sheets
 
+import ./fit { roof_fits }
 import ./geometry { Mm, Plane, ascends, floor, meet_at, wall }
 import ./grid { ends_at, has_every_level, has_every_side }
 import ./problems { Problem, Refusal, refuse_any }
+import ./profiles { Face, stays_inside }
 import ./scenes { Card, Roof, Scene, Window }
-import ./strips { Strip, fill_the_sheet }
+import ./strips { Strip, fill_the_sheet, have_a_top_for }
 
 // The grid grows with the square of a scene's detail. This many cells take about a gigabyte.
 const most_cells = 25_000_000
@@ -112,6 +114,17 @@ spec fn can_follow(upper: Cell, lower: Cell, y: Mm) -> Bool {
   }
 }
 
+// Whether all of the paper is inside the card once it's closed.
+pub spec fn Sheet.closes_inside(self, card: Card) -> Bool {
+  every column in 0..@xs.size - 1 {
+    every row in 0..@ys.size - 1 {
+      if @cell(column, row) is :paper(plane) {
+        stays_inside(Face { plane, start: @ys[row], end: @ys[row + 1] }, card.height)
+      }
+    }
+  }
+}
+
 // Whether any paper at the top left corner is the wall, and at the bottom left is the floor.
 pub spec fn Sheet.has_wall_and_floor(self) -> Bool {
   (@cell(0, 0) is not :paper(_) or @cell(0, 0) == :paper(wall))
@@ -122,6 +135,11 @@ pub spec fn Sheet.has_wall_and_floor(self) -> Bool {
 // curve touches another line.
 pub fn Sheet.new(scene: Scene, strips: [Strip]) -> Sheet {
   proved require fill_the_sheet(strips, scene.card)
+  proved require every roof in scene.roofs {
+    have_a_top_for(strips, roof) and roof_fits(roof, scene.card)
+  }
+
+  claim if succeeds { result.closes_inside(scene.card) }
   claim if succeeds { result.is_made_of(scene, strips) }
   claim if succeeds {
     result.folds_meet(scene.roofs) and result.has_wall_and_floor()
@@ -133,7 +151,17 @@ pub fn Sheet.new(scene: Scene, strips: [Strip]) -> Sheet {
   if xs.size - 1 > most_cells / (ys.size - 1) { fail Refusal { problems: [:too_intricate] } }
 
   var sheet = uncut(xs, ys, strips, roofs)
-  for roof in roofs { sheet.raise(roof) }
+  proof overlapping_roofs_are_flush(scene, strips)
+  for at, roof in roofs {
+    invariant every column in 0..sheet.xs.size - 1 {
+      every row in 0..sheet.ys.size - 1 {
+        sheet.cell(column, row) is :paper(plane)
+          and stands_in(plane, sheet.xs[column], sheet.ys[row], strips, roofs[..at])
+      }
+    }
+
+    sheet.raise(roof)
+  }
 
   spec whole = sheet
   for at, window in windows {
@@ -157,6 +185,7 @@ pub fn Sheet.new(scene: Scene, strips: [Strip]) -> Sheet {
   refuse_any(crowded)
   proof corners_stand_for_cells(sheet, scene, strips)
   proof strips_only_turn_at_hinges(sheet, scene, strips)
+  proof paper_stays_inside(sheet, scene, strips)
   proof corners_are_flat(sheet, scene, strips)
   sheet
 }
@@ -188,15 +217,45 @@ fn uncut(take xs: List<Mm>, take ys: List<Mm>, strips: [Strip], roofs: [Roof]) -
 }
 
 fn mark_caps(xs: [Mm], ys: [Mm], roofs: [Roof]) -> List<List<Bool>> {
+  proved require ascends(xs) and ascends(ys)
+  claim marks_just(result, xs, ys, roofs)
+
   var caps = List.filled(xs.size - 1, List.filled(ys.size - 1, false))
-  for roof in roofs {
+  for at, roof in roofs {
+    invariant marks_just(caps, xs, ys, roofs[..at])
+
+    (left, right) = (cell_at(xs, roof.left), cell_at(xs, roof.right))
     (top, bottom) = (cell_at(ys, roof.y(roof.top)), cell_at(ys, roof.y(roof.spring())))
-    for column in cell_at(xs, roof.left)..cell_at(xs, roof.right) {
-      for row in top..bottom { caps[column][row] = true }
-    }
+    mark(edit caps, left, right, top, bottom)
   }
 
   caps
+}
+
+fn mark(edit marks: List<List<Bool>>, left: Int, right: Int, top: Int, bottom: Int) {
+  claim adds_marks(old marks, marks, (i, j) => left <= i < right and top <= j < bottom)
+
+  for column in left..right {
+    invariant adds_marks(old marks, marks, (i, j) => left <= i < column and top <= j < bottom)
+
+    marks[column][top..bottom].fill(true)
+  }
+}
+
+spec fn adds_marks(before: [List<Bool>], marks: [List<Bool>], area: fn(Int, Int) -> Bool) -> Bool {
+  marks.size == before.size and every column in 0..marks.size {
+    marks[column].size == before[column].size and every row in 0..marks[column].size {
+      marks[column][row] == (area(column, row) or before[column][row])
+    }
+  }
+}
+
+spec fn marks_just(caps: [List<Bool>], xs: [Mm], ys: [Mm], roofs: [Roof]) -> Bool {
+  caps.size == xs.size - 1 and every column in 0..xs.size - 1 {
+    caps[column].size == ys.size - 1 and every row in 0..ys.size - 1 {
+      caps[column][row] == any roof in roofs { in_cap(roof, xs[column], ys[row]) }
+    }
+  }
 }
 
 // Whether this is the sheet from `before`, with a filling in each cell whose top left corner is in

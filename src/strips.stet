@@ -1,7 +1,10 @@
 // Divides the sheet into strips that run from top to bottom, each with one side view.
+part proofs/strips
+
+import ./fit { has_bare_paper }
 import ./geometry { Mm, floor, in_order, wall }
 import ./profiles { Profile, Step, lies_on, passes_through }
-import ./scenes { Block, Card }
+import ./scenes { Block, Card, Roof }
 
 pub data Strip { left: Mm, right: Mm, profile: Profile }
 
@@ -39,6 +42,22 @@ pub spec fn follow_the_blocks(strips: [Strip], blocks: [Block]) -> Bool {
   every strip in strips {
     every x: Mm {
       if strip.left <= x < strip.right { drapes(strip.profile, blocks, x) }
+    }
+  }
+}
+
+// Whether all of the paper in the roof's box is a top at the height of its foot, which folds down
+// just at that foot.
+pub spec fn have_a_top_for(strips: [Strip], roof: Roof) -> Bool {
+  (back, foot) = (roof.depth - roof.top, roof.depth - roof.bottom)
+  every strip in strips {
+    every face in strip.profile.faces {
+      if strip.left < roof.right
+          and roof.left < strip.right
+          and face.start < foot
+          and back < face.end {
+        face.plane == :level(roof.bottom) and face.end == foot
+      }
     }
   }
 }
