@@ -323,7 +323,15 @@ fn Sheet.fill(edit self, left: Int, right: Int, top: Int, bottom: Int, filling: 
   }
 
   for column in left..right {
-    for row in top..bottom { @columns[column][row] = filling }
+    // The columns so far are filled. Without this, the search doesn't always find the proof.
+    invariant every i in 0..@xs.size - 1 {
+      every j in 0..@ys.size - 1 {
+        is_done = left <= i < column and top <= j < bottom
+        @columns[i][j] == if is_done { filling } else { (old self).columns[i][j] }
+      }
+    }
+
+    @columns[column][top..bottom].fill(filling)
   }
 }
 
