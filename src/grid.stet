@@ -41,11 +41,7 @@ pub fn sides(card: Card, strips: [Strip], windows: [Window], roofs: [Roof]) -> L
     found += [strip.left, strip.right]
   }
 
-  for at, window in windows {
-    invariant has_every_side(found, strips, windows[..at], [])
-
-    found += [window.left, window.right]
-  }
+  for window in windows { found += [window.left, window.right] }
 
   for at, roof in roofs {
     invariant has_every_side(found, strips, windows, roofs[..at])

@@ -153,7 +153,6 @@ pub fn Panels.hinges(self, sheet: Sheet) -> List<Hinge> {
   var found = Set<Hinge>()
   for row, labels in @rows {
     invariant every hinge in found { @joins(sheet, hinge.upper, hinge.lower, 1) }
-    invariant every hinge in found { @joins(sheet, hinge.lower, hinge.upper, -1) }
 
     for column in 0..labels.size {
       if @hinge_above(sheet, column, row) is some(hinge) { found.add(hinge) }

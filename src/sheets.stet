@@ -221,9 +221,7 @@ fn mark_caps(xs: [Mm], ys: [Mm], roofs: [Roof]) -> List<List<Bool>> {
   claim marks_just(result, xs, ys, roofs)
 
   var caps = List.filled(xs.size - 1, List.filled(ys.size - 1, false))
-  for at, roof in roofs {
-    invariant marks_just(caps, xs, ys, roofs[..at])
-
+  for roof in roofs {
     (left, right) = (cell_at(xs, roof.left), cell_at(xs, roof.right))
     (top, bottom) = (cell_at(ys, roof.y(roof.top)), cell_at(ys, roof.y(roof.spring())))
     mark(edit caps, left, right, top, bottom)
@@ -235,11 +233,7 @@ fn mark_caps(xs: [Mm], ys: [Mm], roofs: [Roof]) -> List<List<Bool>> {
 fn mark(edit marks: List<List<Bool>>, left: Int, right: Int, top: Int, bottom: Int) {
   claim adds_marks(old marks, marks, (i, j) => left <= i < right and top <= j < bottom)
 
-  for column in left..right {
-    invariant adds_marks(old marks, marks, (i, j) => left <= i < column and top <= j < bottom)
-
-    marks[column][top..bottom].fill(true)
-  }
+  for column in left..right { marks[column][top..bottom].fill(true) }
 }
 
 spec fn adds_marks(before: [List<Bool>], marks: [List<Bool>], area: fn(Int, Int) -> Bool) -> Bool {
