@@ -1,7 +1,7 @@
 # Pop-up card templates
 
-Describe a building as blocks and windows, and get the cuts and folds that make it rise out of one
-folded sheet, with no glue.
+Describe a building as blocks, roofs and windows, and get the cuts and folds that make it rise out of
+one folded sheet, with no glue.
 
     stet build
     tmp/main examples/town-hall.card tmp/town-hall
@@ -31,37 +31,74 @@ One half of the open card is the floor, and the other is the wall. Lengths are i
 | `width`, `height` | all | Its size. |
 | `thinnest` | card | The thinnest paper that survives. It's 2 unless you say. |
 | `depth` | block | How far its front is from the wall. |
-| `on` | block, window | The earlier block that it stands on, or whose front it's cut in. |
-| `x` | block, window | How far its middle is to the right of that block's, or of the card's. |
-| `mirrored` | block, window | Adds a mirror image at `-x`, with everything that's on it. |
+| `on` | block, roof, window | The earlier block that it stands on, or whose front it's cut in. |
+| `x` | block, roof, window | How far its middle is to the right of that block's, or of the card's. |
+| `mirrored` | block, roof, window | Adds a mirror image at `-x`, with everything that's on it. |
 | `up` | window | How far it is above the foot of its block. Leave it out for a door. |
-| `across`, `rows`, `gap` | window | Repeats it in a grid, with this much paper between. |
+| `across`, `gap` | roof, window | Repeats it in a row, with this much paper between. |
+| `rows` | window | Repeats that row upward, with the same gap. |
 | `square`, `arched`, `pointed`, `round` | window | Its shape. It's square unless you say. |
+| `gable`, `dome`, `square` | roof | Its shape. It's a gable unless you say. |
 
 Blocks that touch or overlap are merged. A card is refused if a block sticks out or overhangs, if a
 window is hidden or cuts a piece loose, or if any paper is too thin. With `height 50` for the tower:
 
     popup: block "tower" would stick 4 mm out of the closed card: make it lower or shallower
 
+## Roofs
+
+A roof is its block's front, carried on upward past the top fold. It's cut out of the block's top,
+reaching `height` back from that fold, and leaves a hole of its own shape there.
+[examples/castle.card](examples/castle.card) has all three shapes.
+
+    roof on hall width 40 height 15
+    roof on tower width 20 height 15 dome
+    roof on rampart width 6 height 5 across 5 gap 5 square
+
+A `gable` is a triangle. A `dome` is a half circle, on straight sides if it's higher than half its
+width, and it can't be lower. A row of `square` roofs makes battlements. A roof can't run past its
+block's side. The card is refused, naming the block, if:
+
+- The roof would stick out of the closed card.
+- The box around it isn't all bare paper of that block's top. The block may be too shallow, or another
+  may cover part of the box, or hide the front at the roof's foot.
+- A gable's or a dome's box meets another roof, a cut or a fold at its sides or back. Square roofs may
+  touch or overlap each other, and merge. They may also reach the side or the back of the top.
+
+What's left can't be hanging or too thin, counting each roof's whole box as moved from the top to the
+front. So leave some of the top fold, unless a flush neighbor holds the top.
+
+A window may reach up into its own block's roofs from earlier lines, or lie wholly in them, as a clock
+does. Its `up` still counts from the block's foot. The box around any window in that front has to stay
+inside each slope and half circle, and at least `thinnest` from it. A roof may stand before a window
+that's farther back.
+
 ## How sure it is
 
-The program divides the sheet into strips, folds each over its blocks, and then cuts the windows and
-traces the lines. The proofs run from the blocks and windows that were read to the list of straight
-cuts and folds. They count the whole box around a window's curve as a hole, and leave the
-cuts around that box to the curve.
+The program divides the sheet into strips, folds each over its blocks, and then cuts the roofs and
+windows and traces the lines. The proofs run from the scene that was read to the list of horizontal
+and vertical cuts and folds. They count the whole box around a window's curve as a hole, and the whole
+box around a roof as the roof. They leave the cuts around a curve's or a gable's box to that shape.
 
 **Proved**
 - A block that would stick out of the closed card is refused by name, and every block of an
   accepted card stands on the floor or on other blocks, along its whole width.
 - The strips and their faces cover the sheet exactly once.
-- Before windows are cut, each strip is an unbroken chain from the wall to the floor. Its lengths
-  match exactly, so that it stands square, closes flat and stays inside the closed card.
+- Before roofs and windows are cut, each strip is an unbroken chain from the wall to the floor. Its
+  lengths match exactly, so that it stands square, closes flat and stays inside the closed card.
 - The strips follow the outside of the blocks, and are raised nowhere else.
-- Cutting the windows takes all of the paper inside them, and moves or takes no other.
-- Both sides of every fold meet at a right angle, at the same place in the open card.
+- A roof that would stick out of the closed card is refused, with its block's name and by how much.
+  With its roofs, all of an accepted card's paper is inside the closed card.
+- All of a roof's box comes from the top that's just behind its foot, and stands up flush with the
+  front. So the top loses exactly what the front gains.
+- Cutting the windows takes all of the paper inside them. Apart from the roofs, no other paper is
+  moved or taken.
+- Both sides of every fold meet at a right angle, at the same place in the open card. Only at the back
+  of a roof is paper cut from the paper above it on the sheet.
 - The straight cuts and folds are just those that this paper needs. It's cut at the sheet's edge, at
-  a window's straight edges, and from paper beside it that isn't flush. It's folded, inward or
-  outward as the corner requires, wherever it turns. There's no line between paper that's flush.
+  a window's straight edges, at a square roof's back, and from paper beside it that isn't flush. It's
+  folded, inward or outward as the corner requires, wherever it turns. There's no line between paper
+  that's flush.
 - All of an accepted card's paper is attached to both the wall and the floor, by flat paper and by
   folds that lead toward each. A corner doesn't count as a join. Some of the spine is left. An
   attached piece may still be loose, so that only its creases keep it square.
@@ -69,22 +106,24 @@ cuts around that box to the curve.
   to bottom, and every fold is at least that long. Diagonal necks are only tested.
 - A scene that's refused changes no file or folder.
 
-**Checked on every run:** a window takes paper only from its own front, and nothing reaches past the
-sheet's edge when its grid is laid out.
+**Checked on every run:** each roof sits on its block, a window takes paper only from its own front,
+and nothing reaches past the sheet's edge when its grid is laid out.
 
 **Only tested**
-- Reading scenes, including `mirrored` and grids of windows.
+- Reading scenes, including `mirrored`, rows and grids, and which roofs a window may reach into.
 - That a scene which can be made is accepted. A program that also refused good scenes could pass the
   proofs.
 - Refusing a hidden window, a curve that touches something, or a thin diagonal neck.
-- The curves' own cuts, and that no line is drawn twice.
+- Refusing a gable or a dome that meets something, or a window that's too near its edge.
+- The cuts of curves, slopes and half circles, and that no line is drawn twice.
 - Writing the template: its lines, its size, its pens and its key.
 - The preview, the counts, and the wording and numbers in messages.
 - The note that names loose blocks. Finding loose pieces is compared with the equations of random
   linkages.
 
-Two tests do much of that, on random scenes with every shape of window, mirrors and grids, against a
-model made of cubes. One reads each template back, cuts and folds it, and expects a scene to be
-refused just when the model is. Its cubes are from 0.01 to 450 mm, and `thinnest` is one to four of
-them. The other paints the preview, and expects each point to show the nearest paper. Neither uses a
-real SVG viewer, and no template has been tried on real paper.
+Two kinds of test do much of that, on random scenes with every shape of roof and window, mirrors and
+grids, against a model made of cubes. One reads each template back, cuts and folds it, and expects a
+scene to be refused just when the model is. Its cubes are from 0.01 to 450 mm, and `thinnest` is one
+to four of them. The other paints the preview, and expects each point to show the nearest paper. Those
+scenes seldom fit a window in a gable or a dome, so another test compares just that with the model.
+None uses a real SVG viewer, and no template has been tried on real paper.
