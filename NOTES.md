@@ -1,7 +1,10 @@
 # Notes
 
 ## Open questions
-None.
+- What should happen when a rounded corner comes near the building? The ticket allows any radius up to
+  half of the card, and doesn't say. Rules 4, 6 and 9 outrank it, so for now the card is refused if a
+  block or a roof would show past the curve once it's closed, or if the wall or the floor is too thin
+  between a block and the curve.
 
 ## Rules that must always hold
 1. Every raised piece stays attached to the sheet, at both the wall and the floor.
@@ -14,6 +17,8 @@ None.
 8. A roof's paper is used once: the top loses exactly what the front gains.
 9. With its roofs, a card still closes flat, with nothing sticking out.
 10. No roof, or window in one, leaves paper hanging or too thin.
+11. The outline is one unbroken cut, and the two halves match when the card is closed.
+12. A scene without `corners` gives the same answers and pictures as it did before there were any.
 
 ## Other rules
 The owner has settled these five, as built:
@@ -28,6 +33,11 @@ The owner has settled these five, as built:
 
 The rest:
 - A length has at most two decimal places and is at most 10 m. `across` and `rows` go up to a million.
+- The largest radius for `corners` is half of the closed card's width or height, whichever is less,
+  rounded down to two decimal places so that it can be typed.
+- A block or a roof may just reach a rounded corner of the closed card. A gable or a dome counts by its
+  true shape there, and not by its box. How far one sticks out is measured square to the curve.
+- A rounded corner isn't thin in itself. Only the paper between it and a block is measured.
 - A block's name is one word, and no two lines may give the same one.
 - Windows with the same shape, size and place count as one, and so do a block's images that coincide.
 - Roofs with the same shape, size and place are cut once, and go by the first block that has one.
@@ -51,7 +61,9 @@ The rest:
 - Problems come in rounds: blocks and roofs that don't fit, hidden windows, intricacy, crowded curves,
   crowded gables and domes, and then hanging and thin paper.
 - Positions in messages are in the open card, with x measured from its middle.
-- The count of cuts has one for each straight line or curve, and leaves out the sheet's four sides.
+- The count of cuts has one for each straight line or curve, and leaves out the sheet's four sides
+  and its rounded corners.
+- The outline's sides and quarter circles are separate strokes, which meet end to end.
 - In the preview, roofs cast no shadows.
 - A fold of 1 mm or more always shows a gap. A shorter one may differ from a cut only by its color.
 - The template's page is the sheet plus a margin of 8 mm and a key of 130 x 20 mm. It's never scaled
