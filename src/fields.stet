@@ -43,19 +43,17 @@ pub fn Fields.word(self, key: Str) -> Text {
 }
 
 // A distance in either direction.
-pub fn Fields.offset(self, key: Str) -> Mm {
+pub fn Fields.offset(self, key: Str, limit: Mm = longest) -> Mm {
   word = @word(key)
   typed = Hundredths.read(word)
     else fail bad_line("{key} must be in mm, with at most two decimal places, not \"{word}\"")
-  if Mm.from_decimal(typed, :down) is some(offset) and -longest <= offset <= longest {
-    return offset
-  }
+  if Mm.from_decimal(typed, :down) is some(offset) and -longest <= offset <= limit { return offset }
 
-  fail bad_line("{key} can't be more than {show(longest)} mm")
+  fail bad_line("{key} can't be more than {show(limit)} mm")
 }
 
-pub fn Fields.length(self, key: Str) -> Length {
-  Length.of(@offset(key)) else fail bad_line("{key} must be more than 0")
+pub fn Fields.length(self, key: Str, limit: Mm = longest) -> Length {
+  Length.of(@offset(key, limit)) else fail bad_line("{key} must be more than 0")
 }
 
 // How many there are of something, which is 1 unless the line says otherwise.

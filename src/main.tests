@@ -178,3 +178,59 @@ test "a bad roof is explained, and nothing is written" with scenarios {
     expect read_file("out/template.svg") is none
   })
 }
+
+const chapel = """
+  block nave width 50 height 40 depth 25
+  block tower on nave width 18 height 30 depth 14
+  window on nave width 14 height 24 arched
+  """
+
+const small_hut = "block hut width 16 height 20 depth 15\n"
+
+test "the report gives the corners' radius, and doesn't count them as cuts" with scenarios {
+  (scene, sheet, counts) = each(
+    (
+      "title Chapel\ncard width 120 height 100 corners 8\n{chapel}",
+      "Chapel: a sheet of 120 x 200 mm, with corners rounded to 8 mm",
+      "8 cuts, 2 outward and 8 inward folds",
+    ),
+    (
+      "title Chapel\ncard width 120 height 100\n{chapel}",
+      "Chapel: a sheet of 120 x 200 mm",
+      "8 cuts, 2 outward and 8 inward folds",
+    ),
+    (
+      "title Clock gable\ncard width 120 height 100 corners 12.5\n{clock_gable} up 36",
+      "Clock gable: a sheet of 120 x 200 mm, with corners rounded to 12.5 mm",
+      "5 cuts, 2 outward and 4 inward folds",
+    ),
+    (
+      "title Round ends\ncard width 80 height 120 corners 40\n{small_hut}",
+      "Round ends: a sheet of 80 x 240 mm, with corners rounded to 40 mm",
+      "2 cuts, 1 outward and 4 inward folds",
+    ),
+    (
+      "title Hut\ncard width 120 height 100 corners 50\n{small_hut}",
+      "Hut: a sheet of 120 x 200 mm, with corners rounded to 50 mm",
+      "2 cuts, 1 outward and 4 inward folds",
+    ),
+  )
+  with_scene(scene, () => {
+    stdout = "{sheet}\n{counts}\n"
+    expect run_command("scene") == CommandResult { stdout }
+    expect run_command("scene out")
+      == CommandResult { stdout: stdout + "Saved template.svg\nSaved preview.svg\n" }
+  })
+}
+
+test "a radius that's too large or too small is a mistake in the scene" with scenarios {
+  (card, message) = each(
+    ("width 80 height 120 corners 40.01", "can't be more than 40 mm"),
+    ("width 120 height 100 corners 55", "can't be more than 50 mm"),
+    ("width 120 height 100 corners 0", "must be more than 0"),
+  )
+  with_scene("card {card}\n{small_hut}", () => {
+    expect run_command("scene")
+      == CommandResult { exit_code: 2, stderr: "popup: line 1: corners {message}\n" }
+  })
+}

@@ -76,9 +76,21 @@ fn Draft.set_title(edit self, words: [Str]) {
 
 fn Draft.set_card(edit self, words: [Str]) {
   if @card is not none { fail bad_line("the card is given twice") }
-  given = Fields.read(words, ["width", "height", "thinnest"], [])
+  given = Fields.read(words, ["width", "height", "thinnest", "corners"], [])
   thinnest = if given.has("thinnest") { given.length("thinnest") } else { default_thinnest }
-  @card = Card { width: given.length("width"), height: given.length("height"), thinnest }
+  (width, height) = (given.length("width"), given.length("height"))
+  corners: Mm = if given.has("corners") {
+    given.length("corners", largest_radius(width, height))
+  } else {
+    0
+  }
+
+  @card = Card { width, height, thinnest, corners }
+}
+
+// Half of the card's shorter side, rounded down to the hundredths that a scene can say.
+fn largest_radius(width: Length, height: Length) -> Mm {
+  Mm.units(min(width, height).units / 20 * 10)
 }
 
 fn Draft.add_block(edit self, name: Str, words: [Str]) {

@@ -231,3 +231,23 @@ test "images of a block that coincide share their roofs" {
   hut = "block hut width 40 height 30 depth 20 mirrored\nroof on hut x 10 width 10 height 9\n"
   expect mistake(card_line + hut + "window on hut x -10 up 30 width 2 height 2") == "accepted"
 }
+
+test "corners may be half of the card's shorter side, and any more is told that limit" {
+  (size, largest) = each(
+    ("width 80 height 120", "40"),
+    ("width 120 height 100", "50"),
+    ("width 80.03 height 120", "40.01"),
+    ("width 120 height 25", "12.5"),
+  )
+  radius = parse("card corners {largest} {size}").card.corners
+  expect show(radius) == largest
+  expect mistake("card {size} corners {each(show(radius + 0.01), "55", "20000")}")
+    == "line 1: corners can't be more than {largest} mm"
+}
+
+test "corners are a length like any other" {
+  card = "card width 120 height 100 corners"
+  expect mistake("{card} {each("0", "-1", "-55")}") == "line 1: corners must be more than 0"
+  expect mistake("{card} 1.005")
+    == `line 1: corners must be in mm, with at most two decimal places, not "1.005"`
+}

@@ -10,8 +10,9 @@ pub fn describe(planned: Design) -> List<Text> {
   caps = planned.scene.roofs.sum(roof => cuts_in_cap(roof.shape))
   cuts =
     planned.lines.count(line => line.kind == :cut and not is_outline(line, card)) + curves + caps
+  rounding = if card.corners > 0 { ", with corners rounded to {show(card.corners)} mm" } else { "" }
   var report: List<Text> = [
-    "{planned.scene.title}: a sheet of {show(card.width)} x {show(card.height * 2)} mm",
+    "{planned.scene.title}: a sheet of {show(card.width)} x {show(card.height * 2)} mm{rounding}",
     "{cuts.with_noun("cut", "cuts")}, {count(planned, :outward)} outward and "
       + count(planned, :inward).with_noun("inward fold", "inward folds"),
   ]
