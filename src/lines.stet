@@ -1,12 +1,17 @@
 // Finds the straight cuts and the folds, which lie wherever neighboring cells of the sheet differ.
 import ./geometry { Mm }
 import ./grid { runs }
+import ./scenes { Card }
 import ./sheets { Cell, Sheet }
 
 // An outward fold is a mountain that points at the viewer, and an inward fold is a valley.
 pub type Kind = cut | outward | inward
 
 pub data Line { kind: Kind, x1: Mm, y1: Mm, x2: Mm, y2: Mm }
+
+pub fn Line.is_outline(self, card: Card) -> Bool {
+  if @x1 == @x2 { @x1.abs() == card.side() } else { @y1.abs() == card.height }
+}
 
 // Whether the lines are all on the grid, and each side of each cell has the line that it needs, and
 // no other.

@@ -1,15 +1,15 @@
 // What the command prints about a card that can be made.
 import ./design { Design }
 import ./geometry { show }
-import ./lines { Kind, Line }
-import ./scenes { Card, RoofShape }
+import ./lines { Kind }
+import ./scenes { RoofShape }
 
 pub fn describe(planned: Design) -> List<Text> {
   card = planned.scene.card
   curves = planned.scene.windows.count(window => window.shape != :square)
   caps = planned.scene.roofs.sum(roof => cuts_in_cap(roof.shape))
   cuts =
-    planned.lines.count(line => line.kind == :cut and not is_outline(line, card)) + curves + caps
+    planned.lines.count(line => line.kind == :cut and not line.is_outline(card)) + curves + caps
   rounding = if card.corners > 0 { ", with corners rounded to {show(card.corners)} mm" } else { "" }
   var report: List<Text> = [
     "{planned.scene.title}: a sheet of {show(card.width)} x {show(card.height * 2)} mm{rounding}",
@@ -32,7 +32,3 @@ table cuts_in_cap(shape: RoofShape) -> Int {
 }
 
 fn count(planned: Design, kind: Kind) -> Int { planned.lines.count(line => line.kind == kind) }
-
-fn is_outline(line: Line, card: Card) -> Bool {
-  if line.x1 == line.x2 { line.x1.abs() == card.side() } else { line.y1.abs() == card.height }
-}

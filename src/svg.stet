@@ -1,12 +1,13 @@
 // SVG path data for what's on the sheet. One unit is one millimeter.
+import ./corners
 import ./design { Design }
 import ./geometry { Mm, show }
 import ./lines { Kind }
-import ./scenes { Roof, Window }
+import ./scenes { Card, Roof, Window }
 
 fn point(x: Mm, y: Mm) -> Text { "{show(x)},{show(y)}" }
 
-pub fn polygon(corners: [(Mm, Mm)]) -> Text { "M{corners.map(((x, y)) => point(x, y)).join(" ")}Z" }
+pub fn polygon(points: [(Mm, Mm)]) -> Text { "M{points.map(((x, y)) => point(x, y)).join(" ")}Z" }
 
 pub fn rectangle(left: Mm, top: Mm, right: Mm, bottom: Mm) -> Text {
   polygon([(left, top), (right, top), (right, bottom), (left, bottom)])
@@ -34,12 +35,27 @@ fn roof_outline(roof: Roof) -> Text {
 
 // Every cut, or every fold in one direction.
 pub fn lines_path(planned: Design, kind: Kind) -> Text {
+  card = planned.scene.card
   straight = planned.lines
-    .filter(line => line.kind == kind)
+    .filter_map(line => if line.kind == kind { corners.trim(line, card) } else { none })
     .map(line => "M{point(line.x1, line.y1)} L{point(line.x2, line.y2)}")
   if kind != :cut { return straight.join(" ") }
   curved = planned.scene.windows.filter_map(curve_path) + planned.scene.roofs.filter_map(cap_path)
-  (curved + straight).join(" ")
+  rounded = quarter_circles(card).map(((start, curve)) => "M{start} {curve}")
+  (curved + straight + rounded).join(" ")
+}
+
+// Where each rounded corner starts, and its curve from there. They go clockwise from the top left.
+fn quarter_circles(card: Card) -> List<(Text, Text)> {
+  (side, half, radius) = (card.side(), card.height, card.corners)
+  if radius == 0 { return [] }
+  (x, y) = (side - radius, half - radius)
+  [
+    (point(-side, -y), arc(radius, radius, -x, -half)),
+    (point(x, -half), arc(radius, radius, side, -y)),
+    (point(side, y), arc(radius, radius, x, half)),
+    (point(-x, half), arc(radius, radius, -side, y)),
+  ]
 }
 
 // A roof's slopes or its half circle, clockwise from its left side.

@@ -198,3 +198,73 @@ test "a fold shows a gap, however short the card lets it be" (size: ShortFold) {
     "card width 80 height 60 thinnest {width}\nblock pole width {width} height 30 depth 10"
   )
 }
+
+fn cuts_of(scene: Str) -> List<Stroke> {
+  layer(elements(draw(design.plan(parser.parse(scene)))), "cut").figures().join([])
+}
+
+fn straight_lengths(cuts: [Stroke]) -> List<Mm> {
+  cuts.filter(cut => cut.arc is none).map(cut => cut.to.x - cut.from.x + cut.to.y - cut.from.y)
+}
+
+test "each straight side stops where its curves begin, and one with no length isn't drawn" {
+  expect straight_lengths(cuts_of("card width 120 height 100 corners 8")) == [104, 104, 184, 184]
+  expect straight_lengths(cuts_of("card width 80 height 120 corners 40")) == [160, 160]
+}
+
+// Whether the strokes make one closed loop, if each may be cut from either end.
+fn is_one_loop(strokes: [Stroke]) -> Bool {
+  var left = copy strokes[1..], pen = strokes[0].to
+  while pen != strokes[0].from {
+    at = left.find_where(each => each.from == pen or each.to == pen) else return false
+    next = left.remove(at)
+    pen = if next.from == pen { next.to } else { next.from }
+  }
+
+  left.is_empty()
+}
+
+test "any rounded outline is one unbroken cut, whose halves match" (
+  width: Hundredths,
+  height: Hundredths,
+  wish: Hundredths,
+) {
+  largest = min(width, height) / 2
+  radius = Mm.units(each(1, 1 + wish % largest, largest) * 10)
+  (side, half) = (Mm.units(width * 5), Mm.units(height * 10))
+  outline = cuts_of("card width {show(side * 2)} height {show(half)} corners {show(radius)}")
+  expect is_one_loop(outline) and outline.all(cut => cut.from != cut.to)
+  expect outline.count(cut => cut.arc is not none) == 4
+
+  for cut in outline {
+    ends = Set.of([cut.from, cut.to].map(end => Point { ..end, y: -end.y }))
+    expect outline.any(other => Set.of([other.from, other.to]) == ends and other.arc == cut.arc)
+
+    // A curve that keeps this far from its center runs smoothly into both sides.
+    center = Point { x: side - radius, y: half - radius }.vector()
+    for point in cut.points() {
+      expect ((point.abs() - center).length() - F64(radius)).abs() < 0.000_001
+    }
+  }
+}
+
+test "rounding the corners moves nothing else, even at a notch in the sheet's side" {
+  building = """
+    block hut x 40 width 40 height 30 depth 20
+    roof on hut width 20 height 10 dome
+    window on hut x 15 up 5 width 10 height 5
+    """
+  [square, rounded] = ["", "corners 8"].map(corners => {
+    elements(draw(design.plan(parser.parse("card width 120 height 100 {corners}\n{building}"))))
+  }) else panic("there are two")
+
+  expect square.filter(each => not each.is_in("cut"))
+    == rounded.filter(each => not each.is_in("cut"))
+  expect style(layer(square, "cut")) == style(layer(rounded, "cut"))
+
+  // Just the top, the bottom, the left side and the two parts of the right side change.
+  (before, after) =
+    (layer(square, "cut").figures().join([]), layer(rounded, "cut").figures().join([]))
+  expect straight_lengths(before.filter(cut => not after.has(cut))) == [120, 120, 200, 110, 85]
+  expect straight_lengths(after.filter(cut => not before.has(cut))) == [104, 104, 184, 102, 77]
+}
