@@ -108,7 +108,7 @@ pub fn draw(planned: Design) -> Text {
       <stop offset="0" stop-color="#33527d"/><stop offset="1" stop-color="#131f36"/>
     </radialGradient>
     <mask id="paper">
-      <path fill="white" d="{svg.rectangle(-card.side(), -card.height, card.side(), card.height)}"/>
+      <path fill="white" d="{svg.sheet_path(card)}"/>
       <path fill="black" d="{svg.windows_path(windows)}"/>
     </mask>
     {roofing.masks(planned.scene)}<g id="lines" fill="none" stroke-width="0.16">

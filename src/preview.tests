@@ -183,3 +183,18 @@ test "nothing is drawn along an edge where a roof leaves no paper" {
   expect not is_seen(painting, :upright(10), -10, hair - 20)
   expect is_seen(painting, :upright(30), 24, hair.abs() - 20)
 }
+
+test "the background shows where the corners of the wall and the floor were" {
+  scene = parser.parse("card width 120 height 100 corners 20\n{hut}")
+  painting = Painting.of(draw(design.plan(scene)))
+  (across, (plane, down)) = (each(1, -1), each((wall, -1), (floor, 1)))
+
+  // The curve's center is at (40, 80), so its middle is at (54.14, 94.14).
+  kept: List<(Mm, Mm)> = [(54, 94), (59.8, 80), (40, 99.8)]
+  for (x, y) in kept { expect is_seen(painting, plane, x * across, y * down) }
+
+  lost: List<(Mm, Mm)> = [(54.3, 94.3), (59.9, 99.9), (60, 90), (50, 100)]
+  for (x, y) in lost {
+    expect painting.shows(project(plane, x * across, y * down)) is none
+  }
+}

@@ -13,6 +13,15 @@ pub fn rectangle(left: Mm, top: Mm, right: Mm, bottom: Mm) -> Text {
   polygon([(left, top), (right, top), (right, bottom), (left, bottom)])
 }
 
+// The whole outline of the sheet.
+pub fn sheet_path(card: Card) -> Text {
+  if card.corners == 0 {
+    return rectangle(-card.side(), -card.height, card.side(), card.height)
+  }
+
+  "M{quarter_circles(card).map(((start, curve)) => "{start} {curve}").join(" L")}Z"
+}
+
 // The whole outline of every window. All go clockwise, so those that overlap are filled as one.
 pub fn windows_path(windows: [Window]) -> Text { windows.map(window_outline).join(" ") }
 
