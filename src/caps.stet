@@ -1,6 +1,6 @@
 // Checks the caps of roofs, which are gables' slopes and domes' half circles. The other checks only
 // see the box around a roof.
-import ./geometry { Mm, diagonal }
+import ./geometry { Mm, diagonal, inside_circle }
 import ./problems { Problem }
 import ./scenes { Length, Roof, Scene, Window }
 import ./sheets { Cell, Sheet }
@@ -90,7 +90,7 @@ fn clearance(roof: Roof, window: Window) -> Mm {
     return min(to_end, under_slope(min(outer, half), top, half, rise))
   }
 
-  if top > 0 { under_circle(outer, top, half) } else { to_end }
+  if top > 0 { max(inside_circle(outer, top, half), 0) } else { to_end }
 }
 
 // How far (x, y) is under the slope from (half, 0) to (0, rise).
@@ -103,12 +103,4 @@ fn under_slope(x: Mm, y: Mm, half: Mm, rise: Mm) -> Mm {
   if under <= 0 { return 0 }
   if along <= 0 { return diagonal(half - x, y) }
   Mm.units(Int(under * under / squared_length).isqrt())
-}
-
-// How far (x, y) is inside a circle around (0, 0).
-fn under_circle(x: Mm, y: Mm, radius: Mm) -> Mm {
-  rounded_down = diagonal(x, y)
-  is_exact = rounded_down.units.pow(2) == x.units.pow(2) + y.units.pow(2)
-  from_center = if is_exact { rounded_down } else { rounded_down + 0.001 }
-  max(radius - from_center, 0)
 }

@@ -2,6 +2,7 @@
 import ./attachment
 import ./bracing
 import ./caps
+import ./corners
 import ./fit { fits, roof_fits, says_it_sticks_out, says_roof_sticks_out, stands }
 import ./lines { Line }
 import ./panels { Panels }
@@ -57,7 +58,11 @@ pub fn plan(scene: Scene) -> Design {
   claim if succeeds { attachment.has_spine(result.sheet) }
   claim if succeeds { thinness.is_sturdy(result.sheet, scene.card.thinnest) }
 
-  refuse_any(fit.block_problems(scene.blocks, scene.card) + fit.roof_problems(scene))
+  refuse_any(
+    fit.block_problems(scene.blocks, scene.card)
+      + fit.roof_problems(scene)
+      + corners.fit_problems(scene)
+  )
   refuse_any(fit.window_problems(scene.windows, scene.blocks))
 
   divided = strips.divide(scene.blocks, scene.card)

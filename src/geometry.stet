@@ -15,6 +15,14 @@ pub fn diagonal(width: Mm, height: Mm) -> Mm {
   Mm.units((width.units * width.units + height.units * height.units).isqrt())
 }
 
+// How far (x, y) is inside a circle around (0, 0), rounded down. It's negative outside.
+pub fn inside_circle(x: Mm, y: Mm, radius: Mm) -> Mm {
+  rounded_down = diagonal(x, y)
+  is_exact = rounded_down.units.pow(2) == x.units.pow(2) + y.units.pow(2)
+  from_center = if is_exact { rounded_down } else { rounded_down + 0.001 }
+  radius - from_center
+}
+
 pub spec fn ascends(positions: [Mm]) -> Bool {
   every j in 0..positions.size {
     every i in 0..j { positions[i] < positions[j] }

@@ -3,12 +3,12 @@ import ./design { Design }
 import ./parser
 import ./problems { Refusal }
 
-pub fn design_of(text: Str) -> Design {
-  design.plan(parser.parse("card width 200 height 100\n{text}"))
+pub fn design_of(text: Str, card_settings: Str = "") -> Design {
+  design.plan(parser.parse("card width 200 height 100 {card_settings}\n{text}"))
 }
 
 // This is empty if the scene is accepted.
-pub fn refusals(text: Str) -> List<Text> {
-  _ = design_of(text) catch Refusal(refusal) { return refusal.messages() }
+pub fn refusals(text: Str, card_settings: Str = "") -> List<Text> {
+  _ = design_of(text, card_settings) catch Refusal(refusal) { return refusal.messages() }
   []
 }

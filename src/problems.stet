@@ -6,6 +6,8 @@ pub type Problem =
   | off_the_side(block: Text, excess: Mm)
   | overhangs(block: Text, x: Mm)
   | roof_sticks_out(block: Text, excess: Mm)
+  | past_corner(block: Text, excess: Mm)
+  | roof_past_corner(block: Text, excess: Mm)
   | too_shallow(block: Text, lack: Mm)
   | covers_roof(block: Text, other: Text)
   | hides_window(block: Text, line: Int)
@@ -32,6 +34,8 @@ pub fn Problem.message(self) -> Text {
       "block \"{block}\" is left hanging from x {show(x)}: nothing under it is as deep as it is"
     :roof_sticks_out(block, excess) =>
       "a roof on \"{block}\" would stick {show(excess)} mm out of the closed card: make it lower"
+    :past_corner(block, excess) => "block \"{block}\" would stick {show(excess)} mm out of the closed card at a corner: move it, or round the corners less"
+    :roof_past_corner(block, excess) => "a roof on \"{block}\" would stick {show(excess)} mm out of the closed card at a corner: move it, or round the corners less"
     :too_shallow(block, lack) =>
       "block \"{block}\" is {show(lack)} mm too shallow for a roof to be cut from its top"
     :covers_roof(block, other) =>
