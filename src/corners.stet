@@ -20,8 +20,7 @@ pub fn room_at(card: Card, x: Mm, y: Mm) -> Mm? {
 pub fn fit_problems(scene: Scene) -> List<Problem> {
   var found = Set<Problem>()
   for block in scene.blocks {
-    x = max(-block.left, block.right)
-    if room_at(scene.card, x, block.top + block.depth) is some(room) and room < 0 {
+    if room_at(scene.card, block.outer_side(), block.top + block.depth) is some(room) and room < 0 {
       found.add(:past_corner(block.name, -room))
     }
   }

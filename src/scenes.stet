@@ -19,6 +19,11 @@ pub fn Card.side(self) -> Mm {
 pub data Block { name: Text, left: Mm, right: Mm, bottom: Mm, top: Mm, depth: Length }
   where left < right and 0 <= bottom < top
 
+// The side that's farther from the card's center line.
+pub fn Block.outer_side(self) -> Mm {
+  if -@left > @right { @left } else { @right }
+}
+
 pub type Shape = square | arched | pointed | round
 
 // A hole in the front of a block. `line` is the line of the scene that asked for it.

@@ -1,6 +1,7 @@
 // Looks for paper that's too thin to survive.
 part proofs/thinness
 
+import ./corners
 import ./geometry { Mm, diagonal }
 import ./grid { Run, are_runs, runs }
 import ./panels { Hinge, Panels }
@@ -30,15 +31,16 @@ pub fn find_problems(sheet: Sheet, pieces: Panels, scene: Scene) -> List<Problem
   claim if result.is_empty() { is_sturdy(sheet, scene.card.thinnest) }
 
   limit = scene.card.thinnest
-  thinnest = measure(sheet, pieces, limit).by_panel
-  thinnest.values().sorted_by(span => span.panel).map(span => {
+  var found = measure(sheet, pieces, limit)
+  found.measure_to_curves(pieces, scene)
+  found.by_panel.values().sorted_by(span => span.panel).map(span => {
     place = Place { plane: pieces.corners[span.panel].plane, x: span.x, y: span.y }
     Problem.too_thin(place.part(scene.blocks), place.position(), span.size, limit)
   })
 }
 
-// A panel's edges are all square, so it's thinnest along a row, down a column, or between two
-// corners that point at each other. It can also tear off at a fold that's too short.
+// On the grid, a panel's edges are all square, so it's thinnest along a row, down a column, or
+// between two corners that point at each other. It can also tear off at a fold that's too short.
 fn measure(sheet: Sheet, pieces: Panels, limit: Mm) -> Findings {
   proved require pieces.divide(sheet)
   claim if result.by_panel.is_empty() { is_sturdy(sheet, limit) }
@@ -111,6 +113,23 @@ fn Findings.measure_column(edit self, sheet: Sheet, pieces: Panels, column: Int)
 
   for run in runs(sheet.ys, row => pieces.at(column, row)) {
     @note(Span { panel: run.value, x: sheet.xs[column], y: run.start, size: run.end - run.start })
+  }
+}
+
+// The wall and the floor are nearest to the sheet's rounded corners at the outer end of a block's
+// fold.
+fn Findings.measure_to_curves(edit self, pieces: Panels, scene: Scene) {
+  claim if @by_panel.is_empty() { (old @by_panel).is_empty() }
+
+  for block in scene.blocks {
+    x = block.outer_side()
+    if corners.room_at(scene.card, x, block.top) is some(size) {
+      @note(Span { panel: pieces.wall(), x, y: -block.top, size })
+    }
+
+    if corners.room_at(scene.card, x, block.depth) is some(size) {
+      @note(Span { panel: pieces.floor(), x, y: block.depth, size })
+    }
   }
 }
 

@@ -92,3 +92,25 @@ test "a short cut behind a roof isn't taken for a short fold" {
   expect refusals(hut + "roof on hut width 10 height 4 square\nroof on hut width 9 height 8 square")
     == []
 }
+
+// The block's fold ends at (78.8, 88.4), which is 48 mm from the center of the curve.
+test "the paper between a block and a rounded corner may be as thin as the limit, and no thinner" {
+  (size, part, way) = each(("depth 2 height", "wall", "up"), ("height 2 depth", "floor", "out"))
+  sign = each("", "-")
+  fence = "block fence x {sign}68.8 width 20 {size}"
+  expect refusals("{fence} 88.4", "corners 50") == []
+  expect refusals("{fence} 88.41", "corners 50")
+    == ["the {part} is too thin at x {sign}78.8, 88.41 mm {way}: 1.991 mm, where it needs 2"]
+  expect refusals("{fence} 88.41", "corners 50 thinnest 1.99") == []
+}
+
+test "a wall that's thin at a rounded corner and elsewhere reports only its thinnest place" {
+  fence =
+    "block fence x 68.8 width 20 depth 2 height 88.41\nblock post x 48 width 20 depth 2 height 9"
+  expect refusals(fence, "corners 50").filter(message => message.starts_with("the wall"))
+    == ["the wall is too thin at x 58, 9 mm up: 0.8 mm, where it needs 2"]
+}
+
+test "a rounded corner isn't thin in itself" {
+  expect refusals("", "corners {each("0.01", "1", "50")} thinnest 100") == []
+}
