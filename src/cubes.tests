@@ -18,6 +18,7 @@ pub data Roof { area: Cuboid, shape: Text, rise: Int }
 
 pub data Model {
   thinnest: Int,
+  corners: Int = 0,
   blocks: List<Cuboid> = [],
   windows: List<Window> = [],
   roofs: List<Roof> = [],
@@ -162,6 +163,51 @@ pub fn Roof.is_spoiled_by(self, window: Cuboid, thinnest: Int) -> Bool {
   })
 }
 
+// Whether rounding takes away the point that's this far from the left side and from the spine.
+pub fn Model.is_rounded_off(self, x: F64, along: F64) -> Bool {
+  radius = F64(@corners)
+  center = vec2(x.clamp(radius, F64(card_width) - radius), min(along, F64(half) - radius))
+  (vec2(x, along) - center).length() > radius + 0.000_000_001
+}
+
+// The four corners of a patch, as (x, out, up).
+fn Patch.tips(self) -> List<(Int, Int, Int)> {
+  end = @along(1, @is_upright)
+  [@x, @x + 1].flat_map(x => [(x, @out, @up), (x, end.out, end.up)])
+}
+
+// Whether the building is inside the rounded card once it's closed, and the flat sheet has enough
+// paper between the building and each of many points along the curves.
+fn Model.corners_have_room(self) -> Bool {
+  if @corners == 0 { return true }
+  for roof in @roofs {
+    Cuboid { left, right, top, depth, .. } = roof.area
+    edge = if roof.shape == "square" {
+      [left, right].map(x => vec2(F64(x), F64(top)))
+    } else {
+      range(1001).map(i => roof.edge_at(F64(i) / 1000.0))
+    }
+
+    if edge.any(point => @is_rounded_off(point.x, point.y + F64(depth))) { return false }
+  }
+
+  raised = @steps().filter(patch => (if patch.is_upright { patch.out } else { patch.up }) > 0)
+  tips = Set.of(raised.keys().flat_map(patch => patch.tips()))
+  if tips.any(((x, out, up)) => @is_rounded_off(F64(x), F64(out + up))) { return false }
+
+  radius = F64(@corners)
+  curve = range(101).map(i => {
+    angle = F64(i) / 200.0 * pi
+    vec2(radius * (1.0 - angle.cos()), F64(half) - radius * (1.0 - angle.sin()))
+  })
+
+  tips.all(((x, out, up)) => {
+    on_sheet = vec2(F64(min(x, card_width - x)), F64((out - up).abs()))
+    curve.all(point => (point - on_sheet).length() > F64(@thinnest) - 0.000_000_001)
+  })
+}
+
+// This counts a patch as paper even if a rounded corner takes it.
 pub fn Model.paper(self) -> Set<Patch> { @surface().difference(@holes()) }
 
 pub fn Model.can_be_made(self) -> Bool {
@@ -180,6 +226,7 @@ pub fn Model.can_be_made(self) -> Bool {
   paper = @paper()
   @surface().has_all(@holes())
     and @curves_have_room()
+    and @corners_have_room()
     and paper.any(patch => patch.out == 0 and patch.up == 0)
     and reached(paper, first_patch, 1) == paper
     and reached(paper, last_patch, -1) == paper

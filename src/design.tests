@@ -5,7 +5,7 @@ import ./cubes { Model, Patch, card_width, first_patch, half }
 import ./geometry { Mm }
 import ./parser
 import ./pictures { Point, Stroke, elements, length }
-import ./sketches { Grain, Sketch, Thinnest }
+import ./sketches { Grain, Radius, Sketch, Thinnest }
 import ./template
 
 // One cube's length of line, from (x, y) on the sheet to the right or downward.
@@ -22,7 +22,7 @@ fn in_cubes(point: Point, grain: Mm) -> (Int, Int) {
 data Curve { shape: Text, left: Int, top: Int, right: Int, bottom: Int }
 
 // The layer of the picture that each edge is drawn in. A curve is cut along its box.
-data Drawing { edges: Map<Edge, Text> = Map(), curves: List<Curve> = [] }
+data Drawing { edges: Map<Edge, Text> = Map(), curves: List<Curve> = [], radii: List<Int> = [] }
 
 fn read_template(picture: Str, grain: Mm) -> Drawing {
   var drawing = Drawing {}
@@ -32,6 +32,8 @@ fn read_template(picture: Str, grain: Mm) -> Drawing {
     for figure in path.figures() {
       if figure is [line] and line.arc is none {
         drawing.add_line(in_cubes(line.from, grain), in_cubes(line.to, grain), layer)
+      } else if figure is [curve] and curve.from.y != curve.to.y {
+        drawing.add_corner(curve, grain, layer)
       } else {
         drawing.add_curve(read_curve(figure, grain), layer)
       }
@@ -57,6 +59,27 @@ fn Drawing.add_curve(edit self, curve: Curve, layer: Str) {
   for x in [left, right] { @add_line((x, top), (x, bottom), layer) }
   if shape == "round" { @add_line((left, bottom), (right, bottom), layer) }
   @curves.push(curve)
+}
+
+// A rounded corner has to bulge toward the sheet's corner. It's cut along those two sides of its
+// box.
+fn Drawing.add_corner(edit self, curve: Stroke, grain: Mm, layer: Str) {
+  ((x1, y1), (x2, y2)) = (in_cubes(curve.from, grain), in_cubes(curve.to, grain))
+  (x, y) = (if min(x1, x2) == 0 { 0 } else { card_width }, half * y1.sign())
+  @add_line((min(x1, x2), y), (max(x1, x2), y), layer)
+  @add_line((x, min(y1, y2)), (x, max(y1, y2)), layer)
+
+  radius = (x2 - x1).abs()
+  center = Point {
+    x: (grain * (card_width - radius * 2)).div(2, :down),
+    y: grain * (half - radius),
+  }
+
+  for point in curve.points() {
+    expect ((point.abs() - center.vector()).length() - F64(grain * radius)).abs() < 0.000_001
+  }
+
+  @radii.push(radius)
 }
 
 // Follows the arcs as a viewer would, so one that bulged or turned the wrong way would be noticed.
@@ -138,6 +161,8 @@ fn expect_to_fold_into(drawing: Drawing, model: Model) {
     })
   }
 
+  expect drawing.radii == List.filled(if model.corners > 0 { 4 } else { 0 }, model.corners)
+
   edges = drawing.edges
   folded = fold_up(edges)
   paper = model.paper()
@@ -176,4 +201,13 @@ test "a scene is accepted just when the model is, and its template folds into th
 
 test "a scene with roofs matches the model too" (seed: u64, grain: Grain, thinnest: Thinnest) {
   expect_to_match_the_model(seed, Sketch(grain, thinnest, has_roofs: true))
+}
+
+test "a scene with rounded corners matches the model too" (
+  seed: u64,
+  grain: Grain,
+  thinnest: Thinnest,
+  corners: Radius,
+) {
+  expect_to_match_the_model(seed, Sketch(grain, thinnest, has_roofs: true, corners))
 }

@@ -6,7 +6,7 @@ import ./helpers { design_of }
 import ./parser
 import ./pictures { elements }
 import ./sights { Painting, look }
-import ./sketches { Grain, Sketch }
+import ./sketches { Grain, Radius, Sketch }
 import ./template
 
 const hut = "block hut width 40 height 30 depth 20\n"
@@ -62,8 +62,8 @@ test "a face that runs under other blocks is drawn once" {
   expect fronts.map(tile => (tile.left, tile.right)) == [(-20, 20)]
 }
 
-fn good_sketch(edit rng: random.Rng, has_roofs: Bool) -> Sketch {
-  var sketch = Sketch(Grain.huge, 1, has_roofs)
+fn good_sketch(edit rng: random.Rng, has_roofs: Bool, corners: Radius = 0) -> Sketch {
+  var sketch = Sketch(Grain.huge, 1, has_roofs, corners)
   for _ in 0..40 {
     larger = sketch.with_more(edit rng)
     if larger.model.can_be_made() { sketch = larger }
@@ -90,9 +90,9 @@ test "no paper or line is drawn at a side of a window that has no paper" (seed: 
   }
 }
 
-test "each point shows the nearest paper, and windows show what's behind them" (seed: u64) {
+fn expect_to_show_the_nearest_paper(seed: u64, has_roofs: Bool, corners: Radius) {
   var rng = random.new(seed)
-  sketch = good_sketch(edit rng, each(false, true))
+  sketch = good_sketch(edit rng, has_roofs, corners)
   painting = Painting.of(draw(design.plan(parser.parse(sketch.text))))
   (grain, middle) = (F64(Grain.huge.size), F64(card_width) / 2.0)
 
@@ -120,6 +120,14 @@ test "each point shows the nearest paper, and windows show what's behind them" (
   }
 
   expect unclear < surface.size / 4
+}
+
+test "each point shows the nearest paper, and windows show what's behind them" (seed: u64) {
+  expect_to_show_the_nearest_paper(seed, each(false, true), 0)
+}
+
+test "each point of a rounded card shows the nearest paper too" (seed: u64, corners: Radius) {
+  expect_to_show_the_nearest_paper(seed, true, corners)
 }
 
 test "every face shows the template's cuts and folds" {

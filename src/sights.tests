@@ -108,6 +108,15 @@ pub fn look(model: Model, surface: Set<Patch>, point: Vec3<F64>, toward: Vec3<F6
     if not near.any(patch => surface.has(patch)) { continue }
     if near.any(patch => patch != near[0]) { return :unclear }
 
+    rounded_off = [-0.01, 0.01].flat_map(x => {
+      [-0.01, 0.01].map(along => model.is_rounded_off(spot.x + x, (spot.y - spot.z).abs() + along))
+    })
+
+    if model.corners > 0 and rounded_off.has(true) {
+      if rounded_off.has(false) { return :unclear }
+      continue
+    }
+
     // A roof's own shape stands upright, and the rest of its box stays level.
     in_roof = [(-0.03, 0.0), (0.03, 0.0), (0.0, -0.03), (0.0, 0.03)].map(
       ((x, up)) => is_in_roof(model, spot, is_upright, vec2(x, up))

@@ -15,6 +15,7 @@ pub table Grain | size: Mm {
 
 // In cubes.
 pub type Thinnest = Int where 1 <= it <= 4
+pub type Radius = Int where 0 <= it <= 10
 
 // What a `block` line made: the block that it describes, and the mirrors that make each copy of it.
 // A mirror is the sum of any x and its image, and the last in a list is the first to be used.
@@ -33,11 +34,17 @@ pub type Sketch {
   named: List<Named> = [],
 }
 
-pub fn Sketch.new(grain: Grain, thinnest: Thinnest, has_roofs: Bool = false) -> Sketch {
+pub fn Sketch.new(
+  grain: Grain,
+  thinnest: Thinnest,
+  has_roofs: Bool = false,
+  corners: Radius = 0,
+) -> Sketch {
   size = grain.size
+  rounding = if corners > 0 { " corners {typed(size * corners)}" } else { "" }
   text = "card width {typed(size * card_width)} height {typed(size * half)} "
-    + "thinnest {typed(size * thinnest)}\n"
-  Sketch { grain: size, has_roofs, text, model: Model { thinnest } }
+    + "thinnest {typed(size * thinnest)}{rounding}\n"
+  Sketch { grain: size, has_roofs, text, model: Model { thinnest, corners } }
 }
 
 // The same scene with one more block, roof or window, which may spoil it.
