@@ -36,6 +36,19 @@ pub fn plan(scene: Scene) -> Design {
     }
   }
 
+  claim every block in scene.blocks {
+    if fits(block, scene.card) and not corners.spare_block(block, scene.card) {
+      fails Refusal { problems: found }
+        and any problem in found { corners.says_it_shows(problem, block) }
+    }
+  }
+
+  claim if succeeds {
+    every roof in scene.roofs { corners.spare_roof(roof, scene.card) }
+  }
+
+  claim if succeeds { thinness.has_room_at_curves(scene, scene.card.thinnest) }
+
   claim if succeeds {
     every block in scene.blocks { stands(block, scene.blocks) }
   }

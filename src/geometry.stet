@@ -15,8 +15,16 @@ pub fn diagonal(width: Mm, height: Mm) -> Mm {
   Mm.units((width.units * width.units + height.units * height.units).isqrt())
 }
 
+pub spec fn is_in_circle(x: Int, y: Int, radius: Int) -> Bool {
+  radius >= 0 and x * x + y * y <= radius * radius
+}
+
 // How far (x, y) is inside a circle around (0, 0), rounded down. It's negative outside.
 pub fn inside_circle(x: Mm, y: Mm, radius: Mm) -> Mm {
+  claim every margin: Mm {
+    (result >= margin) == is_in_circle(x.units, y.units, radius.units - margin.units)
+  }
+
   rounded_down = diagonal(x, y)
   is_exact = rounded_down.units.pow(2) == x.units.pow(2) + y.units.pow(2)
   from_center = if is_exact { rounded_down } else { rounded_down + 0.001 }

@@ -29,6 +29,7 @@ fn Findings.note(edit self, span: Span) {
 pub fn find_problems(sheet: Sheet, pieces: Panels, scene: Scene) -> List<Problem> {
   proved require pieces.divide(sheet)
   claim if result.is_empty() { is_sturdy(sheet, scene.card.thinnest) }
+  claim if result.is_empty() { has_room_at_curves(scene, scene.card.thinnest) }
 
   limit = scene.card.thinnest
   var found = measure(sheet, pieces, limit)
@@ -43,6 +44,7 @@ pub fn find_problems(sheet: Sheet, pieces: Panels, scene: Scene) -> List<Problem
 // between two corners that point at each other. It can also tear off at a fold that's too short.
 fn measure(sheet: Sheet, pieces: Panels, limit: Mm) -> Findings {
   proved require pieces.divide(sheet)
+  claim result.limit == limit
   claim if result.by_panel.is_empty() { is_sturdy(sheet, limit) }
 
   var found = Findings { limit }
@@ -119,7 +121,9 @@ fn Findings.measure_column(edit self, sheet: Sheet, pieces: Panels, column: Int)
 // The wall and the floor are nearest to the sheet's rounded corners at the outer end of a block's
 // fold.
 fn Findings.measure_to_curves(edit self, pieces: Panels, scene: Scene) {
-  claim if @by_panel.is_empty() { (old @by_panel).is_empty() }
+  claim if @by_panel.is_empty() {
+    (old @by_panel).is_empty() and has_room_at_curves(scene, old @limit)
+  }
 
   for block in scene.blocks {
     x = block.outer_side()
@@ -182,6 +186,16 @@ pub spec fn is_sturdy(sheet: Sheet, limit: Mm) -> Bool {
   (every row in 0..sheet.ys.size {
     is_wide(sheet, row, limit) and has_long_folds(sheet, row, limit)
   }) and every column in 0..sheet.xs.size { is_tall(sheet, column, limit) }
+}
+
+// Whether the outer ends of each block's folds on the wall and the floor are this far inside the
+// sheet's rounded corners.
+pub spec fn has_room_at_curves(scene: Scene, limit: Mm) -> Bool {
+  every block in scene.blocks {
+    x = max(-block.left, block.right)
+    corners.clears(scene.card, x, block.top, limit)
+      and corners.clears(scene.card, x, block.depth, limit)
+  }
 }
 
 spec fn is_wide(sheet: Sheet, row: Int, limit: Mm) -> Bool {
