@@ -12,6 +12,8 @@ proof fn nearer_points_clear(card: Card, x: Mm, y: Mm, far_x: Mm, far_y: Mm) {
   spec (across, along) = (max(x.units, -x.units) - center_x, max(y.units, -y.units) - center_y)
   if across > 0 and along > 0 {
     squares_grow(across, max(far_x.units, -far_x.units) - center_x)
+
+    // The prover could do without this, but the reason is the same in both directions.
     squares_grow(along, far_y.units - center_y)
   }
 }
