@@ -38,3 +38,13 @@ window on hall up 5 width 0.5 height 0.5 gap 0.5 across 1000 rows 1000
 END
 "$PROGRAM" mesh.card > report
 grep -qx '4,000,002 cuts, 1 outward and 4 inward folds' report
+
+# Each of as many blocks as a scene may have is measured to the largest corners, and named once.
+awk 'BEGIN {
+  print "card width 10000 height 10000 corners 5000"
+  for (i = 0; i < 5000; i++) print "block b" i, "width 10000 height", 5000 - i, "depth", 2 + i
+}' > rounded.card
+code=0
+"$PROGRAM" rounded.card 2> report || code=$?
+[ "$code" = 1 ]
+[ "$(grep -c 'out of the closed card at a corner' report)" = 5000 ]
