@@ -30,6 +30,7 @@ One half of the open card is the floor, and the other is the wall. Lengths are i
 |-|-|-|
 | `width`, `height` | all | Its size. |
 | `thinnest` | card | The thinnest paper that survives. It's 2 unless you say. |
+| `corners` | card | The radius of the sheet's four corners. They're square unless you say. |
 | `depth` | block | How far its front is from the wall. |
 | `on` | block, roof, window | The earlier block that it stands on, or whose front it's cut in. |
 | `x` | block, roof, window | How far its middle is to the right of that block's, or of the card's. |
@@ -44,6 +45,18 @@ Blocks that touch or overlap are merged. A card is refused if a block sticks out
 window is hidden or cuts a piece loose, or if any paper is too thin. With `height 50` for the tower:
 
     popup: block "tower" would stick 4 mm out of the closed card: make it lower or shallower
+
+## Rounded corners
+
+    card width 120 height 100 corners 8
+
+Each of the flat sheet's four corners becomes a quarter circle, in the template and the preview, as in
+[examples/castle.card](examples/castle.card). The ends of the spine stay as they are. The radius may be
+up to half of the closed card's width or height, whichever is less.
+
+The building has to keep clear of the curves. The card is refused, naming the block, if a block or a
+roof would show past one once the card is closed. It's also refused if the wall or the floor is thinner
+than `thinnest` between a block and a curve.
 
 ## Roofs
 
@@ -79,6 +92,7 @@ The program divides the sheet into strips, folds each over its blocks, and then 
 windows and traces the lines. The proofs run from the scene that was read to the list of horizontal
 and vertical cuts and folds. They count the whole box around a window's curve as a hole, and the whole
 box around a roof as the roof. They leave the cuts around a curve's or a gable's box to that shape.
+They take the sheet and the closed card as rectangles, except where they speak of rounded corners.
 
 **Proved**
 - A block that would stick out of the closed card is refused by name, and every block of an
@@ -104,6 +118,10 @@ box around a roof as the roof. They leave the cuts around a curve's or a gable's
   attached piece may still be loose, so that only its creases keep it square.
 - Each flat piece of an accepted card is at least `thinnest` across, from side to side and from top
   to bottom, and every fold is at least that long. Diagonal necks are only tested.
+- A block that would show past a rounded corner of the closed card is refused by name. No square roof
+  of an accepted card shows past one, and nor does a gable's peak.
+- Where the outer end of a block's fold on the wall or the floor is in the box around a rounded
+  corner, an accepted card has it at least `thinnest` inside the curve.
 - A scene that's refused changes no file or folder.
 
 **Checked on every run:** each roof sits on its block, a window takes paper only from its own front,
@@ -115,15 +133,20 @@ and nothing reaches past the sheet's edge when its grid is laid out.
   proofs.
 - Refusing a hidden window, a curve that touches something, or a thin diagonal neck.
 - Refusing a gable or a dome that meets something, or a window that's too near its edge.
+- That a gable's slopes and a dome stay inside a rounded corner, and that no other paper is too thin
+  beside one.
+- Cutting the rounded corners, and stopping the sides at them: that the outline is unbroken, and that
+  its halves match.
 - The cuts of curves, slopes and half circles, and that no line is drawn twice.
 - Writing the template: its lines, its size, its pens and its key.
 - The preview, the counts, and the wording and numbers in messages.
 - The note that names loose blocks. Finding loose pieces is compared with the equations of random
   linkages.
 
-Two kinds of test do much of that, on random scenes with every shape of roof and window, mirrors and
-grids, against a model made of cubes. One reads each template back, cuts and folds it, and expects a
-scene to be refused just when the model is. Its cubes are from 0.01 to 450 mm, and `thinnest` is one
-to four of them. The other paints the preview, and expects each point to show the nearest paper. Those
-scenes seldom fit a window in a gable or a dome, so another test compares just that with the model.
+Two kinds of test do much of that, on random scenes with every shape of roof and window, mirrors,
+grids and rounded corners, against a model made of cubes. One reads each template back, cuts and folds
+it, and expects a scene to be refused just when the model is. Its cubes are from 0.01 to 450 mm, and
+`thinnest` is one to four of them. The other paints the preview, and expects each point to show the
+nearest paper. Those scenes seldom fit a window in a gable or a dome, so another test compares just
+that with the model. They seldom bring a dome or a floor's fold near a corner, so those have examples.
 None uses a real SVG viewer, and no template has been tried on real paper.

@@ -1,5 +1,5 @@
 title Castle
-card width 180 height 120
+card width 180 height 120 corners 10
 
 # The clock reaches up from the hall's front into its gable.
 block hall width 56 height 56 depth 28
