@@ -88,40 +88,43 @@ that's farther back.
 
 ## How sure it is
 
-The program divides the sheet into strips, folds each over its blocks, and then cuts the roofs and
-windows and traces the lines. The proofs run from the scene that was read to the list of horizontal
-and vertical cuts and folds. They count the whole box around a window's curve as a hole, and the whole
-box around a roof as the roof. They leave the cuts around a curve's or a gable's box to that shape.
-They take the sheet and the closed card as rectangles, except where they speak of rounded corners.
+The program divides the sheet into strips that run from the top of the wall to the front of the floor.
+It folds each over its blocks, cuts the roofs and windows, and then lists the straight cuts and folds.
+The proofs cover those steps, and not reading the scene or drawing the pictures.
+
+The proofs also see most shapes as rectangles:
+- The box around a window's curve counts as a hole.
+- The box around a gable or a dome counts as the roof's paper, so the real roof has less. Windows are
+  checked against its true shape, but other blocks aren't. **A block that stands before a gable, and is
+  nearly as high as the gable's foot, can leave paper thinner than `thinnest` with no warning.**
+  [REVIEWS.md](REVIEWS.md) has an example.
+- The card's corners count as square, except in the two rules about rounded corners.
 
 **Proved**
-- A block that would stick out of the closed card is refused by name, and every block of an
-  accepted card stands on the floor or on other blocks, along its whole width.
-- The strips and their faces cover the sheet exactly once.
-- Before roofs and windows are cut, each strip is an unbroken chain from the wall to the floor. Its
-  lengths match exactly, so that it stands square, closes flat and stays inside the closed card.
+- A block that would stick out of the closed card is refused by name. So is a roof, with its block's
+  name and by how much. All of an accepted card's paper is inside the closed card.
+- Every block of an accepted card stands on the floor or on other blocks, along its whole width.
+- The strips use all of the sheet, and no paper twice.
+- Before roofs and windows are cut, each strip is unbroken from the wall to the floor. Its lengths
+  match exactly, so that it stands square and closes flat.
 - The strips follow the outside of the blocks, and are raised nowhere else.
-- A roof that would stick out of the closed card is refused, with its block's name and by how much.
-  With its roofs, all of an accepted card's paper is inside the closed card.
-- All of a roof's box comes from the top that's just behind its foot, and stands up flush with the
-  front. So the top loses exactly what the front gains.
+- A roof comes from the top just behind it, and stands flush with the front. So the top loses exactly
+  what the front gains.
 - Cutting the windows takes all of the paper inside them. Apart from the roofs, no other paper is
   moved or taken.
-- Both sides of every fold meet at a right angle, at the same place in the open card. Only at the back
-  of a roof is paper cut from the paper above it on the sheet.
-- The straight cuts and folds are just those that this paper needs. It's cut at the sheet's edge, at
-  a window's straight edges, at a square roof's back, and from paper beside it that isn't flush. It's
-  folded, inward or outward as the corner requires, wherever it turns. There's no line between paper
-  that's flush.
-- All of an accepted card's paper is attached to both the wall and the floor, by flat paper and by
-  folds that lead toward each. A corner doesn't count as a join. Some of the spine is left. An
-  attached piece may still be loose, so that only its creases keep it square.
-- Each flat piece of an accepted card is at least `thinnest` across, from side to side and from top
-  to bottom, and every fold is at least that long. Diagonal necks are only tested.
-- A block that would show past a rounded corner of the closed card is refused by name. No square roof
-  of an accepted card shows past one, and nor does a gable's peak.
-- Where the outer end of a block's fold on the wall or the floor is in the box around a rounded
-  corner, an accepted card has it at least `thinnest` inside the curve.
+- Both sides of every fold meet at a right angle, at the same place in the open card. Apart from
+  windows, a strip is cut across only at the back of a roof.
+- The horizontal and vertical lines are just those that the card needs. There's a cut at the sheet's
+  edge, at a window's straight edges, at a square roof's back, and between neighbors that aren't flush.
+  There's a fold, the right way in or out, wherever the paper turns. Flush paper has no line.
+- Every piece of an accepted card is attached to both the wall and the floor, by more than a corner,
+  and some of the spine is left. A piece may still be loose, so that only its creases keep it square.
+- Each flat piece of an accepted card is at least `thinnest` wide and tall everywhere, and every fold
+  is at least that long. Measuring diagonally is only tested.
+- A block that would show past a rounded corner of the closed card is refused by name. On an accepted
+  card, no square roof or gable's peak shows past one.
+- Where a block's fold on the wall or the floor ends beside a rounded corner, an accepted card has at
+  least `thinnest` between that end and the curve.
 - A scene that's refused changes no file or folder.
 
 **Checked on every run:** each roof sits on its block, a window takes paper only from its own front,
