@@ -44,3 +44,32 @@ paper too thin, and excuses only a gable's tip and a dome's crown.
 - The largest scenes. 5,000 blocks with a million windows took 12 s, and with a million roofs 20 s.
   2,400 huge overlapping windows took 44 s. 5,000 nested steps took 6 s and 4 GB to be refused as too
   intricate. Nobody would cut these, so they aren't counted as bugs.
+
+## 2027-01-08, a second look (e235b2c)
+
+No new bug. The one above is still there.
+
+### For the owner to decide
+- **A block that's wholly inside another vanishes without a word.** Add `block porch width 20 height 15
+  depth 8` to the bare hall above, as if `depth` counted from the hall's front. It's accepted, and the
+  template is the same as with no porch. That's merging, as README.md says, but a hidden window or roof
+  is refused. Should the report name such a block?
+- **A title can lose its end.** `title Flat #3` gives "Flat", and on a card 120 mm wide the template's
+  page cuts a title off after about 70 characters. Both are documented, and neither touches the card.
+
+### Tried, with nothing wrong
+- 1,500 crowded cards, grown a line at a time in 105,000 runs, with no panic. A sample was also flipped,
+  scaled by 7, reordered, and given each roof and window twice. Verdicts and counts didn't change.
+- Their templates, and 4,000 more with windows and blocks packed around a gable or a dome, against a
+  separate model with the true slopes and curves. Sampling found no line missing or extra. Of the places
+  that measured under `thinnest`, the ones I looked at were the bug above, the foot of a needle of a
+  gable, or just a corner of wide paper.
+- 1,000 of their previews, drawn by Chromium and compared with lines of sight into that model. Only
+  hairlines differed, such as faint seams between faces.
+- A city of 150 blocks with roofs and 1,200 windows took 0.03 s, and Chromium drew it in 2 s. 2,400
+  steps with a roof on the lowest took 0.1 s.
+- A scene named `template.svg`, given as `/dev/stdin` or with a folder of `new/..`, wasn't overwritten.
+  Folders that are nested, missing, linked or oddly named worked or gave exit code 3. Twenty runs at once
+  into one folder left no stray file, though the template and the preview came from different runs.
+- Titles in Hebrew, with emoji, and with characters that XML forbids all gave well-formed pictures.
+  Numbers with commas or units, a block named `on`, and the largest lengths and counts did no harm.
