@@ -234,3 +234,34 @@ test "a radius that's too large or too small is a mistake in the scene" with sce
       == CommandResult { exit_code: 2, stderr: "popup: line 1: corners {message}\n" }
   })
 }
+
+test "a porch can't leave a gable hanging by threads" with scenarios {
+  threads = """
+    block hall width 60 height 40 depth 20
+    roof on hall width 50 height 5
+    block porch width 46 height 39.8 depth 30
+    """
+  with_scene(small_card + threads, () => {
+    stderr =
+      "popup: block \"porch\" leaves a gable on \"hall\" too thin: 0.588 mm, where it needs 2\n"
+    expect run_command("scene out") == CommandResult { exit_code: 1, stderr }
+    expect read_file("out/template.svg") is none
+  })
+}
+
+test "a porch may be just the limit from a gable's slopes, and no nearer" with scenarios {
+  porch = """
+    block hall width 60 height 40 depth 25
+    roof on hall width 48 height 18
+    block porch width 44 depth 35 height
+    """
+  with_scene("{small_card}{porch} 39", () => {
+    stdout = "Pop-up card: a sheet of 120 x 200 mm\n6 cuts, 3 outward and 7 inward folds\n"
+    expect run_command("scene") == CommandResult { stdout }
+
+    write_file("scene", "{small_card}{porch} 39.01")
+    stderr =
+      "popup: block \"porch\" leaves a gable on \"hall\" too thin: 1.992 mm, where it needs 2\n"
+    expect run_command("scene") == CommandResult { exit_code: 1, stderr }
+  })
+}
