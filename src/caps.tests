@@ -1,6 +1,13 @@
 import random
+import vectors { Vec2, vec2 }
 import ./cubes { Cuboid }
+import ./design
 import ./helpers { refusals }
+import ./parser
+import ./pictures { Stroke, elements }
+import ./problems { Refusal }
+import ./sketches { Rise, Sketch, Thinnest }
+import ./template
 
 const hall = "block hall width 60 height 40 depth 30\n"
 
@@ -113,5 +120,61 @@ test "a window is too near a cap just when the model says so" (seed: u64, is_gab
     told = refusals("{roofed}window on hall x {x} up {top - tall} width {reach * 2} height {tall}")
     expect told.any(message => message.contains("leaves a roof"))
       == cubes.Roof { area, shape, rise }.is_spoiled_by(window, 2)
+  }
+}
+
+type Point = Vec2<F64>
+
+// How far it is from a point to a stroke, going one way. It's none if that way misses.
+fn distance_to(stroke: Stroke, start: Point, way: Point) -> F64? {
+  points = stroke.points()
+  List
+    .filled_by(points.size - 1, i => (points[i] - start, points[i + 1] - points[i]))
+    .filter_map(((offset, part)) => {
+      (distance, along) =
+        (offset.cross(part) / way.cross(part), offset.cross(way) / way.cross(part))
+      if distance > 0.0 and 0.0 <= along <= 1.0 { distance } else { none }
+    })
+    .min()
+}
+
+// Goes across the paper from many points of a slope: square to it on both sides, and straight up
+// and down. Only the gable's other slope may come sooner than the limit.
+fn expect_room_beside(slope: Stroke, other_slope: Stroke, rest: [Stroke], thinnest: Int) {
+  run = slope.to.vector() - slope.from.vector()
+  square = run.perpendicular().scale(1.0 / run.length())
+  for i in 0..20 {
+    start = slope.from.vector() + run.scale(0.001 + 0.998 * F64(i) / 19.0)
+    for way in [square, square.scale(-1.0), vec2(0.0, 1.0), vec2(0.0, -1.0)] {
+      needed = min(F64(thinnest), distance_to(other_slope, start, way) else F64.infinity())
+      for distance in rest.filter_map(stroke => distance_to(stroke, start, way)) {
+        expect distance > needed - 0.000_001
+      }
+    }
+  }
+}
+
+// This reads only the template, so it doesn't matter what made a line.
+test "no line of an accepted card leaves thin paper beside a gable's slope" (
+  seed: u64,
+  thinnest: Thinnest,
+  rise: Rise,
+) {
+  var rng = random.new(seed), sketch = Sketch.gabled(:whole, thinnest, rise)
+  for _ in 0..200 {
+    larger = sketch.with_more(edit rng)
+    _ = design.plan(parser.parse(larger.text)) catch Refusal(_) { continue }
+    sketch = larger
+  }
+
+  figures = elements(template.draw(design.plan(parser.parse(sketch.text))))
+    .filter(each => not each.is_in("key"))
+    .flat_map(each => each.figures())
+  for figure in figures {
+    if figure is [left, right] and left.arc is none {
+      rest = figures.filter(other => other != figure).join([])
+      expect_room_beside(left, right, rest, thinnest)
+      expect_room_beside(right, left, rest, thinnest)
+    }
   }
 }

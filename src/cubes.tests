@@ -150,16 +150,31 @@ pub fn Roof.has(self, x: F64, up: F64) -> Bool {
   up <= F64(@area.top) - drop * F64(@rise)
 }
 
-// Whether a window is beyond the roof's edge, or too near any of many points along it.
+// Whether a window is beyond the roof's edge, or too near it.
 pub fn Roof.is_spoiled_by(self, window: Cuboid, thinnest: Int) -> Bool {
   if @shape == "square" or window.depth != @area.depth { return false }
   (low, high) =
     (vec2(F64(window.left), F64(window.bottom)), vec2(F64(window.right), F64(window.top)))
   is_in_box = Set.of(window.front()).has_any(Set.of(@area.front()))
-  if is_in_box and not @has(high.x, high.y) { return true }
+  (is_in_box and not @has(high.x, high.y)) or @comes_near(low, high, thinnest)
+}
+
+// Whether a box is too near any of many points along the roof's edge.
+fn Roof.comes_near(self, low: Vec2<F64>, high: Vec2<F64>, thinnest: Int) -> Bool {
   range(1001).any(i => {
     point = @edge_at(F64(i) / 1000.0)
     (point - point.max(low).min(high)).length() < F64(thinnest) - 0.000_000_001
+  })
+}
+
+// Whether the front ends too soon below a gable's slopes, whatever it is that ends it.
+fn Roof.hangs_by_threads(self, paper: Set<Patch>, thinnest: Int) -> Bool {
+  @shape == "gable" and paper.any(patch => {
+    foot = vec2(F64(patch.x), F64(patch.up - 1))
+    patch.is_upright
+      and patch.out == @area.depth
+      and not paper.has(patch.in_plane(0, 1))
+      and @comes_near(foot, foot + vec2(1.0, 0.0), thinnest)
   })
 }
 
@@ -232,6 +247,7 @@ pub fn Model.can_be_made(self) -> Bool {
     and reached(paper, last_patch, -1) == paper
     and not has_short_fold(paper, @thinnest)
     and not has_thin_part(paper, @thinnest)
+    and not @roofs.any(roof => roof.hangs_by_threads(paper, @thinnest))
 }
 
 // All the paper that's joined to `start`, crossing folds only in the direction of `step`.

@@ -5,7 +5,7 @@ import ./cubes { Model, Patch, card_width, first_patch, half }
 import ./geometry { Mm }
 import ./parser
 import ./pictures { Point, Stroke, elements, length }
-import ./sketches { Grain, Radius, Sketch, Thinnest }
+import ./sketches { Grain, Radius, Rise, Sketch, Thinnest }
 import ./template
 
 // One cube's length of line, from (x, y) on the sheet to the right or downward.
@@ -210,4 +210,13 @@ test "a scene with rounded corners matches the model too" (
   corners: Radius,
 ) {
   expect_to_match_the_model(seed, Sketch(grain, thinnest, has_roofs: true, corners))
+}
+
+test "a scene that grows around a gable matches the model too" (
+  seed: u64,
+  grain: Grain,
+  thinnest: Thinnest,
+  rise: Rise,
+) {
+  expect_to_match_the_model(seed, Sketch.gabled(grain, thinnest, rise))
 }

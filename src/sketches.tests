@@ -15,6 +15,7 @@ pub table Grain | size: Mm {
 
 // In cubes.
 pub type Thinnest = Int where 1 <= it <= 4
+pub type Rise = Int where 1 <= it <= 4
 pub type Radius = Int where 0 <= it <= 10
 
 // What a `block` line made: the block that it describes, and the mirrors that make each copy of it.
@@ -47,6 +48,21 @@ pub fn Sketch.new(
   Sketch { grain: size, has_roofs, text, model: Model { thinnest, corners } }
 }
 
+// Begins with a hall whose gable is as wide as it can be, since few random scenes have room for
+// one.
+pub fn Sketch.gabled(grain: Grain, thinnest: Thinnest, rise: Rise) -> Sketch {
+  var sketch = Sketch(grain, thinnest, has_roofs: true)
+  (top, depth) = (thinnest * 2, rise + thinnest)
+  hall = Cuboid { left: thinnest, right: card_width - thinnest, bottom: 0, top, depth }
+  area = Cuboid { left: top, right: card_width - top, bottom: top, top: top + rise, depth }
+  sketch.text += "block b0 {sketch.size_of(hall)} depth {sketch.length(depth)}\n"
+    + "roof on b0 {sketch.size_of(area)}\n"
+  sketch.named.push(Named { block: hall, copies: [[]], roofs: [area] })
+  sketch.model.blocks.push(hall)
+  sketch.model.roofs.push(Roof { area, shape: "gable", rise })
+  sketch
+}
+
 // The same scene with one more block, roof or window, which may spoil it.
 pub fn Sketch.with_more(self, edit rng: Rng) -> Sketch {
   loop {
@@ -57,6 +73,11 @@ pub fn Sketch.with_more(self, edit rng: Rng) -> Sketch {
 
 // Returns false if a scene can't say it.
 fn Sketch.add_something(edit self, edit rng: Rng) -> Bool {
+  gables = @model.roofs.filter(roof => roof.shape == "gable")
+  if rng.choice(gables) is some(gable) and rng.below(4) == 0 {
+    return @add_neighbor(gable.area, edit rng)
+  }
+
   kind = if @named.is_empty() { 0 } else { rng.below(12) }
   if kind == 0 { return @add_block(ground, "", edit rng) }
   number = rng.below(@named.size)
@@ -73,13 +94,26 @@ fn Sketch.add_block(edit self, base: Named, on: Str, edit rng: Rng) -> Bool {
   least = 1 + rng.below(2) * 8
   left = under.left + rng.below(max(under.right - under.left - least + 1, 1))
   right = min(left + least + rng.below(16), under.right + rng.below(2))
-  (place, copies) = @place(base, left, right, edit rng) else return false
-  height = least + rng.below(14 - least)
+  top = under.top + least + rng.below(14 - least)
   depth = 1 + rng.below(under.depth + 1)
-  size = "width {@length(right - left)} height {@length(height)} depth {@length(depth)}"
-  @text += "block b{@named.size} {on} {place} {size}\n"
+  @put(Cuboid { left, right, bottom: under.top, top, depth }, base, on, edit rng)
+}
 
-  block = Cuboid { left, right, bottom: under.top, top: under.top + height, depth }
+// A block that's flush with a gable or stands before it, and has a top corner near one of its feet.
+fn Sketch.add_neighbor(edit self, gable: Cuboid, edit rng: Rng) -> Bool {
+  reach = @model.thinnest
+  foot = if rng.below(2) == 0 { gable.left } else { gable.right }
+  side = foot + rng.below(2) * (rng.below(reach * 2 + 1) - reach)
+  other = rng.below(card_width + 1)
+  top = gable.bottom - rng.below(reach + 1)
+  depth = gable.depth + rng.below(reach + 3)
+  block = Cuboid { left: min(side, other), right: max(side, other), bottom: 0, top, depth }
+  side != other and top > 0 and @put(block, ground, "", edit rng)
+}
+
+fn Sketch.put(edit self, block: Cuboid, base: Named, on: Str, edit rng: Rng) -> Bool {
+  (place, copies) = @place(base, block.left, block.right, edit rng) else return false
+  @text += "block b{@named.size} {on} {place} {@size_of(block)} depth {@length(block.depth)}\n"
   @named.push(Named { block, copies })
   for mirrors in copies { @model.blocks.push_unique(reflected(block, mirrors)) }
   true
@@ -204,6 +238,10 @@ fn reflected(original: Cuboid, mirrors: [Int]) -> Cuboid {
   }
 
   image
+}
+
+fn Sketch.size_of(self, area: Cuboid) -> Text {
+  "width {@length(area.right - area.left)} height {@length(area.top - area.bottom)}"
 }
 
 fn Sketch.length(self, count: Int) -> Text { typed(@grain * count) }
