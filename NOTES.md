@@ -18,7 +18,10 @@
 9. With its roofs, a card still closes flat, with nothing sticking out.
 10. No roof, or window in one, leaves paper hanging or too thin.
 11. The outline is one unbroken cut, and the two halves match when the card is closed.
-12. A scene without `corners` gives the same answers and pictures as it did before there were any.
+12. A scene without `corners` gives the same answers and pictures as it did before there were any,
+    except where a later ticket changed them.
+13. No accepted card has paper thinner than `thinnest` beside a gable's slope, whatever made the other
+    edge. Only the gable's tip is excused.
 
 ## Other rules
 The owner has settled these five, as built:
@@ -49,13 +52,16 @@ The rest:
   the two images coincide.
 - Nothing may touch even a back corner of a gable's or a dome's box, and no other roof may lie inside
   it. A cut may end at a front corner, as the fold does.
+- A deeper block's cut may carry on from a gable's foot. There's no paper between it and that slope,
+  and what's between it and the other slope is the gable's tip.
 - A window may notch a square roof's edge or a dome's straight side, as it may a block's side.
 - Square windows may overlap each other, or touch a fold or an edge. A curve can't touch anything.
 - Paper isn't joined where it only meets at a corner, and such a corner doesn't count as thin.
 - An arch is half as high as it's wide, or four fifths if it's pointed. Its window has to be taller.
 - Thin paper is measured to the box around a window's curve, which errs toward refusing. A fold that's
   shorter than the limit is too thin as well. Each flat piece reports only its thinnest place, and
-  each line of windows only its nearest approach to a block's gables and domes.
+  each line of windows only its nearest approach to a block's gables and domes. Of the deeper blocks
+  that are too near a block's gables, only the nearest is named.
 - The note about loose blocks names one block for each flat piece that could move if its folds were
   free hinges. It may also name blocks whose pieces only lock each other by their lengths.
 - Problems come in rounds: blocks and roofs that don't fit, hidden windows, intricacy, crowded curves,

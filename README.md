@@ -77,6 +77,8 @@ block's side. The card is refused, naming the block, if:
   may cover part of the box, or hide the front at the roof's foot.
 - A gable's or a dome's box meets another roof, a cut or a fold at its sides or back. Square roofs may
   touch or overlap each other, and merge. They may also reach the side or the back of the top.
+- A deeper block, such as a porch, leaves less than `thinnest` of the front between its cuts or folds
+  and a gable's slopes, by the shortest distance.
 
 What's left can't be hanging or too thin, counting each roof's whole box as moved from the top to the
 front. So leave some of the top fold, unless a flush neighbor holds the top.
@@ -94,10 +96,8 @@ The proofs cover those steps, and not reading the scene or drawing the pictures.
 
 The proofs also see most shapes as rectangles:
 - The box around a window's curve counts as a hole.
-- The box around a gable or a dome counts as the roof's paper, so the real roof has less. Windows are
-  checked against its true shape, but other blocks aren't. **A block that stands before a gable, and is
-  nearly as high as the gable's foot, can leave paper thinner than `thinnest` with no warning.**
-  [REVIEWS.md](REVIEWS.md) has an example.
+- The box around a gable or a dome counts as the roof's paper, so the real roof has less. Windows and
+  deeper blocks are checked against its true shape too, but that's only tested.
 - The card's corners count as square, except in the two rules about rounded corners.
 
 **Proved**
@@ -135,7 +135,7 @@ and nothing reaches past the sheet's edge when its grid is laid out.
 - That a scene which can be made is accepted. A program that also refused good scenes could pass the
   proofs.
 - Refusing a hidden window, a curve that touches something, or a thin diagonal neck.
-- Refusing a gable or a dome that meets something, or a window that's too near its edge.
+- Refusing a gable or a dome that meets something, or a window or a block that's too near its edge.
 - That a gable's slopes and a dome stay inside a rounded corner, and that no other paper is too thin
   beside one.
 - Cutting the rounded corners, and stopping the sides at them: that the outline is unbroken, and that
@@ -152,4 +152,5 @@ it, and expects a scene to be refused just when the model is. Its cubes are from
 `thinnest` is one to four of them. The other paints the preview, and expects each point to show the
 nearest paper. Those scenes seldom fit a window in a gable or a dome, so another test compares just
 that with the model. They seldom bring a dome or a floor's fold near a corner, so those have examples.
+One more test grows scenes around a gable, and measures each template from the slopes to its other lines.
 None uses a real SVG viewer, and no template has been tried on real paper.

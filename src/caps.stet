@@ -1,6 +1,7 @@
 // Checks the caps of roofs, which are gables' slopes and domes' half circles. The other checks only
 // see the box around a roof.
-import ./geometry { Mm, diagonal, inside_circle }
+import ./geometry { Mm, diagonal, floor, inside_circle }
+import ./places { Place }
 import ./problems { Problem }
 import ./scenes { Length, Roof, Scene, Window }
 import ./sheets { Cell, Sheet }
@@ -54,7 +55,7 @@ pub fn window_problems(scene: Scene) -> List<Problem> {
   for window in scene.windows {
     row = rows.get(window.depth) else continue
     for roof in nearest(row, window) {
-      size = clearance(roof, window)
+      size = clearance(roof, window.left, window.right, window.bottom, window.top)
       pair = (window.line, roof.block)
       if size < (thinnest.get(pair) else limit) { thinnest[pair] = size }
     }
@@ -71,26 +72,76 @@ fn nearest(row: [Roof], window: Window) -> [Roof] {
   row[max(first - 1, 0)..min(end + 1, row.size)]
 }
 
-// The shortest distance from a window's box to a cap, rounded down. It's 0 if the box crosses the
-// cap, or lies beyond it.
-fn clearance(roof: Roof, window: Window) -> Mm {
-  // A cap is symmetrical, so fold the window onto its right half, and measure from the middle of
-  // the cap's base.
-  (half, rise) = (roof.half_width(), roof.top - roof.spring())
-  (left, right) = (window.left - roof.left - half, window.right - roof.left - half)
-  (inner, outer) = (max(max(left, -right), 0), max(-left, right))
-  (bottom, top) = (window.bottom - roof.spring(), window.top - roof.spring())
+// Reports the least paper that deeper blocks leave under each block's gables, if it's too thin. A
+// dome is nearest to such a block at one of its ends, so its box measures it truly.
+pub fn block_problems(sheet: Sheet, scene: Scene) -> List<Problem> {
+  limit: Mm = scene.card.thinnest
+  var thinnest = Map<Size, (Mm, Place)>()
+  for roof in scene.roofs.filter(each => each.shape == :gable) {
+    foot = sheet.row_at(roof.y(roof.bottom))
+    (first, last) = columns_near(sheet, roof, foot)
+    for column in first..=last {
+      place = deeper_paper(sheet, column, foot, roof.depth) else continue
+      size = clearance(roof, place.x, sheet.xs[column + 1], 0, roof.depth - place.y)
 
-  to_end = diagonal(half - half.clamp(inner, outer), max(max(bottom, -top), 0))
-
-  // Beside the box, only the cap's end matters. Any higher, the block's top lies between the window
-  // and the box, and is measured like other paper.
-  if inner >= half { return to_end }
-  if roof.shape == :gable {
-    return min(to_end, under_slope(min(outer, half), top, half, rise))
+      // A cut that carries on from the end of a slope has no paper between it and the slope.
+      if 0 < size < (thinnest.get(roof.block)?.0 else limit) {
+        thinnest[roof.block] = (size, place)
+      }
+    }
   }
 
-  if top > 0 { max(inside_circle(outer, top, half), 0) } else { to_end }
+  thinnest.map((block, (size, place)) => {
+    Problem.near_gable(place.owner(scene.blocks), scene.blocks[block].name, size, limit)
+  })
+}
+
+// The columns under a roof and the folds at its feet, and one more at each side. What's beyond
+// those has more than this front between it and the roof.
+fn columns_near(sheet: Sheet, roof: Roof, foot: Int) -> (Int, Int) {
+  var first = sheet.column_at(roof.left) - 1, last = sheet.column_at(roof.right)
+  while folds_down(sheet, first, foot, roof.depth) { first -= 1 }
+  while folds_down(sheet, last, foot, roof.depth) { last += 1 }
+  (first, last)
+}
+
+fn folds_down(sheet: Sheet, column: Int, row: Int, depth: Length) -> Bool {
+  sheet.has_fold_above(column, row) and sheet.cell(column, row) == :paper(:upright(depth))
+}
+
+// Goes down a column to the first paper that isn't in the front at this depth. It's none unless
+// that's a block which stands before the front.
+fn deeper_paper(sheet: Sheet, column: Int, first_row: Int, depth: Length) -> Place? {
+  for row in first_row..sheet.ys.size - 1 {
+    if sheet.cell(column, row) is :paper(plane) and plane != :upright(depth) {
+      place = Place { plane, x: sheet.xs[column], y: sheet.ys[row] }
+      return if plane != floor and plane.spot(place.y).out >= depth { place } else { none }
+    }
+  }
+
+  none
+}
+
+// The shortest distance from an opening in a front to a cap, rounded down. It's 0 if the opening
+// crosses the cap, or lies beyond it.
+fn clearance(roof: Roof, left: Mm, right: Mm, bottom: Mm, top: Mm) -> Mm {
+  // A cap is symmetrical, so fold the opening onto its right half, and measure from the middle of
+  // the cap's base.
+  (half, rise) = (roof.half_width(), roof.top - roof.spring())
+  middle = roof.left + half
+  (inner, outer) = (max(max(left - middle, middle - right), 0), max(middle - left, right - middle))
+  (low, high) = (bottom - roof.spring(), top - roof.spring())
+
+  to_end = diagonal(half - half.clamp(inner, outer), max(max(low, -high), 0))
+
+  // Beside the box, only the cap's end matters. Any higher, the block's top lies between the
+  // opening and the box, and is measured like other paper.
+  if inner >= half { return to_end }
+  if roof.shape == :gable {
+    return min(to_end, under_slope(min(outer, half), high, half, rise))
+  }
+
+  if high > 0 { max(inside_circle(outer, high, half), 0) } else { to_end }
 }
 
 // How far (x, y) is under the slope from (half, 0) to (0, rise).

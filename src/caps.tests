@@ -123,6 +123,78 @@ test "a window is too near a cap just when the model says so" (seed: u64, is_gab
   }
 }
 
+fn on_threads(block: Str, size: Str) -> Text {
+  "block \"{block}\" leaves a gable on \"hall\" too thin: {size} mm, where it needs 2"
+}
+
+test "a block may be just the limit from a slope, and no nearer" {
+  (roof, porch, good, bad, size) = each(
+    ("width 48 height 18", "x 17 width 10", "height 39", "height 39.01", "1.992"),
+    ("width 48 height 18", "height 39 width 10", "x -17", "x -17.01", "1.994"),
+    ("width 48 height 18", "width 54", "height 38", "height 38.01", "1.99"),
+    ("width 8 height 3 across 3 gap 4", "height 39 width 4", "x 12", "x 12.01", "1.994"),
+  )
+  scene = "{hall}roof on hall {roof}\nblock porch depth 40 {porch}"
+  expect refusals("{scene} {good}") == []
+  expect refusals("{scene} {bad}").has(on_threads("porch", size))
+}
+
+test "only the nearest block is named, even if its own roof makes the cut" {
+  expect refusals(
+    hall + """
+      roof on hall width 48 height 18
+      block kiosk x -17 width 10 height 39.2 depth 40
+      block porch x 17 width 10 height 39.5 depth 40
+      roof on porch x 3 width 4 height 10 square
+      """
+  ) == [on_threads("porch", "1.6")]
+}
+
+test "the block that a gabled hall stands on has to keep clear too" {
+  expect refusals("""
+    block terrace width 40 height 39 depth 40
+    block base width 60 height 39 depth 30
+    block hall on base width 60 height 1 depth 30
+    roof on hall width 48 height 2
+    """)
+    == [on_threads("terrace", "1.328")]
+}
+
+test "a block before a flush neighbor is measured to the end of a slope" {
+  scene = "block wing width 100 height 40 depth 30\n{hall}roof on hall width 60 height 10\n"
+  (height, size) = each(("38.8", "1.5"), ("40", "0.9"), ("50", "0.9"))
+  expect refusals("{scene}block porch x {each("35.9", "-35.9")} width 10 height {height} depth 40")
+    .has(on_threads("porch", size))
+}
+
+const beside_a_wing =
+  "block wing x 35 width 10 height 40 depth 40\n{hall}roof on hall x 10 width 40 height 10\n"
+
+test "a deeper neighbor's cut may carry on from a slope, whatever is inside that neighbor" {
+  inside = each(
+    "",
+    "block bay x 35 width 9 height 40 depth 40",
+    "block safe x 34 width 8 height 39 depth 35",
+  )
+  expect refusals(beside_a_wing + inside) == []
+}
+
+test "a fold that meets such a cut has to keep clear of the slope's end" {
+  expect refusals("{beside_a_wing}block porch x 25 width 10 height 38 depth 35") == []
+  expect refusals("{beside_a_wing}block porch x 25 width 10 height 38.01 depth 35")
+    == [on_threads("porch", "1.99")]
+}
+
+test "a porch under a dome or a square roof leaves no neck" {
+  roof = "roof on hall width 50 height 25 {each("dome", "square")}"
+  expect refusals("{hall}{roof}\nblock porch width 46 height 39.8 depth 40") == []
+}
+
+test "all of a narrow gable is its tip, if its foot is as wide as the limit" {
+  wing = each("", "block wing x 6 width 10 height 40 depth 40")
+  expect refusals("{hall}roof on hall width 2 height 18\n{wing}") == []
+}
+
 type Point = Vec2<F64>
 
 // How far it is from a point to a stroke, going one way. It's none if that way misses.
@@ -173,8 +245,12 @@ test "no line of an accepted card leaves thin paper beside a gable's slope" (
   for figure in figures {
     if figure is [left, right] and left.arc is none {
       rest = figures.filter(other => other != figure).join([])
-      expect_room_beside(left, right, rest, thinnest)
-      expect_room_beside(right, left, rest, thinnest)
+
+      // A line that leaves one foot is nearest to the opposite slope there, across the gable's tip.
+      for (slope, other, far_foot) in [(left, right, right.to), (right, left, left.from)] {
+        lines = rest.filter(line => line.from != far_foot and line.to != far_foot)
+        expect_room_beside(slope, other, lines, thinnest)
+      }
     }
   }
 }

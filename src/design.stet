@@ -91,6 +91,7 @@ pub fn plan(scene: Scene) -> Design {
     attachment.find_problems(sheet, pieces, scene)
       + thinness.find_problems(sheet, pieces, scene)
       + caps.window_problems(scene)
+      + caps.block_problems(sheet, scene)
   )
 
   loose_blocks = bracing.loose_blocks(sheet, pieces, scene.blocks)

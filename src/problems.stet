@@ -18,6 +18,7 @@ pub type Problem =
   | cut_off(piece: Text, position: Text, cause: Text, lost: Text)
   | too_thin(piece: Text, position: Text, size: Mm, limit: Mm)
   | near_cap(line: Int, block: Text, size: Mm, limit: Mm)
+  | near_gable(other: Text, block: Text, size: Mm, limit: Mm)
 
 pub data Refusal { problems: List<Problem> }
 
@@ -51,6 +52,7 @@ pub fn Problem.message(self) -> Text {
     :too_thin(piece, position, size, limit) =>
       "{piece} is too thin at {position}: {show(size)} mm, where it needs {show(limit)}"
     :near_cap(line, block, size, limit) => "a window from line {line} leaves a roof on \"{block}\" too thin: {show(size)} mm, where it needs {show(limit)}"
+    :near_gable(other, block, size, limit) => "block \"{other}\" leaves a gable on \"{block}\" too thin: {show(size)} mm, where it needs {show(limit)}"
   }
 }
 
