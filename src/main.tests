@@ -265,3 +265,10 @@ test "a porch may be just the limit from a gable's slopes, and no nearer" with s
     expect run_command("scene") == CommandResult { exit_code: 1, stderr }
   })
 }
+
+test "a depth that's far below 0 is told that it must be more" with scenarios {
+  with_scene("{small_card}block hall width 60 height 40 depth -20000", () => {
+    expect run_command("scene")
+      == CommandResult { exit_code: 2, stderr: "popup: line 2: depth must be more than 0\n" }
+  })
+}
