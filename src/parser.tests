@@ -251,3 +251,26 @@ test "corners are a length like any other" {
   expect mistake("{card} 1.005")
     == `line 1: corners must be in mm, with at most two decimal places, not "1.005"`
 }
+
+type Zeros = Int where 4 <= it <= 400  // Enough that no type of number could hold them all.
+
+test "any length that's too low is told which way to go, however low it is" (zeros: Zeros) {
+  (line, lengths, offsets) = each(
+    ("card", "width height thinnest corners", ""),
+    ("{hall}block porch", "width height depth", "x"),
+    ("{hall}window on hall", "width height gap", "x up"),
+    ("{hall}roof on hall", "width height gap", "x"),
+  )
+  keys = lengths.words().list() + offsets.words().list()
+  low = each("-10000.01", "-2{"0".repeat(zeros)}", "-2{"0".repeat(zeros)}.25", "-2e{zeros}")
+  for key in keys {
+    settings = keys.map(each => "{each} {if each == key { low } else { "2" }}").join(" ")
+    advice = if offsets.words().has(key) {
+      "can't be less than -10000 mm"
+    } else {
+      "must be more than 0"
+    }
+
+    expect mistake("{line} {settings}") == "line {line.lines().size}: {key} {advice}"
+  }
+}
