@@ -36,6 +36,8 @@ The owner has settled these five, as built:
 
 The rest:
 - A length has at most two decimal places and is at most 10 m. `across` and `rows` go up to a million.
+- A length that has to be more than 0 is told so, however far below it is. An `x` or an `up` below
+  -10 m is told that it can't be less than that.
 - The largest radius for `corners` is half of the closed card's width or height, whichever is less,
   rounded down to two decimal places so that it can be typed.
 - A block or a roof may just reach a rounded corner of the closed card. A gable or a dome counts by its

@@ -43,17 +43,32 @@ pub fn Fields.word(self, key: Str) -> Text {
 }
 
 // A distance in either direction.
-pub fn Fields.offset(self, key: Str, limit: Mm = longest) -> Mm {
-  word = @word(key)
-  typed = Hundredths.read(word)
-    else fail bad_line("{key} must be in mm, with at most two decimal places, not \"{word}\"")
-  if Mm.from_decimal(typed, :down) is some(offset) and -longest <= offset <= limit { return offset }
-
-  fail bad_line("{key} can't be more than {show(limit)} mm")
+pub fn Fields.offset(self, key: Str) -> Mm {
+  @distance(key, longest) else fail bad_line("{key} can't be less than {show(-longest)} mm")
 }
 
 pub fn Fields.length(self, key: Str, limit: Mm = longest) -> Length {
-  Length.of(@offset(key, limit)) else fail bad_line("{key} must be more than 0")
+  if @distance(key, limit) is some(distance) and distance > 0 { return distance }
+  fail bad_line("{key} must be more than 0")
+}
+
+// This is none if it's below `-longest`, since what to say then depends on the setting.
+fn Fields.distance(self, key: Str, limit: Mm) -> Mm? {
+  word = @word(key)
+  typed = Hundredths.read(word) else {
+    if is_too_low_to_read(word) { return none }
+    fail bad_line("{key} must be in mm, with at most two decimal places, not \"{word}\"")
+  }
+
+  if Mm.from_decimal(typed, :down) is some(found) and -longest <= found <= limit { return found }
+  if typed < 0 { return none }
+  fail bad_line("{key} can't be more than {show(limit)} mm")
+}
+
+// Hundredths only reaches to about -9e16, but a scene can say a lower number.
+fn is_too_low_to_read(word: Str) -> Bool {
+  number = word.parse_float() catch e { return e is :too_large and word.starts_with("-") }
+  number < -1e16
 }
 
 // How many there are of something, which is 1 unless the line says otherwise.

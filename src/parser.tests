@@ -274,3 +274,12 @@ test "any length that's too low is told which way to go, however low it is" (zer
     expect mistake("{line} {settings}") == "line {line.lines().size}: {key} {advice}"
   }
 }
+
+test "an x may be as low as -10000, and a word that isn't a length is still told so" {
+  porch = "{hall}block porch width 5 height 5 depth 5 x"
+  expect mistake("{porch} -10000") == "accepted"
+
+  word = each("-20000cm", "-20000.125", "-inf")
+  expect mistake("{porch} {word}")
+    == "line 3: x must be in mm, with at most two decimal places, not \"{word}\""
+}
