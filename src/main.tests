@@ -272,3 +272,20 @@ test "a depth that's far below 0 is told that it must be more" with scenarios {
       == CommandResult { exit_code: 2, stderr: "popup: line 2: depth must be more than 0\n" }
   })
 }
+
+test "a title keeps its #, in the report and the pictures" with scenarios {
+  scene = """
+    # For June
+    title #1 Dad, Flat #3
+    card width 120 height 100 # closed
+    block hall width 60 height 40 depth 25
+    """
+  with_scene(scene, () => {
+    stdout = "#1 Dad, Flat #3: a sheet of 120 x 200 mm\n2 cuts, 1 outward and 4 inward folds\n"
+    expect run_command("scene") == CommandResult { stdout }
+
+    expect run_command("scene out").exit_code == 0
+    expect read_file("out/template.svg") is some(page) and page.contains(">#1 Dad, Flat #3</text>")
+    expect read_file("out/preview.svg") is some(view) and view.contains("<title>#1 Dad, Flat #3: ")
+  })
+}
