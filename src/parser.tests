@@ -283,3 +283,22 @@ test "an x may be as low as -10000, and a word that isn't a length is still told
   expect mistake("{porch} {word}")
     == "line 3: x must be in mm, with at most two decimal places, not \"{word}\""
 }
+
+test "a title is all of the words after title, whatever they are" (picks: List<u8>) {
+  vocabulary = ["#", "#1", "a#b", "##", "title", "card", "width", "\"", "\\", "//", "<&>", "é"]
+  words = picks.map(pick => vocabulary[Int(pick) % vocabulary.size])
+  (indent, space) = each(("", " "), (" \t", " \t "))
+  expect parse("{card_line}{indent}title{space}{words.join(space)}").title == words.join(" ")
+}
+
+test "on every other line, a # begins a comment" {
+  line = each(
+    "",
+    "block porch width 5 height 5 depth 25",
+    "window on hall width 5 height 5",
+    "roof on hall width 5 height 5",
+  )
+  comment = each("#", " #title Flat #3", "# title x 5")
+  expect parse(hall + line + comment) == parse(hall + line)
+  expect parse("card width 200 height 100{comment}") == parse(card_line)
+}
