@@ -79,4 +79,5 @@ The rest:
 - The folder is made if it's missing, and pictures in it are replaced, unless one is the scene itself.
   Each is saved whole, and the template first. If saving the preview fails, the old preview stays.
 - A scene is UTF-8, and its lines end in LF or CR LF.
+- A title may begin with `#` straight after the word `title`, so `title#1` gives "#1".
 - A title isn't wrapped, so the end of a long one may run off the template's page.

@@ -13,7 +13,7 @@ mistake in the scene or the command line, and 3 if a file can't be read or saved
 ## Scenes
 
 One half of the open card is the floor, and the other is the wall. Lengths are in millimeters, and a
-`#` begins a comment, even in a title.
+`#` begins a comment, except on the `title` line, where it's an ordinary character.
 
     title Chapel
     card width 120 height 100   # closed, so the sheet is 120 x 200

@@ -59,7 +59,7 @@ fn Draft.add_line(edit self, number: Int, line: Str) {
   words = content.words().list()
   match words {
     [] => {}
-    ["title", ..] => @set_title(words[1..])
+    ["title", ..] => @set_title(line)
     ["card", ..] => @set_card(words[1..])
     ["block"] => fail bad_line("a block needs a name")
     ["block", name, ..] => @add_block(name, words[2..])
@@ -69,9 +69,10 @@ fn Draft.add_line(edit self, number: Int, line: Str) {
   }
 }
 
-fn Draft.set_title(edit self, words: [Str]) {
+// This takes the whole line, since a `#` in a title doesn't begin a comment.
+fn Draft.set_title(edit self, line: Str) {
   if @title is not none { fail bad_line("the title is given twice") }
-  @title = words.join(" ")
+  @title = line.trim_start().trim_prefix("title").words().list().join(" ")
 }
 
 fn Draft.set_card(edit self, words: [Str]) {

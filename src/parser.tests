@@ -291,6 +291,8 @@ test "a title is all of the words after title, whatever they are" (picks: List<u
   expect parse("{card_line}{indent}title{space}{words.join(space)}").title == words.join(" ")
 }
 
+expect parse("{card_line}title#1 Dad").title == "#1 Dad"
+
 test "on every other line, a # begins a comment" {
   line = each(
     "",
