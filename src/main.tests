@@ -289,3 +289,43 @@ test "a title keeps its #, in the report and the pictures" with scenarios {
     expect read_file("out/preview.svg") is some(view) and view.contains("<title>#1 Dad, Flat #3: ")
   })
 }
+
+test "the report names blocks that are hidden, but not one that's flush" with scenarios {
+  blocks = """
+    block hall width 60 height 40 depth 25
+    block porch width 20 height 15 depth 8
+    block wing x 40 width 20 height 30 depth 25
+    block link x 25 width 20 height 10 depth 24.99
+    block panel x -20 width 10 height 10 depth 25
+    """
+  with_scene(small_card + blocks, () => {
+    stdout = """
+      Pop-up card: a sheet of 120 x 200 mm
+      3 cuts, 2 outward and 5 inward folds
+      Hidden inside other blocks: "porch", "link"
+
+      """
+    expect run_command("scene") == CommandResult { stdout }
+  })
+}
+
+test "hidden blocks are named after loose ones, and the card is still made" with scenarios {
+  blocks = """
+    block hall width 60 height 40 depth 25
+    block step width 60 height 10 depth 35
+    block kiosk x 45 width 10 height 10 depth 8 mirrored
+    block annex x 45 width 16 height 20 depth 15
+    """
+  with_scene(small_card + blocks, () => {
+    stdout = """
+      Pop-up card: a sheet of 120 x 200 mm
+      6 cuts, 4 outward and 11 inward folds
+      Only their creases keep these square, so fold them firmly: "hall", "step"
+      Hidden inside other blocks: "kiosk"
+      Saved template.svg
+      Saved preview.svg
+
+      """
+    expect run_command("scene out") == CommandResult { stdout }
+  })
+}
