@@ -45,6 +45,11 @@ fn Model.is_solid(self, x: Int, out: Int, up: Int) -> Bool {
     or @blocks.any(b => b.left <= x < b.right and b.bottom <= up < b.top and out < b.depth)
 }
 
+// Whether there's a cube before every part of a block's front.
+pub fn Model.hides(self, block: Cuboid) -> Bool {
+  block.front().all(patch => @is_solid(patch.x, patch.out, patch.up - 1))
+}
+
 // The fronts and tops of cubes that are open to the air.
 pub fn Model.steps(self) -> Set<Patch> {
   var patches = Set<Patch>()

@@ -71,6 +71,16 @@ pub fn Sketch.with_more(self, edit rng: Rng) -> Sketch {
   }
 }
 
+// The name from each `block` line that made a block which the model hides.
+pub fn Sketch.hidden_names(self) -> List<Text> {
+  var names = List<Text>()
+  for number, Named { block, copies, .. } in @named {
+    if copies.any(mirrors => @model.hides(reflected(block, mirrors))) { names.push("b{number}") }
+  }
+
+  names
+}
+
 // Returns false if a scene can't say it.
 fn Sketch.add_something(edit self, edit rng: Rng) -> Bool {
   gables = @model.roofs.filter(roof => roof.shape == "gable")

@@ -3,7 +3,7 @@ import ./helpers { design_of }
 import ./parser
 import ./pictures { elements }
 import ./problems { Refusal }
-import ./sketches { Sketch }
+import ./sketches { Grain, Sketch }
 import ./template
 
 test "a notch in the side of the sheet adds just its own three cuts" {
@@ -33,5 +33,27 @@ test "the count is of the template's cuts that aren't along the edge of the shee
     // A gable's two slopes are drawn without lifting the pen.
     gables = cuts.count(figure => figure is [_, second] and second.arc is none)
     expect describe(planned)[1].starts_with("{inside + gables} cut")
+  }
+}
+
+fn hidden_note(planned: Design) -> List<Text> {
+  describe(planned).filter(line => line.starts_with("Hidden"))
+}
+
+test "the report names just the blocks that the model hides" (seed: u64, grain: Grain) {
+  var rng = random.new(seed), sketch = each(Sketch(grain, 1), Sketch.gabled(grain, 1, 2))
+  for _ in 0..60 {
+    larger = sketch.with_more(edit rng)
+    planned = design.plan(parser.parse(larger.text)) catch Refusal(_) { continue }
+    sketch = larger
+
+    names = sketch.hidden_names().map(name => "\"{name}\"")
+    note: List<Text> = if names.is_empty() {
+      []
+    } else {
+      ["Hidden inside other blocks: {names.join(", ")}"]
+    }
+
+    expect hidden_note(planned) == note
   }
 }
