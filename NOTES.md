@@ -22,6 +22,7 @@
     except where a later ticket changed them.
 13. No accepted card has paper thinner than `thinnest` beside a gable's slope, whatever made the other
     edge. Only the gable's tip is excused.
+14. The report names every hidden block, and no other.
 
 ## Other rules
 The owner has settled these five, as built:
@@ -66,6 +67,9 @@ The rest:
   that are too near a block's gables, only the nearest is named.
 - The note about loose blocks names one block for each flat piece that could move if its folds were
   free hinges. It may also name blocks whose pieces only lock each other by their lengths.
+- The note about hidden blocks follows the one about loose blocks, and gives each name once, in the
+  scene's order. Being flush saves a block only where that front shows, so a block is still hidden if
+  just its top or its side is flush with a deeper one's. A roof hides no block.
 - Problems come in rounds: blocks and roofs that don't fit, hidden windows, intricacy, crowded curves,
   crowded gables and domes, and then hanging and thin paper.
 - Positions in messages are in the open card, with x measured from its middle.

@@ -46,6 +46,12 @@ window is hidden or cuts a piece loose, or if any paper is too thin. With `heigh
 
     popup: block "tower" would stick 4 mm out of the closed card: make it lower or shallower
 
+A block is hidden if its whole front is behind one or more deeper blocks, as when a porch's `depth` is
+counted from the nave's front. The card is still made, and the report names the block, even if only one
+of its mirror images is hidden:
+
+    Hidden inside other blocks: "porch"
+
 ## Rounded corners
 
     card width 120 height 100 corners 8
@@ -143,6 +149,7 @@ and nothing reaches past the sheet's edge when its grid is laid out.
 - The cuts of curves, slopes and half circles, and that no line is drawn twice.
 - Writing the template: its lines, its size, its pens and its key.
 - The preview, the counts, and the wording and numbers in messages.
+- The note that names hidden blocks.
 - The note that names loose blocks. Finding loose pieces is compared with the equations of random
   linkages.
 

@@ -4,6 +4,7 @@ import ./bracing
 import ./caps
 import ./corners
 import ./fit { fits, roof_fits, says_it_sticks_out, says_roof_sticks_out, stands }
+import ./hiding
 import ./lines { Line }
 import ./panels { Panels }
 import ./problems { Refusal, refuse_any }
@@ -18,6 +19,7 @@ pub data Design {
   strips: List<Strip>,
   lines: List<Line>,
   loose_blocks: List<Text>,
+  hidden_blocks: List<Text>,
   sheet: ProofOnly<Sheet>,
 }
 
@@ -95,11 +97,13 @@ pub fn plan(scene: Scene) -> Design {
   )
 
   loose_blocks = bracing.loose_blocks(sheet, pieces, scene.blocks)
+  hidden_blocks = hiding.hidden_blocks(scene.blocks, divided)
   Design {
     scene,
     strips: divided,
     lines: lines.find(sheet),
     loose_blocks,
+    hidden_blocks,
     sheet: proof_only(sheet),
   }
 }

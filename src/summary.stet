@@ -18,12 +18,18 @@ pub fn describe(planned: Design) -> List<Text> {
   ]
 
   if not planned.loose_blocks.is_empty() {
-    names = planned.loose_blocks.map(name => "\"{name}\"").join(", ")
+    names = quoted(planned.loose_blocks)
     report.push("Only their creases keep these square, so fold them firmly: {names}")
+  }
+
+  if not planned.hidden_blocks.is_empty() {
+    report.push("Hidden inside other blocks: {quoted(planned.hidden_blocks)}")
   }
 
   report
 }
+
+fn quoted(names: [Text]) -> Text { names.map(name => "\"{name}\"").join(", ") }
 
 table cuts_in_cap(shape: RoofShape) -> Int {
   :gable  => 2
