@@ -23,6 +23,7 @@
 13. No accepted card has paper thinner than `thinnest` beside a gable's slope, whatever made the other
     edge. Only the gable's tip is excused.
 14. The report names every hidden block, and no other.
+15. A bare template is full size, with the same cuts and folds.
 
 ## Other rules
 The owner has settled these five, as built:
@@ -78,8 +79,9 @@ The rest:
 - The outline's sides and quarter circles are separate strokes, which meet end to end.
 - In the preview, roofs cast no shadows.
 - A fold of 1 mm or more always shows a gap. A shorter one may differ from a cut only by its color.
-- The template's page is the sheet plus a margin of 8 mm and a key of 130 x 20 mm. It's never scaled
-  or split to fit a printer.
+- The template's page is never scaled or split to fit a printer.
+- A bare template's outline runs along the page's edge, so half of that stroke's width is off the page.
+  The file still has the title as its name in a viewer, which isn't printed on the page.
 - The folder is made if it's missing, and pictures in it are replaced, unless one is the scene itself.
   Each is saved whole, and the template first. If saving the preview fails, the old preview stays.
 - A scene is UTF-8, and its lines end in LF or CR LF.

@@ -31,6 +31,7 @@ One half of the open card is the floor, and the other is the wall. Lengths are i
 | `width`, `height` | all | Its size. |
 | `thinnest` | card | The thinnest paper that survives. It's 2 unless you say. |
 | `corners` | card | The radius of the sheet's four corners. They're square unless you say. |
+| `bare` | card | Makes the template's page exactly the sheet, with no margin, title or key. |
 | `depth` | block | How far its front is from the wall. |
 | `on` | block, roof, window | The earlier block that it stands on, or whose front it's cut in. |
 | `x` | block, roof, window | How far its middle is to the right of that block's, or of the card's. |
@@ -51,6 +52,20 @@ counted from the nave's front. The card is still made, and the report names the 
 of its mirror images is hidden:
 
     Hidden inside other blocks: "porch"
+
+## The template's page
+
+The page is the sheet with a title and a key below it, and a margin of 8 mm all around. So it's 16 mm
+wider than the sheet, but at least 146 mm, and 36 mm taller. With `bare`, it's exactly the sheet, and
+has the same cuts and folds.
+
+| Card | Sheet | Page |
+|-|-|-|
+| `card width 210 height 148` | 210 x 296 mm | 226 x 332 mm |
+| `card width 210 height 148 bare` | 210 x 296 mm | 210 x 296 mm, which fits on A4 |
+
+A bare page has no key, so: cut the solid black lines, fold the blue dashes inward, and fold the red dots
+and dashes outward.
 
 ## Rounded corners
 
@@ -147,7 +162,7 @@ and nothing reaches past the sheet's edge when its grid is laid out.
 - Cutting the rounded corners, and stopping the sides at them: that the outline is unbroken, and that
   its halves match.
 - The cuts of curves, slopes and half circles, and that no line is drawn twice.
-- Writing the template: its lines, its size, its pens and its key.
+- Writing the template: its lines, its size, its pens and its key, and what `bare` leaves out.
 - The preview, the counts, and the wording and numbers in messages.
 - The note that names hidden blocks.
 - The note that names loose blocks. Finding loose pieces is compared with the equations of random

@@ -329,3 +329,23 @@ test "hidden blocks are named after loose ones, and the card is still made" with
     expect run_command("scene out") == CommandResult { stdout }
   })
 }
+
+test "a folded A4 card fits on A4 if it's bare" with scenarios {
+  (card, page) = each(
+    ("bare width 210 height 148", `width="210mm" height="296mm"`),
+    ("width 210 bare height 148", `width="210mm" height="296mm"`),
+    ("width 210 height 148 bare", `width="210mm" height="296mm"`),
+    ("width 210 height 148", `width="226mm" height="332mm"`),
+  )
+  with_scene("card {card}\nblock hall width 60 height 40 depth 25", () => {
+    stdout = """
+      Pop-up card: a sheet of 210 x 296 mm
+      2 cuts, 1 outward and 4 inward folds
+      Saved template.svg
+      Saved preview.svg
+
+      """
+    expect run_command("scene out") == CommandResult { stdout }
+    expect read_file("out/template.svg") is some(picture) and picture.contains(page)
+  })
+}

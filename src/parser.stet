@@ -77,7 +77,7 @@ fn Draft.set_title(edit self, line: Str) {
 
 fn Draft.set_card(edit self, words: [Str]) {
   if @card is not none { fail bad_line("the card is given twice") }
-  given = Fields.read(words, ["width", "height", "thinnest", "corners"], [])
+  given = Fields.read(words, ["width", "height", "thinnest", "corners"], ["bare"])
   thinnest = if given.has("thinnest") { given.length("thinnest") } else { default_thinnest }
   (width, height) = (given.length("width"), given.length("height"))
   corners: Mm = if given.has("corners") {
@@ -86,7 +86,7 @@ fn Draft.set_card(edit self, words: [Str]) {
     0
   }
 
-  @card = Card { width, height, thinnest, corners }
+  @card = Card { width, height, thinnest, corners, is_bare: given.has("bare") }
 }
 
 // Half of the card's shorter side, rounded down to the hundredths that a scene can say.

@@ -5,8 +5,14 @@ pub type Length = Mm where it > 0
 
 // The size of the closed card, which is half of the sheet, and the thinnest paper that survives.
 // `corners` is the radius of the sheet's four corners, which is 0 if they're square.
-pub data Card { width: Length, height: Length, thinnest: Length, corners: Mm = 0 }
-  where 0 <= corners and corners * 2 <= width and corners * 2 <= height
+// A bare card's template has nothing around the sheet.
+pub data Card {
+  width: Length,
+  height: Length,
+  thinnest: Length,
+  corners: Mm = 0,
+  is_bare: Bool = false,
+} where 0 <= corners and corners * 2 <= width and corners * 2 <= height
 
 // How far each side of the card is from its center line.
 pub fn Card.side(self) -> Mm {

@@ -1,8 +1,9 @@
-// Draws the full-size cutting template, with its key below the sheet.
+// Draws the full-size cutting template, with its key below the sheet unless the card is bare.
 import markup
 import ./design { Design }
 import ./geometry { Mm, show }
 import ./lines { Kind }
+import ./scenes { Card }
 import ./svg
 
 const margin: Mm = 8
@@ -16,25 +17,38 @@ table Pen | kind: Kind | color: Str | dashes: Str       | label: Str {
   cut     | :cut       | "#000000"  | "none"            | "cut"
 }
 
+data Page { width: Mm, height: Mm, margin: Mm }
+
+fn page_for(card: Card) -> Page {
+  if card.is_bare {
+    return Page { width: card.width, height: card.height * 2, margin: 0 }
+  }
+
+  Page {
+    width: max(card.width, key_width) + margin * 2,
+    height: card.height * 2 + key_height + margin * 2,
+    margin,
+  }
+}
+
 // Each pen has its own path, and the cuts come last, so that a cutting machine scores first.
 pub fn draw(planned: Design) -> Text {
   card = planned.scene.card
-  width = show(max(card.width, key_width) + margin * 2)
-  height = show(card.height * 2 + key_height + margin * 2)
-  corner = "{show(-card.side() - margin)} {show(-card.height - margin)}"
+  page = page_for(card)
+  (width, height) = (show(page.width), show(page.height))
+  corner = "{show(-card.side() - page.margin)} {show(-card.height - page.margin)}"
   var layers = List<Html>()
   for pen in Pen.all {
     layers.push("<g id=\"{pen.name}\">{stroke(pen, svg.lines_path(planned, pen.kind))}</g>\n")
   }
 
+  if not card.is_bare { layers.push(key(planned.scene.title, card)) }
+
   picture: Html = """
     <svg xmlns="http://www.w3.org/2000/svg" width="{width}mm" height="{height}mm"
       viewBox="{corner} {width} {height}">
     <title>{planned.scene.title}: cutting template</title>
-    {layers}<g id="key" transform="translate({show(-card.side())} {show(card.height)})"
-      font-family="sans-serif" font-size="2.8" fill="#444444">
-    {key(planned.scene.title)}</g>
-    </svg>
+    {layers}</svg>
 
     """
   picture.xml()
@@ -47,7 +61,7 @@ fn stroke(pen: Pen, path: Str) -> Html {
     """
 }
 
-fn key(title: Str) -> Html {
+fn key(title: Str, card: Card) -> Html {
   var samples = List<Html>()
   for column, pen in Pen.all {
     x = column * 48
@@ -58,9 +72,12 @@ fn key(title: Str) -> Html {
   }
 
   """
+    <g id="key" transform="translate({show(-card.side())} {show(card.height)})"
+      font-family="sans-serif" font-size="2.8" fill="#444444">
     <text y="7" font-size="4" font-weight="bold">{title}</text>
     {samples}<path fill="none" stroke="#444444" stroke-width="0.2" d="M0,17 v2 h50 v-2"/>
     <text x="52" y="19">Print at 100%, so that this bar is 50 mm long.</text>
+    </g>
 
     """
 }

@@ -1,8 +1,14 @@
+import html
+import random
 import ./design
 import ./helpers { design_of }
 import ./lines { Line }
 import ./parser
 import ./pictures { Element, Point, Stroke, elements, length, lengths }
+import ./preview
+import ./problems { Refusal }
+import ./sketches { Grain, Radius, Sketch }
+import ./summary
 
 test "one unit of the template is one millimeter" {
   picture = draw(design_of(""))
@@ -267,4 +273,41 @@ test "rounding the corners moves nothing else, even at a notch in the sheet's si
     (layer(square, "cut").figures().join([]), layer(rounded, "cut").figures().join([]))
   expect straight_lengths(before.filter(cut => not after.has(cut))) == [120, 120, 200, 110, 85]
   expect straight_lengths(after.filter(cut => not before.has(cut))) == [104, 104, 184, 102, 77]
+}
+
+test "any bare page is exactly the sheet, at full size" (width: Hundredths, height: Hundredths) {
+  (side, half) = (Mm.units(width * 5), Mm.units(height * 10))
+  scene = parser.parse("card bare width {show(side * 2)} height {show(half)}")
+  drawn = elements(draw(design.plan(scene)))
+  page = drawn[0]
+  expect page.get("width") == "{show(side * 2)}mm" and page.get("height") == "{show(half * 2)}mm"
+  expect lengths(page.get("viewbox")) == [-side, -half, side * 2, half * 2]
+
+  outline = points_on_page(layer(drawn, "cut"))
+  expect outline.all(point => point.x.abs() == side and point.y.abs() == half)
+  expect Set.of(outline).size == 4
+}
+
+// What's drawn on a template's page, and the ids of the groups that it's in.
+fn contents(planned: Design) -> List<(html.Tag, Text, List<Text>)> {
+  elements(draw(planned))[1..].map(each => (each.tag, each.text, each.all_of("id")))
+}
+
+test "a bare card loses its title and key, and keeps its lines, its report and its preview" (
+  seed: u64,
+  grain: Grain,
+  corners: Radius,
+) {
+  var rng = random.new(seed), sketch = Sketch(grain, 1, has_roofs: true, corners)
+  for _ in 0..40 {
+    larger = sketch.with_more(edit rng)
+    _ = design.plan(parser.parse(larger.text)) catch Refusal(_) { continue }
+    sketch = larger
+  }
+
+  usual = design.plan(parser.parse(sketch.text))
+  bare = design.plan(parser.parse(sketch.text.replace("card ", "card bare ")))
+  expect contents(bare) == contents(usual).filter(((_, _, ids)) => not ids.has("key"))
+  expect summary.describe(bare) == summary.describe(usual)
+  expect preview.draw(bare) == preview.draw(usual)
 }
