@@ -1,10 +1,9 @@
 # Notes
 
 ## Open questions
-- What should happen when a rounded corner comes near the building? The ticket allows any radius up to
-  half of the card, and doesn't say. Rules 4, 6 and 9 outrank it, so for now the card is refused if a
-  block or a roof would show past the curve once it's closed, or if the wall or the floor is too thin
-  between a block and the curve.
+- May a deeper block's cut carry on from a gable's foot? By the shortest distance it touches that
+  slope, and under a narrow gable it's near the other one too. But there's no paper between it and the
+  first, and only the gable's tip between it and the second, so for now the card is accepted.
 
 ## Rules that must always hold
 1. Every raised piece stays attached to the sheet, at both the wall and the floor.
@@ -19,14 +18,14 @@
 10. No roof, or window in one, leaves paper hanging or too thin.
 11. The outline is one unbroken cut, and the two halves match when the card is closed.
 12. A scene without `corners` gives the same answers and pictures as it did before there were any,
-    except where a later ticket changed them.
+    apart from gables on threads, `bare`, hidden blocks, a `#` in a title and lengths far below 0.
 13. No accepted card has paper thinner than `thinnest` beside a gable's slope, whatever made the other
     edge. Only the gable's tip is excused.
 14. The report names every hidden block, and no other.
 15. A bare template is full size, with the same cuts and folds.
 
 ## Other rules
-The owner has settled these five, as built:
+The owner has settled these eight, as built:
 - The card opens to a right angle, with one half of the sheet as the floor and the other, of the same
   size, as the wall.
 - A scene with a hanging or thin part is refused, and nothing is written.
@@ -35,6 +34,10 @@ The owner has settled these five, as built:
 - A scene may have 5,000 blocks, and a million windows and roofs together, counting mirror images.
   It's also refused as too intricate if lines through all of their edges would divide the sheet into
   more than 25 million parts.
+- A card is refused if a block or a roof would show past a rounded corner, or if paper is too thin
+  beside one.
+- A narrow gable is allowed if its foot is at least `thinnest` wide. All of the rest is its tip.
+- A title isn't wrapped, so the end of a long one may run off the template's page.
 
 The rest:
 - A length has at most two decimal places and is at most 10 m. `across` and `rows` go up to a million.
@@ -56,8 +59,6 @@ The rest:
   the two images coincide.
 - Nothing may touch even a back corner of a gable's or a dome's box, and no other roof may lie inside
   it. A cut may end at a front corner, as the fold does.
-- A deeper block's cut may carry on from a gable's foot. There's no paper between it and that slope,
-  and what's between it and the other slope is the gable's tip.
 - A window may notch a square roof's edge or a dome's straight side, as it may a block's side.
 - Square windows may overlap each other, or touch a fold or an edge. A curve can't touch anything.
 - Paper isn't joined where it only meets at a corner, and such a corner doesn't count as thin.
@@ -86,4 +87,3 @@ The rest:
   Each is saved whole, and the template first. If saving the preview fails, the old preview stays.
 - A scene is UTF-8, and its lines end in LF or CR LF.
 - A title may begin with `#` straight after the word `title`, so `title#1` gives "#1".
-- A title isn't wrapped, so the end of a long one may run off the template's page.
