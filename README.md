@@ -146,6 +146,8 @@ The proofs also see most shapes as rectangles:
   card, no square roof or gable's peak shows past one.
 - Where a block's fold on the wall or the floor ends beside a rounded corner, an accepted card has at
   least `thinnest` between that end and the curve.
+- The blocks that are found to be hidden are all those whose whole front is behind deeper blocks, and
+  no others.
 - A scene that's refused changes no file or folder.
 
 **Checked on every run:** each roof sits on its block, a window takes paper only from its own front,
@@ -164,7 +166,7 @@ and nothing reaches past the sheet's edge when its grid is laid out.
 - The cuts of curves, slopes and half circles, and that no line is drawn twice.
 - Writing the template: its lines, its size, its pens and its key, and what `bare` leaves out.
 - The preview, the counts, and the wording and numbers in messages.
-- The note that names hidden blocks.
+- Writing the note that names hidden blocks, with each name once and in order.
 - The note that names loose blocks. Finding loose pieces is compared with the equations of random
   linkages.
 

@@ -55,6 +55,10 @@ pub fn plan(scene: Scene) -> Design {
     every block in scene.blocks { stands(block, scene.blocks) }
   }
 
+  claim if succeeds {
+    hiding.name_just_the_hidden(result.hidden_blocks, scene.blocks)
+  }
+
   claim if succeeds { fill_the_sheet(result.strips, scene.card) }
   claim if succeeds { follow_the_blocks(result.strips, scene.blocks) }
   claim if succeeds {
@@ -97,7 +101,7 @@ pub fn plan(scene: Scene) -> Design {
   )
 
   loose_blocks = bracing.loose_blocks(sheet, pieces, scene.blocks)
-  hidden_blocks = hiding.hidden_blocks(scene.blocks, divided)
+  hidden_blocks = hiding.hidden_blocks(scene, divided)
   Design {
     scene,
     strips: divided,
