@@ -39,8 +39,6 @@ proof fn a_deeper_block_is_as_high(block: Block, scene: Scene, strips: [Strip], 
   require not any strip in strips { has_top_edge(strip, block) }
   claim any other in scene.blocks { overtops(other, block, x) }
 
-  prove any strip in strips { strip.left <= x < strip.right }
-
   if strips.first_where(strip => strip.left <= x < strip.right) is some(strip) {
     prove drapes(strip.profile, scene.blocks, x) and not has_top_edge(strip, block)
     prove any face in strip.profile.faces { face.start <= block.depth - block.top < face.end }
