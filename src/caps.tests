@@ -1,9 +1,7 @@
 import random
 import vectors { Vec2, vec2 }
 import ./cubes { Cuboid }
-import ./design
-import ./helpers { refusals }
-import ./parser
+import ./helpers { design_of_scene, refusals }
 import ./pictures { Stroke, elements }
 import ./problems { Refusal }
 import ./sketches { Rise, Sketch, Thinnest }
@@ -235,11 +233,11 @@ test "no line of an accepted card leaves thin paper beside a gable's slope" (
   var rng = random.new(seed), sketch = Sketch.gabled(:whole, thinnest, rise)
   for _ in 0..200 {
     larger = sketch.with_more(edit rng)
-    _ = design.plan(parser.parse(larger.text)) catch Refusal(_) { continue }
+    _ = design_of_scene(larger.text) catch Refusal(_) { continue }
     sketch = larger
   }
 
-  figures = elements(template.draw(design.plan(parser.parse(sketch.text))))
+  figures = elements(template.draw(design_of_scene(sketch.text)))
     .filter(each => not each.is_in("key"))
     .flat_map(each => each.figures())
   for figure in figures {

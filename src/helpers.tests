@@ -1,10 +1,14 @@
-// Helpers for tests that describe a scene in its own words, on a card of 200 by 100 mm.
+// Helpers for tests that describe a scene in its own words.
 import ./design { Design }
 import ./parser
 import ./problems { Refusal }
 
+// Takes a whole scene, with its own `card` line.
+pub fn design_of_scene(text: Str) -> Design { design.plan(parser.parse(text)) }
+
+// Takes the rest of a scene, and puts it on a card of 200 by 100 mm.
 pub fn design_of(text: Str, card_settings: Str = "") -> Design {
-  design.plan(parser.parse("card width 200 height 100 {card_settings}\n{text}"))
+  design_of_scene("card width 200 height 100 {card_settings}\n{text}")
 }
 
 // This is empty if the scene is accepted.

@@ -1,5 +1,6 @@
 // These tests run the real command on a simulated machine.
 import server/scenarios { CommandResult, read_file, run_command, write_file }
+import ./helpers { design_of_scene }
 
 const hut = """
   title Hut
@@ -58,8 +59,8 @@ test "the pictures are saved in the folder" with scenarios {
   with_scene(hut, () => {
     expect run_command("scene out")
       == CommandResult { stdout: hut_summary + "Saved template.svg\nSaved preview.svg\n" }
-    expect read_file("out/template.svg") == template.draw(design.plan(parser.parse(hut)))
-    expect read_file("out/preview.svg") == preview.draw(design.plan(parser.parse(hut)))
+    expect read_file("out/template.svg") == template.draw(design_of_scene(hut))
+    expect read_file("out/preview.svg") == preview.draw(design_of_scene(hut))
   })
 }
 
@@ -84,7 +85,7 @@ test "the town hall can be made, with every step braced" with scenarios {
 const castle_card: [u8] = embed "../examples/castle.card"
 
 test "the castle can be made, with all three shapes of roof" {
-  planned = design.plan(parser.parse(castle_card.utf8_lossy()))
+  planned = design_of_scene(castle_card.utf8_lossy())
   expect Set.of(planned.scene.roofs.map(roof => roof.shape)).size == 3
   expect planned.loose_blocks == []
 }
@@ -97,7 +98,7 @@ test "a scene with typos is drawn or explained, and never crashes" (typos: [(u16
     damaged[digits[Int(place) % digits.size]] = keys[Int(key) % keys.size]
   }
 
-  planned = design.plan(parser.parse(damaged.utf8_lossy())) catch failure {
+  planned = design_of_scene(damaged.utf8_lossy()) catch failure {
     match failure {
       Refusal(refusal) => expect not refusal.messages().is_empty()
       Mistake(mistake) => expect mistake.message.starts_with("line ")

@@ -1,9 +1,7 @@
 import random
 import vectors { vec3 }
 import ./cubes { Patch, card_width }
-import ./design
-import ./helpers { design_of }
-import ./parser
+import ./helpers { design_of, design_of_scene }
 import ./pictures { elements }
 import ./sights { Painting, look }
 import ./sketches { Grain, Radius, Sketch }
@@ -39,13 +37,16 @@ test "a window is see-through" {
     .contains(`<path fill="black" d="M-5,10 A5,5 0 0 1 5,10 L5,20 -5,20Z"/>`)
 }
 
+// Whether the paper that shows at a point of a plane is that plane's own.
+fn is_seen(painting: Painting, plane: Plane, x: Mm, y: Mm) -> Bool {
+  painting.shows(project(plane, x, y)) is some(seen)
+    and (seen - vec2(F64(x), F64(y))).length() < 0.1
+}
+
 // Whether anything of a plane is painted within a hair to either side of a point on the sheet.
 fn is_painted_near(painting: Painting, plane: Plane, x: Mm, y: Mm) -> Bool {
   hairs: List<Mm> = [-0.12, -0.05, 0.05, 0.12]
-  hairs.any(hair => {
-    painting.shows(project(plane, x + hair, y)) is some(seen)
-      and (seen - vec2(F64(x + hair), F64(y))).length() < 0.1
-  })
+  hairs.any(hair => is_seen(painting, plane, x + hair, y))
 }
 
 test "a window at the side of its block is open to that side" {
@@ -75,7 +76,7 @@ fn good_sketch(edit rng: random.Rng, has_roofs: Bool, corners: Radius = 0) -> Sk
 test "no paper or line is drawn at a side of a window that has no paper" (seed: u64) {
   var rng = random.new(seed)
   sketch = good_sketch(edit rng, each(false, true))
-  painting = Painting.of(draw(design.plan(parser.parse(sketch.text))))
+  painting = Painting.of(draw(design_of_scene(sketch.text)))
   (paper, half_cube) = (sketch.model.paper(), Grain.huge.size.div(2, :down))
   for cubes.Window { area, rise, .. } in sketch.model.windows {
     plane = Plane.upright(half_cube * 2 * area.depth)
@@ -93,7 +94,7 @@ test "no paper or line is drawn at a side of a window that has no paper" (seed: 
 fn expect_to_show_the_nearest_paper(seed: u64, has_roofs: Bool, corners: Radius) {
   var rng = random.new(seed)
   sketch = good_sketch(edit rng, has_roofs, corners)
-  painting = Painting.of(draw(design.plan(parser.parse(sketch.text))))
+  painting = Painting.of(draw(design_of_scene(sketch.text)))
   (grain, middle) = (F64(Grain.huge.size), F64(card_width) / 2.0)
 
   // Moving this way changes nothing in the picture, so it's the way to the viewer.
@@ -144,12 +145,6 @@ test "every face shows the template's cuts and folds" {
   expect uses == faces
 }
 
-// Whether the paper that shows at a point of a plane is that plane's own.
-fn is_seen(painting: Painting, plane: Plane, x: Mm, y: Mm) -> Bool {
-  painting.shows(project(plane, x, y)) is some(seen)
-    and (seen - vec2(F64(x), F64(y))).length() < 0.1
-}
-
 test "a roof stands in its true shape, with its window, and leaves a hole of that shape" {
   roofed = "{hut}roof on hut width 30 height 15 {each("gable", "dome")}\nwindow on hut up 32 width 4 height 4"
   painting = Painting.of(draw(design_of(roofed)))
@@ -193,8 +188,7 @@ test "nothing is drawn along an edge where a roof leaves no paper" {
 }
 
 test "the background shows where the corners of the wall and the floor were" {
-  scene = parser.parse("card width 120 height 100 corners 20\n{hut}")
-  painting = Painting.of(draw(design.plan(scene)))
+  painting = Painting.of(draw(design_of_scene("card width 120 height 100 corners 20\n{hut}")))
   (across, (plane, down)) = (each(1, -1), each((wall, -1), (floor, 1)))
 
   // The curve's center is at (40, 80), so its middle is at (54.14, 94.14).

@@ -1,6 +1,5 @@
 import random
-import ./helpers { design_of }
-import ./parser
+import ./helpers { design_of, design_of_scene }
 import ./pictures { elements }
 import ./problems { Refusal }
 import ./sketches { Grain, Sketch }
@@ -18,7 +17,7 @@ test "the count is of the template's cuts that aren't along the edge of the shee
   var rng = random.new(seed), sketch = Sketch(:whole, 1, has_roofs: each(false, true))
   for _ in 0..40 {
     larger = sketch.with_more(edit rng)
-    planned = design.plan(parser.parse(larger.text)) catch Refusal(_) { continue }
+    planned = design_of_scene(larger.text) catch Refusal(_) { continue }
     sketch = larger
 
     card = planned.scene.card
@@ -44,7 +43,7 @@ test "the report names just the blocks that the model hides" (seed: u64, grain: 
   var rng = random.new(seed), sketch = each(Sketch(grain, 1), Sketch.gabled(grain, 1, 2))
   for _ in 0..60 {
     larger = sketch.with_more(edit rng)
-    planned = design.plan(parser.parse(larger.text)) catch Refusal(_) { continue }
+    planned = design_of_scene(larger.text) catch Refusal(_) { continue }
     sketch = larger
 
     names = sketch.hidden_names().map(name => "\"{name}\"")

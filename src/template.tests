@@ -1,14 +1,14 @@
 import html
 import random
-import ./design
-import ./helpers { design_of }
+import ./helpers { design_of, design_of_scene }
 import ./lines { Line }
-import ./parser
 import ./pictures { Element, Point, Stroke, elements, length, lengths }
 import ./preview
 import ./problems { Refusal }
 import ./sketches { Grain, Radius, Sketch }
 import ./summary
+
+fn template_of(scene: Str) -> List<Element> { elements(draw(design_of_scene(scene))) }
 
 test "one unit of the template is one millimeter" {
   picture = draw(design_of(""))
@@ -34,8 +34,7 @@ test "any card prints at full size, with the whole sheet and its key on the page
   height: Hundredths,
 ) {
   (side, half) = (Mm.units(width * 5), Mm.units(height * 10))
-  scene = parser.parse("card width {show(side * 2)} height {show(half)}")
-  drawn = elements(draw(design.plan(scene)))
+  drawn = template_of("card width {show(side * 2)} height {show(half)}")
   page = drawn[0]
   [left, top, across, down] = lengths(page.get("viewbox")) else panic("a box has four numbers")
   expect page.get("width") == "{show(across)}mm" and page.get("height") == "{show(down)}mm"
@@ -137,7 +136,7 @@ test "nothing but the three layers is drawn on the sheet, and the cuts come last
 }
 
 test "every line and word of the template shows, even beside a narrow card" {
-  drawn = elements(draw(design.plan(parser.parse("card width 20 height 20"))))
+  drawn = template_of("card width 20 height 20")
   expect drawn.all(each => each.tag.name != "path" or each.shows("stroke"))
 
   // The key begins a margin in from the page's side, and a letter is about half as wide as it's
@@ -155,7 +154,7 @@ const town_hall: [u8] = embed "../examples/town-hall.card"
 
 // The proofs end at a design's lines, so this follows those of a real card into the picture.
 test "the town hall's layers have just its lines, and a curve for each curved window" {
-  planned = design.plan(parser.parse(town_hall.utf8_lossy()))
+  planned = design_of_scene(town_hall.utf8_lossy())
   drawn = elements(draw(planned))
   for kind in Kind.all {
     figures = layer(drawn, kind.name).figures()
@@ -184,7 +183,7 @@ fn gaps_in(path: Element, fold: Stroke) -> Mm {
 
 // In a black and white print, only its gaps tell a fold from a cut.
 fn expect_dashed_folds(scene: Str) {
-  drawn = elements(draw(design.plan(parser.parse(scene))))
+  drawn = template_of(scene)
   for id in ["inward", "outward"] {
     path = layer(drawn, id)
     for fold in path.figures().join([]) { expect gaps_in(path, fold) >= 0.4 }
@@ -205,9 +204,7 @@ test "a fold shows a gap, however short the card lets it be" (size: ShortFold) {
   )
 }
 
-fn cuts_of(scene: Str) -> List<Stroke> {
-  layer(elements(draw(design.plan(parser.parse(scene)))), "cut").figures().join([])
-}
+fn cuts_of(scene: Str) -> List<Stroke> { layer(template_of(scene), "cut").figures().join([]) }
 
 fn straight_lengths(cuts: [Stroke]) -> List<Mm> {
   cuts.filter(cut => cut.arc is none).map(cut => cut.to.x - cut.from.x + cut.to.y - cut.from.y)
@@ -261,7 +258,7 @@ test "rounding the corners moves nothing else, even at a notch in the sheet's si
     window on hut x 15 up 5 width 10 height 5
     """
   [square, rounded] = ["", "corners 8"].map(corners => {
-    elements(draw(design.plan(parser.parse("card width 120 height 100 {corners}\n{building}"))))
+    template_of("card width 120 height 100 {corners}\n{building}")
   }) else panic("there are two")
 
   expect square.filter(each => not each.is_in("cut"))
@@ -277,8 +274,7 @@ test "rounding the corners moves nothing else, even at a notch in the sheet's si
 
 test "any bare page is exactly the sheet, at full size" (width: Hundredths, height: Hundredths) {
   (side, half) = (Mm.units(width * 5), Mm.units(height * 10))
-  scene = parser.parse("card bare width {show(side * 2)} height {show(half)}")
-  drawn = elements(draw(design.plan(scene)))
+  drawn = template_of("card bare width {show(side * 2)} height {show(half)}")
   page = drawn[0]
   expect page.get("width") == "{show(side * 2)}mm" and page.get("height") == "{show(half * 2)}mm"
   expect lengths(page.get("viewbox")) == [-side, -half, side * 2, half * 2]
@@ -301,12 +297,12 @@ test "a bare card loses its title and key, and keeps its lines, its report and i
   var rng = random.new(seed), sketch = Sketch(grain, 1, has_roofs: true, corners)
   for _ in 0..40 {
     larger = sketch.with_more(edit rng)
-    _ = design.plan(parser.parse(larger.text)) catch Refusal(_) { continue }
+    _ = design_of_scene(larger.text) catch Refusal(_) { continue }
     sketch = larger
   }
 
-  usual = design.plan(parser.parse(sketch.text))
-  bare = design.plan(parser.parse(sketch.text.replace("card ", "card bare ")))
+  usual = design_of_scene(sketch.text)
+  bare = design_of_scene(sketch.text.replace("card ", "card bare "))
   expect contents(bare) == contents(usual).filter(((_, _, ids)) => not ids.has("key"))
   expect summary.describe(bare) == summary.describe(usual)
   expect preview.draw(bare) == preview.draw(usual)

@@ -1,6 +1,4 @@
-import ./design
-import ./helpers { refusals }
-import ./parser
+import ./helpers { design_of_scene, refusals }
 
 const hut = "block hut width 40 height 30 depth 20\n"
 
@@ -12,8 +10,8 @@ test "the bar between two windows may be as thin as the limit, and no thinner" {
 }
 
 test "the card sets the limit" {
-  scene = parser.parse("card width 100 height 100 thinnest 1\nblock post width 1 height 9 depth 9")
-  expect design.plan(scene).strips.size == 3
+  scene = "card width 100 height 100 thinnest 1\nblock post width 1 height 9 depth 9"
+  expect design_of_scene(scene).strips.size == 3
 }
 
 test "a window can't be too near a fold" {
