@@ -1,9 +1,9 @@
 import random
 import vectors { Vec2, vec2 }
 import ./cubes { Cuboid }
+import ./growth
 import ./helpers { design_of_scene, refusals }
 import ./pictures { Stroke, elements }
-import ./problems { Refusal }
 import ./sketches { Rise, Sketch, Thinnest }
 import ./template
 
@@ -230,13 +230,8 @@ test "no line of an accepted card leaves thin paper beside a gable's slope" (
   thinnest: Thinnest,
   rise: Rise,
 ) {
-  var rng = random.new(seed), sketch = Sketch.gabled(:whole, thinnest, rise)
-  for _ in 0..200 {
-    larger = sketch.with_more(edit rng)
-    _ = design_of_scene(larger.text) catch Refusal(_) { continue }
-    sketch = larger
-  }
-
+  var rng = random.new(seed)
+  sketch = growth.judged_by_program(Sketch.gabled(:whole, thinnest, rise), 200, edit rng).last
   figures = elements(template.draw(design_of_scene(sketch.text)))
     .filter(each => not each.is_in("key"))
     .flat_map(each => each.figures())

@@ -3,6 +3,7 @@ import random
 import vectors { Vec2 }
 import ./cubes { Model, Patch, card_width, first_patch, half }
 import ./geometry { Mm }
+import ./growth
 import ./parser
 import ./pictures { Point, Stroke, elements, length }
 import ./sketches { Grain, Radius, Rise, Sketch, Thinnest }
@@ -176,19 +177,22 @@ fn expect_to_fold_into(drawing: Drawing, model: Model) {
   }
 }
 
-fn expect_to_match_the_model(seed: u64, empty: Sketch) {
-  var rng = random.new(seed), sketch = empty
-  for _ in 0..40 {
-    larger = sketch.with_more(edit rng)
-    scene = parser.parse(larger.text)
-    expect Set.of(scene.blocks).size == scene.blocks.size
-    if larger.model.can_be_made() {
-      expect_to_fold_into(read_template(template.draw(plan(scene)), sketch.grain), larger.model)
-      sketch = larger
-    } else {
-      expect plan(scene) fails Refusal { .. }
-    }
+// Mirror images that coincide have to be read as one block.
+fn scene_of(sketch: Sketch) -> Scene {
+  scene = parser.parse(sketch.text)
+  expect Set.of(scene.blocks).size == scene.blocks.size
+  scene
+}
+
+fn expect_to_match_the_model(seed: u64, start: Sketch) {
+  var rng = random.new(seed)
+  grown = growth.judged_by_model(start, 40, edit rng)
+  for sketch in grown.accepted {
+    drawing = read_template(template.draw(plan(scene_of(sketch))), sketch.grain)
+    expect_to_fold_into(drawing, sketch.model)
   }
+
+  for sketch in grown.refused { expect plan(scene_of(sketch)) fails Refusal { .. } }
 }
 
 test "a scene is accepted just when the model is, and its template folds into the model" (

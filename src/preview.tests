@@ -1,6 +1,7 @@
 import random
 import vectors { vec3 }
 import ./cubes { Patch, card_width }
+import ./growth
 import ./helpers { design_of, design_of_scene }
 import ./pictures { elements }
 import ./sights { Painting, look }
@@ -63,19 +64,9 @@ test "a face that runs under other blocks is drawn once" {
   expect fronts.map(tile => (tile.left, tile.right)) == [(-20, 20)]
 }
 
-fn good_sketch(edit rng: random.Rng, has_roofs: Bool, corners: Radius = 0) -> Sketch {
-  var sketch = Sketch(Grain.huge, 1, has_roofs, corners)
-  for _ in 0..40 {
-    larger = sketch.with_more(edit rng)
-    if larger.model.can_be_made() { sketch = larger }
-  }
-
-  sketch
-}
-
 test "no paper or line is drawn at a side of a window that has no paper" (seed: u64) {
   var rng = random.new(seed)
-  sketch = good_sketch(edit rng, each(false, true))
+  sketch = growth.judged_by_model(Sketch(:huge, 1, each(false, true)), 40, edit rng).last
   painting = Painting.of(draw(design_of_scene(sketch.text)))
   (paper, half_cube) = (sketch.model.paper(), Grain.huge.size.div(2, :down))
   for cubes.Window { area, rise, .. } in sketch.model.windows {
@@ -93,7 +84,7 @@ test "no paper or line is drawn at a side of a window that has no paper" (seed: 
 
 fn expect_to_show_the_nearest_paper(seed: u64, has_roofs: Bool, corners: Radius) {
   var rng = random.new(seed)
-  sketch = good_sketch(edit rng, has_roofs, corners)
+  sketch = growth.judged_by_model(Sketch(:huge, 1, has_roofs, corners), 40, edit rng).last
   painting = Painting.of(draw(design_of_scene(sketch.text)))
   (grain, middle) = (F64(Grain.huge.size), F64(card_width) / 2.0)
 

@@ -1,7 +1,7 @@
 import random
+import ./growth
 import ./helpers { design_of, design_of_scene }
 import ./pictures { elements }
-import ./problems { Refusal }
 import ./sketches { Grain, Sketch }
 import ./template
 
@@ -14,12 +14,10 @@ test "a notch in the side of the sheet adds just its own three cuts" {
 }
 
 test "the count is of the template's cuts that aren't along the edge of the sheet" (seed: u64) {
-  var rng = random.new(seed), sketch = Sketch(:whole, 1, has_roofs: each(false, true))
-  for _ in 0..40 {
-    larger = sketch.with_more(edit rng)
-    planned = design_of_scene(larger.text) catch Refusal(_) { continue }
-    sketch = larger
-
+  var rng = random.new(seed)
+  start = Sketch(:whole, 1, has_roofs: each(false, true))
+  for sketch in growth.judged_by_program(start, 40, edit rng).accepted {
+    planned = design_of_scene(sketch.text)
     card = planned.scene.card
     cuts = elements(template.draw(planned))
       .filter(each => each.is_in("cut"))
@@ -40,12 +38,9 @@ fn hidden_note(planned: Design) -> List<Text> {
 }
 
 test "the report names just the blocks that the model hides" (seed: u64, grain: Grain) {
-  var rng = random.new(seed), sketch = each(Sketch(grain, 1), Sketch.gabled(grain, 1, 2))
-  for _ in 0..60 {
-    larger = sketch.with_more(edit rng)
-    planned = design_of_scene(larger.text) catch Refusal(_) { continue }
-    sketch = larger
-
+  var rng = random.new(seed)
+  start = each(Sketch(grain, 1), Sketch.gabled(grain, 1, 2))
+  for sketch in growth.judged_by_program(start, 60, edit rng).accepted {
     names = sketch.hidden_names().map(name => "\"{name}\"")
     note: List<Text> = if names.is_empty() {
       []
@@ -53,6 +48,6 @@ test "the report names just the blocks that the model hides" (seed: u64, grain: 
       ["Hidden inside other blocks: {names.join(", ")}"]
     }
 
-    expect hidden_note(planned) == note
+    expect hidden_note(design_of_scene(sketch.text)) == note
   }
 }

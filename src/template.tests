@@ -1,10 +1,10 @@
 import html
 import random
+import ./growth
 import ./helpers { design_of, design_of_scene }
 import ./lines { Line }
 import ./pictures { Element, Point, Stroke, elements, length, lengths }
 import ./preview
-import ./problems { Refusal }
 import ./sketches { Grain, Radius, Sketch }
 import ./summary
 
@@ -294,13 +294,8 @@ test "a bare card loses its title and key, and keeps its lines, its report and i
   grain: Grain,
   corners: Radius,
 ) {
-  var rng = random.new(seed), sketch = Sketch(grain, 1, has_roofs: true, corners)
-  for _ in 0..40 {
-    larger = sketch.with_more(edit rng)
-    _ = design_of_scene(larger.text) catch Refusal(_) { continue }
-    sketch = larger
-  }
-
+  var rng = random.new(seed)
+  sketch = growth.judged_by_program(Sketch(grain, 1, has_roofs: true, corners), 40, edit rng).last
   usual = design_of_scene(sketch.text)
   bare = design_of_scene(sketch.text.replace("card ", "card bare "))
   expect contents(bare) == contents(usual).filter(((_, _, ids)) => not ids.has("key"))
