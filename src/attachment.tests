@@ -1,6 +1,4 @@
-import ./helpers { refusals }
-
-const hut = "block hut width 40 height 30 depth 20\n"
+import ./helpers { hut, refusals }
 
 test "a ring of windows leaves its middle hanging" {
   expect refusals(

@@ -3,12 +3,12 @@ import ./helpers { design_of }
 import ./linkages { Linkage }
 import ./summary
 
-const hall = "block hall width 60 height 30 depth 30\n"
+const manor = "block manor width 60 height 30 depth 30\n"
 
 test "a block is braced by a base that's wider than it is" {
   planned = design_of(
-    hall + """
-      block tower on hall width 30 height 20 depth 20
+    manor + """
+      block tower on manor width 30 height 20 depth 20
       block spire on tower width 10 height 20 depth 10
       block porch width 20 height 10 depth 40
       """
@@ -17,9 +17,9 @@ test "a block is braced by a base that's wider than it is" {
 }
 
 test "steps of the same width are made, with a note that they're loose" {
-  planned = design_of(hall + "block step width 60 height 10 depth 40")
+  planned = design_of(manor + "block step width 60 height 10 depth 40")
   expect summary.describe(planned).last()
-    == `Only their creases keep these square, so fold them firmly: "hall", "step"`
+    == `Only their creases keep these square, so fold them firmly: "manor", "step"`
 }
 
 test "a front whose folds are all on one line is loose, since it can swing around them" {

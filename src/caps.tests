@@ -2,12 +2,10 @@ import random
 import vectors { Vec2, vec2 }
 import ./cubes { Cuboid }
 import ./growth
-import ./helpers { design_of_scene, refusals }
+import ./helpers { design_of_scene, hall, refusals }
 import ./pictures { Stroke, elements }
 import ./sketches { Rise, Sketch, Thinnest }
 import ./template
-
-const hall = "block hall width 60 height 40 depth 30\n"
 
 fn crowded(block: Str) -> Text { Problem.crowded_cap(block).message() }
 

@@ -1,6 +1,4 @@
-import ./helpers { refusals }
-
-const hall = "block hall width 60 height 40 depth 30\n"
+import ./helpers { hall, hut, refusals }
 
 test "a block may reach the edge of the closed card, but not pass it" {
   expect refusals("block tower width 20 height 70 depth 30") == []
@@ -55,7 +53,7 @@ test "a roof may reach the edge of the closed card, but not pass it" {
 
 test "a roof can't be higher than its block is deep" {
   expect refusals(hall + "roof on hall width 20 height 30 square") == []
-  expect refusals("block hut width 40 height 30 depth 20\nroof on hut width 20 height 20.5 square")
+  expect refusals(hut + "roof on hut width 20 height 20.5 square")
     == [`block "hut" is 0.5 mm too shallow for a roof to be cut from its top`]
 }
 

@@ -3,6 +3,13 @@ import ./design { Design }
 import ./parser
 import ./problems { Refusal }
 
+// The blocks that most tests build on.
+pub const hut = "block hut width 40 height 30 depth 20\n"
+pub const hall = "block hall width 60 height 40 depth 30\n"
+
+pub const town_hall: [u8] = embed "../examples/town-hall.card"
+pub const castle: [u8] = embed "../examples/castle.card"
+
 // Takes a whole scene, with its own `card` line.
 pub fn design_of_scene(text: Str) -> Design { design.plan(parser.parse(text)) }
 

@@ -1,7 +1,7 @@
-import ./helpers { design_of }
+import ./helpers { design_of, hall, hut }
 
 test "one block takes two cuts and three folds, besides the outline and the spine" {
-  expect design_of("block hut width 40 height 30 depth 20").lines == [
+  expect design_of(hut).lines == [
     Line { kind: :cut, x1: -100, y1: -100, x2: 100, y2: -100 },
     Line { kind: :inward, x1: -20, y1: -30, x2: 20, y2: -30 },
     Line { kind: :outward, x1: -20, y1: -10, x2: 20, y2: -10 },
@@ -23,7 +23,7 @@ test "blocks that touch, overlap or stack flush are cut as one" {
     "block a width 40 height 10 depth 20\nblock b on a width 40 height 20 depth 20",
     "block a width 40 height 30 depth 20\nblock b width 10 height 10 depth 10",
   )
-  expect design_of(parts).lines == design_of("block hut width 40 height 30 depth 20").lines
+  expect design_of(parts).lines == design_of(hut).lines
 }
 
 test "the cut between blocks of one depth stops where their fronts join" {
@@ -36,7 +36,7 @@ test "the cut between blocks of one depth stops where their fronts join" {
 }
 
 test "a door is cut out, and interrupts the fold at its foot" {
-  planned = design_of("block hut width 40 height 30 depth 20\nwindow on hut width 10 height 15")
+  planned = design_of(hut + "window on hut width 10 height 15")
   expect planned.lines.filter(line => line.y2 == 20 and line.y1 >= 5) == [
     Line { kind: :inward, x1: -20, y1: 20, x2: -5, y2: 20 },
     Line { kind: :cut, x1: -5, y1: 20, x2: 5, y2: 20 },
@@ -47,12 +47,10 @@ test "a door is cut out, and interrupts the fold at its foot" {
 }
 
 test "windows that touch or overlap make one hole" {
-  hut = "block hut width 40 height 30 depth 20\nwindow on hut up 5 height 10"
-  expect design_of("{hut} {each("x 5 width 10", "x 4 width 12")} mirrored").lines
-    == design_of("{hut} width 20").lines
+  window = hut + "window on hut up 5 height 10"
+  expect design_of("{window} {each("x 5 width 10", "x 4 width 12")} mirrored").lines
+    == design_of("{window} width 20").lines
 }
-
-const hall = "block hall width 60 height 40 depth 30\n"
 
 test "a square roof is cut on three sides, and has no line along its foot" {
   plain = design_of(hall).lines

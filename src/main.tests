@@ -1,8 +1,8 @@
 // These tests run the real command on a simulated machine.
 import server/scenarios { CommandResult, read_file, run_command, write_file }
-import ./helpers { design_of_scene }
+import ./helpers { castle, design_of_scene, hall, town_hall }
 
-const hut = """
+const hut_scene = """
   title Hut
   card width 100 height 80
   block hut width 40 height 30 depth 20
@@ -20,13 +20,13 @@ fn with_scene(text: Str, commands: fn()) {
 }
 
 test "a good scene is summed up" with scenarios {
-  with_scene(hut, () => {
+  with_scene(hut_scene, () => {
     expect run_command("scene") == CommandResult { stdout: hut_summary }
   })
 }
 
 test "a mistake in the scene or the options exits with 2" with scenarios {
-  with_scene(hut + "block", () => {
+  with_scene(hut_scene + "block", () => {
     expect run_command("scene")
       == CommandResult { exit_code: 2, stderr: "popup: line 4: a block needs a name\n" }
     expect run_command("").exit_code == 2
@@ -34,14 +34,14 @@ test "a mistake in the scene or the options exits with 2" with scenarios {
 }
 
 test "a file that can't be read exits with 3" with scenarios {
-  with_scene(hut, () => {
+  with_scene(hut_scene, () => {
     expect run_command("lost")
       == CommandResult { exit_code: 3, stderr: "popup: lost: no such file or folder\n" }
   })
 }
 
 test "a refused scene exits with 1, and writes nothing" with scenarios {
-  with_scene(hut + "block shed x 45 width 20 height 10 depth 10", () => {
+  with_scene(hut_scene + "block shed x 45 width 20 height 10 depth 10", () => {
     stderr = "popup: block \"shed\" would stick 5 mm out of the side of the card\n"
     expect run_command("scene out") == CommandResult { exit_code: 1, stderr }
     expect read_file("out/template.svg") is none
@@ -49,31 +49,29 @@ test "a refused scene exits with 1, and writes nothing" with scenarios {
 }
 
 test "a scene's words can't change how the terminal shows a message" with scenarios {
-  with_scene(hut + "block \u{1b}[8mshed width 110 height 10 depth 10", () => {
+  with_scene(hut_scene + "block \u{1b}[8mshed width 110 height 10 depth 10", () => {
     stderr = "popup: block \"\u{fffd}[8mshed\" would stick 5 mm out of the side of the card\n"
     expect run_command("scene") == CommandResult { exit_code: 1, stderr }
   })
 }
 
 test "the pictures are saved in the folder" with scenarios {
-  with_scene(hut, () => {
+  with_scene(hut_scene, () => {
     expect run_command("scene out")
       == CommandResult { stdout: hut_summary + "Saved template.svg\nSaved preview.svg\n" }
-    expect read_file("out/template.svg") == template.draw(design_of_scene(hut))
-    expect read_file("out/preview.svg") == preview.draw(design_of_scene(hut))
+    expect read_file("out/template.svg") == template.draw(design_of_scene(hut_scene))
+    expect read_file("out/preview.svg") == preview.draw(design_of_scene(hut_scene))
   })
 }
 
 test "the scene is never overwritten" with scenarios {
-  with_scene(hut, () => {
-    write_file("template.svg", hut)
+  with_scene(hut_scene, () => {
+    write_file("template.svg", hut_scene)
     expect run_command("template.svg .")
       == CommandResult { exit_code: 2, stderr: "popup: template.svg would overwrite the scene\n" }
-    expect read_file("template.svg") == hut
+    expect read_file("template.svg") == hut_scene
   })
 }
-
-const town_hall: [u8] = embed "../examples/town-hall.card"
 
 test "the town hall can be made, with every step braced" with scenarios {
   with_scene(town_hall.utf8_lossy(), () => {
@@ -82,16 +80,14 @@ test "the town hall can be made, with every step braced" with scenarios {
   })
 }
 
-const castle_card: [u8] = embed "../examples/castle.card"
-
 test "the castle can be made, with all three shapes of roof" {
-  planned = design_of_scene(castle_card.utf8_lossy())
+  planned = design_of_scene(castle.utf8_lossy())
   expect Set.of(planned.scene.roofs.map(roof => roof.shape)).size == 3
   expect planned.loose_blocks == []
 }
 
 test "a scene with typos is drawn or explained, and never crashes" (typos: [(u16, u8); 2]) {
-  var damaged = copy each(town_hall, castle_card)
+  var damaged = copy each(town_hall, castle)
   digits = List.filled_by(damaged.size, i => i).filter(i => damaged[i].is_digit())
   keys = "0123456789.-# \n"
   for (place, key) in typos {
@@ -112,7 +108,6 @@ test "a scene with typos is drawn or explained, and never crashes" (typos: [(u16
 }
 
 const small_card = "card width 120 height 100\n"
-const hall = "block hall width 60 height 40 depth 30\n"
 
 const clock_gable =
   hall + "roof on hall width 40 height 15\nwindow on hall width 12 height 12 round"
@@ -131,13 +126,13 @@ test "a clock may reach up into a gable" with scenarios {
 }
 
 test "battlements merge with a flush keep" with scenarios {
-  castle = """
+  fort = """
     title Castle
     block rampart width 50 height 20 depth 20
     block keep x 35 width 20 height 40 depth 20
     roof on rampart width 6 height 5 across 5 gap 5 square
     """
-  with_scene(small_card + castle, () => {
+  with_scene(small_card + fort, () => {
     stdout = "Castle: a sheet of 120 x 200 mm\n16 cuts, 5 outward and 5 inward folds\n"
     expect run_command("scene") == CommandResult { stdout }
   })

@@ -1,4 +1,5 @@
 const card_line = "card width 200 height 100\n"
+const barn_scene = card_line + "block barn x 10 width 60 height 30 depth 20\n"
 
 fn mistake(text: Str) -> Text {
   _ = parse(text) catch e { return e.message }
@@ -48,8 +49,8 @@ test "a window that lands on its own mirror image is cut once" {
 }
 
 test "a window that two lines ask for is cut once" {
-  window = "window on hall up 5 width 10 height 10 arched\n"
-  expect parse(hall + window + window).windows.map(each => each.line) == [3]
+  window = "window on barn up 5 width 10 height 10 arched\n"
+  expect parse(barn_scene + window + window).windows.map(each => each.line) == [3]
 }
 
 test "a stack of mirrored blocks doesn't double where its images coincide" {
@@ -71,10 +72,9 @@ test "a mirrored block in the middle still mirrors what's on it" {
   expect scene.blocks.size == 1 and scene.windows.map(window => window.left) == [7, -13]
 }
 
-const hall = card_line + "block hall x 10 width 60 height 30 depth 20\n"
-
 test "a grid of windows is centered on its x, and mirrored about its block" {
-  scene = parse(hall + "window on hall x 15 up 3 width 4 height 6 across 2 rows 2 gap 2 mirrored")
+  scene =
+    parse(barn_scene + "window on barn x 15 up 3 width 4 height 6 across 2 rows 2 gap 2 mirrored")
   expect scene.windows[0]
     == Window { line: 3, shape: :square, left: 20, right: 24, bottom: 3, top: 9, depth: 20 }
   expect scene.windows.map(window => window.left) == [20, 26, 20, 26, -10, -4, -10, -4]
@@ -84,23 +84,24 @@ test "a grid of windows is centered on its x, and mirrored about its block" {
 test "a window has to be on its block's front" {
   place =
     each("x 25.01", "x -25.01", "up -1", "up 20.01", "rows 3 gap 1", "across 1000000 gap 10000")
-  expect mistake(hall + "window on hall width 10 height 10 {place}")
-    == `line 3: a window runs off the front of "hall"`
+  expect mistake(barn_scene + "window on barn width 10 height 10 {place}")
+    == `line 3: a window runs off the front of "barn"`
 }
 
-expect mistake(hall + "window on hall width 5 height 5 across 2") == "line 3: gap is missing"
+expect mistake(barn_scene + "window on barn width 5 height 5 across 2") == "line 3: gap is missing"
 
 test "a gap with no number doesn't swallow the next word" {
-  expect mistake(hall + "window on hall width 6 height 10 gap arched")
+  expect mistake(barn_scene + "window on barn width 6 height 10 gap arched")
     == `line 3: gap must be in mm, with at most two decimal places, not "arched"`
 }
 
-expect mistake(hall + "window on hall width 5 height 5 rows 0")
+expect mistake(barn_scene + "window on barn width 5 height 5 rows 0")
   == "line 3: rows must be a whole number from 1 to 1000000"
 
-expect mistake(hall + "window on hall round arched") == "line 3: a window can only have one shape"
+expect mistake(barn_scene + "window on barn round arched")
+  == "line 3: a window can only have one shape"
 
-expect mistake(hall + "window on hall width 10 height 8 pointed")
+expect mistake(barn_scene + "window on barn width 10 height 8 pointed")
   == "line 3: the window must be taller than its arch, which is 8 mm"
 
 test "a mistake says what's wrong, and on which line" {
@@ -125,8 +126,8 @@ test "a mistake says what's wrong, and on which line" {
 }
 
 test "too many windows or blocks are a mistake" {
-  mesh = "window on hall width 0.01 height 0.01 gap 0.01 across 1001 rows 1000"
-  expect mistake(hall + mesh) == "line 3: a scene can't have more than 1,000,000 windows"
+  mesh = "window on barn width 0.01 height 0.01 gap 0.01 across 1001 rows 1000"
+  expect mistake(barn_scene + mesh) == "line 3: a scene can't have more than 1,000,000 windows"
 
   var tree = card_line + "block b0 width 1 height 1 depth 1\n"
   for i in 1..=12 {
@@ -145,9 +146,9 @@ expect mistake("block a width 5 height 5 depth 5\nblock a")
 test "no setting of any line lets a stray word pass" {
   line = each(
     "card width 200 height 100",
-    hall + "block porch width 5 height 5 depth 25",
-    hall + "window on hall width 5 height 5",
-    hall + "roof on hall width 5 height 5",
+    barn_scene + "block porch width 5 height 5 depth 25",
+    barn_scene + "window on barn width 5 height 5",
+    barn_scene + "roof on barn width 5 height 5",
   )
   expect mistake(line) == "accepted"
 
@@ -159,7 +160,7 @@ test "no setting of any line lets a stray word pass" {
 }
 
 test "a row of roofs is centered on its x, and mirrored about its block" {
-  scene = parse(hall + "roof on hall x 15 width 4 height 6 across 2 gap 2 mirrored")
+  scene = parse(barn_scene + "roof on barn x 15 width 4 height 6 across 2 gap 2 mirrored")
   expect scene.roofs[0]
     == Roof { block: 0, shape: :gable, left: 20, right: 24, bottom: 30, top: 36, depth: 20 }
   expect scene.roofs.map(roof => roof.left) == [20, 26, -10, -4]
@@ -167,11 +168,11 @@ test "a row of roofs is centered on its x, and mirrored about its block" {
 
 test "identical roofs count as one, even on different blocks" {
   scene = parse(
-    hall + """
+    barn_scene + """
       block wing x 10 width 40 height 30 depth 20
       roof on wing width 10 height 5 dome mirrored
-      roof on hall width 10 height 5 dome
-      roof on hall width 10 height 5 square
+      roof on barn width 10 height 5 dome
+      roof on barn width 10 height 5 square
       """
   )
   expect scene.roofs.map(roof => (roof.block, roof.shape)) == [(1, :dome), (0, :square)]
@@ -183,32 +184,32 @@ test "a mistake in a roof says what's wrong" {
     ("height 10", "width is missing"),
     ("width 10 height 5 across 2", "gap is missing"),
     ("width 10 height 5 dome gable", "a roof can only have one shape"),
-    ("width 10 height 5 x 25.01", `a roof runs past the side of "hall"`),
-    ("width 10 height 5 x -25.01", `a roof runs past the side of "hall"`),
-    ("width 10 height 5 across 1000000 gap 10000", `a roof runs past the side of "hall"`),
+    ("width 10 height 5 x 25.01", `a roof runs past the side of "barn"`),
+    ("width 10 height 5 x -25.01", `a roof runs past the side of "barn"`),
+    ("width 10 height 5 across 1000000 gap 10000", `a roof runs past the side of "barn"`),
     (
       "width 10.01 height 5 dome",
-      `a dome on "hall" can't be lower than half its width, which is 5.005 mm`,
+      `a dome on "barn" can't be lower than half its width, which is 5.005 mm`,
     ),
     (
       "rows 2",
       `"rows" isn't one of: on, x, width, height, across, gap, gable, dome, square, mirrored`,
     ),
   )
-  expect mistake("{hall}roof on hall {settings}") == "line 3: {message}"
+  expect mistake("{barn_scene}roof on barn {settings}") == "line 3: {message}"
 }
 
 test "roofs count toward the million windows" {
-  mesh = "window on hall width 0.01 height 0.01 gap 0.01 across 1000 rows 1000"
-  expect mistake("{hall}roof on hall width 10 height 5\n{mesh}")
+  mesh = "window on barn width 0.01 height 0.01 gap 0.01 across 1000 rows 1000"
+  expect mistake("{barn_scene}roof on barn width 10 height 5\n{mesh}")
     == "line 4: a scene can't have more than 1,000,000 windows and roofs"
 }
 
 test "a window may reach into its own block's roofs from earlier lines" {
   roofs = """
-    roof on hall x -5 width 10 height 8 square
-    roof on hall x 5 width 10 height 12 square
-    roof on hall x 20 width 10 height 12 mirrored
+    roof on barn x -5 width 10 height 8 square
+    roof on barn x 5 width 10 height 12 square
+    roof on barn x 20 width 10 height 12 mirrored
     block wing x 10 width 60 height 30 depth 20
 
     """
@@ -219,17 +220,17 @@ test "a window may reach into its own block's roofs from earlier lines" {
     ("up 32 width 4 height 4 across 3 gap 16", "up 32 width 4 height 4 across 3 gap 10"),
     ("up 22 width 4 height 4 rows 3 gap 2", "up 22 width 4 height 4 rows 4 gap 2"),
   )
-  expect mistake("{hall}{roofs}window on hall {inside}") == "accepted"
+  expect mistake("{barn_scene}{roofs}window on barn {inside}") == "accepted"
 
   runs_off = "a window runs off the front of"
-  expect mistake("{hall}{roofs}window on hall {outside}") == "line 7: {runs_off} \"hall\""
-  expect mistake("{hall}{roofs}window on wing {inside}") == "line 7: {runs_off} \"wing\""
-  expect mistake("{hall}window on hall {inside}\n{roofs}") == "line 3: {runs_off} \"hall\""
+  expect mistake("{barn_scene}{roofs}window on barn {outside}") == "line 7: {runs_off} \"barn\""
+  expect mistake("{barn_scene}{roofs}window on wing {inside}") == "line 7: {runs_off} \"wing\""
+  expect mistake("{barn_scene}window on barn {inside}\n{roofs}") == "line 3: {runs_off} \"barn\""
 }
 
 test "images of a block that coincide share their roofs" {
-  hut = "block hut width 40 height 30 depth 20 mirrored\nroof on hut x 10 width 10 height 9\n"
-  expect mistake(card_line + hut + "window on hut x -10 up 30 width 2 height 2") == "accepted"
+  roofed = "block hut width 40 height 30 depth 20 mirrored\nroof on hut x 10 width 10 height 9\n"
+  expect mistake(card_line + roofed + "window on hut x -10 up 30 width 2 height 2") == "accepted"
 }
 
 test "corners may be half of the card's shorter side, and any more is told that limit" {
@@ -257,9 +258,9 @@ type Zeros = Int where 4 <= it <= 400  // Enough that no type of number could ho
 test "any length that's too low is told which way to go, however low it is" (zeros: Zeros) {
   (line, lengths, offsets) = each(
     ("card", "width height thinnest corners", ""),
-    ("{hall}block porch", "width height depth", "x"),
-    ("{hall}window on hall", "width height gap", "x up"),
-    ("{hall}roof on hall", "width height gap", "x"),
+    ("{barn_scene}block porch", "width height depth", "x"),
+    ("{barn_scene}window on barn", "width height gap", "x up"),
+    ("{barn_scene}roof on barn", "width height gap", "x"),
   )
   keys = lengths.words().list() + offsets.words().list()
   low = each("-10000.01", "-2{"0".repeat(zeros)}", "-2{"0".repeat(zeros)}.25", "-2e{zeros}")
@@ -276,7 +277,7 @@ test "any length that's too low is told which way to go, however low it is" (zer
 }
 
 test "an x may be as low as -10000, and a word that isn't a length is still told so" {
-  porch = "{hall}block porch width 5 height 5 depth 5 x"
+  porch = "{barn_scene}block porch width 5 height 5 depth 5 x"
   expect mistake("{porch} -10000") == "accepted"
 
   word = each("-20000cm", "-20000.125", "-inf")
@@ -297,10 +298,10 @@ test "on every other line, a # begins a comment" {
   line = each(
     "",
     "block porch width 5 height 5 depth 25",
-    "window on hall width 5 height 5",
-    "roof on hall width 5 height 5",
+    "window on barn width 5 height 5",
+    "roof on barn width 5 height 5",
   )
   comment = each("#", " #title Flat #3", "# title x 5")
-  expect parse(hall + line + comment) == parse(hall + line)
+  expect parse(barn_scene + line + comment) == parse(barn_scene + line)
   expect parse("card width 200 height 100{comment}") == parse(card_line)
 }

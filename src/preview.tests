@@ -2,13 +2,11 @@ import random
 import vectors { vec3 }
 import ./cubes { Patch, card_width }
 import ./growth
-import ./helpers { design_of, design_of_scene }
+import ./helpers { design_of, design_of_scene, hut }
 import ./pictures { elements }
 import ./sights { Painting, look }
 import ./sketches { Grain, Radius, Sketch }
 import ./template
-
-const hut = "block hut width 40 height 30 depth 20\n"
 
 test "faces are drawn from left to right, each in its own plane" {
   drawn = draw(design_of(hut)).lines().filter_map(line => line.strip_prefix("<g transform=\""))

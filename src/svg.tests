@@ -1,6 +1,4 @@
-import ./helpers { design_of }
-
-const hut = "block hut width 40 height 30 depth 20\n"
+import ./helpers { design_of, hall, hut }
 
 fn cuts(text: Str) -> List<Text> {
   lines_path(design_of(text), :cut).split('M').map(cut => Text(cut.trim()))
@@ -33,7 +31,7 @@ test roof_cuts {
 }
 
 test "the outward fold runs only outside a gable" {
-  planned = design_of("block hall width 60 height 40 depth 30\nroof on hall width 40 height 15")
+  planned = design_of(hall + "roof on hall width 40 height 15")
   expect lines_path(planned, :cut).starts_with("M-20,-10 L0,-25 L20,-10 M")
   expect lines_path(planned, :outward) == "M-30,-10 L-20,-10 M20,-10 L30,-10"
 }

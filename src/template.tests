@@ -1,7 +1,7 @@
 import html
 import random
 import ./growth
-import ./helpers { design_of, design_of_scene }
+import ./helpers { design_of, design_of_scene, hut, town_hall }
 import ./lines { Line }
 import ./pictures { Element, Point, Stroke, elements, length, lengths }
 import ./preview
@@ -64,9 +64,7 @@ fn points_on_page(path: Element) -> List<Point> {
   points
 }
 
-fn hut() -> List<Element> {
-  elements(draw(design_of("block hut width 40 height 30 depth 20")))
-}
+fn hut_template() -> List<Element> { elements(draw(design_of(hut))) }
 
 fn layer(drawn: [Element], id: Str) -> Element {
   [path] = drawn.filter(each => each.is_in(id)) else panic("a layer is one path")
@@ -88,7 +86,9 @@ fn beside_label(drawn: [Element], words: Str) -> Element {
 }
 
 test "the key's bar is as long as it says" {
-  xs = points_on_page(beside_label(hut(), "Print at 100%, so that this bar is 50 mm long."))
+  xs = points_on_page(
+    beside_label(hut_template(), "Print at 100%, so that this bar is 50 mm long.")
+  )
     .map(point => point.x)
     .sorted()
   expect xs[xs.size - 1] - xs[0] == 50
@@ -103,12 +103,12 @@ fn style(path: Element) -> List<(Text, Text)> {
 test "the key shows each layer's line beside what to do there" {
   (id, words) =
     each(("cut", "cut"), ("inward", "fold inward (valley)"), ("outward", "fold outward (mountain)"))
-  drawn = hut()
+  drawn = hut_template()
   expect style(beside_label(drawn, words)) == style(layer(drawn, id))
 }
 
 test "only cuts are solid, and each layer has its own color and its own dashes" {
-  drawn = hut()
+  drawn = hut_template()
   paths = ["cut", "inward", "outward"].map(id => layer(drawn, id))
   expect paths[0].get("stroke-dasharray") == "none"
   for fold in paths[1..] {
@@ -128,7 +128,7 @@ test "only cuts are solid, and each layer has its own color and its own dashes" 
 }
 
 test "nothing but the three layers is drawn on the sheet, and the cuts come last" {
-  drawn = hut().filter(each => not each.is_in("key"))
+  drawn = hut_template().filter(each => not each.is_in("key"))
   expect drawn.map(each => each.tag.name)
     == ["svg", "title", "g", "path", "g", "path", "g", "path", "g"]
   expect drawn.filter(each => each.tag.name == "g").map(each => each.get("id"))
@@ -149,8 +149,6 @@ test "every line and word of the template shows, even beside a narrow card" {
     expect x + (size * label.text.size).div(2, :up) <= room
   }
 }
-
-const town_hall: [u8] = embed "../examples/town-hall.card"
 
 // The proofs end at a design's lines, so this follows those of a real card into the picture.
 test "the town hall's layers have just its lines, and a curve for each curved window" {

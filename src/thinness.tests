@@ -1,6 +1,4 @@
-import ./helpers { design_of_scene, refusals }
-
-const hut = "block hut width 40 height 30 depth 20\n"
+import ./helpers { design_of_scene, hut, refusals }
 
 test "the bar between two windows may be as thin as the limit, and no thinner" {
   windows = hut + "window on hut up 5 width 10 height 10 across 2"
