@@ -4,6 +4,7 @@ import vectors { Vec2 }
 import ./cubes { Model, Patch, card_width, first_patch, half }
 import ./geometry { Mm }
 import ./growth
+import ./helpers { hall, refusals }
 import ./parser
 import ./pictures { Point, Stroke, elements, length }
 import ./sketches { Grain, Radius, Rise, Sketch, Thinnest }
@@ -223,4 +224,26 @@ test "a scene that grows around a gable matches the model too" (
   rise: Rise,
 ) {
   expect_to_match_the_model(seed, Sketch.gabled(grain, thinnest, rise))
+}
+
+test "problems come in rounds, and each round hides the later ones" {
+  rounds = [
+    ("block mast x 90 width 9 height 95 depth 9", "out of the closed card"),
+    ("block porch width 20 height 9 depth 40\nwindow on hall width 9 height 9", "in front of"),
+    (
+      """
+        window on hall up 15 width 0.01 height 0.01 gap 0.01 across 2600
+        block pier x -90 width 9 height 60 depth 9
+        window on pier width 0.01 height 0.01 gap 0.01 rows 2600
+        """,
+      "too intricate",
+    ),
+    ("window on hall x 25 up 20 width 10 height 10 round", "a curved window"),
+    ("roof on hall x -20 width 20 height 10", "a gable or dome"),
+    ("block post x 50 width 1 height 9 depth 9", "is too thin at"),
+  ]
+
+  first = each(0..rounds.size)
+  told = refusals(hall + rounds[first..].map(((text, _)) => text).join("\n"))
+  expect not told.is_empty() and told.all(message => message.contains(rounds[first].1))
 }

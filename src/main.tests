@@ -1,6 +1,6 @@
 // These tests run the real command on a simulated machine.
 import server/scenarios { CommandResult, read_file, run_command, write_file }
-import ./helpers { castle, design_of_scene, hall, town_hall }
+import ./helpers { castle, design_of_scene, hall, hut, town_hall }
 
 const hut_scene = """
   title Hut
@@ -94,6 +94,34 @@ test "a dome's half circle and its straight sides are a cut each" with scenarios
   with_scene(small_card + domes, () => {
     stdout = "Domes: a sheet of 120 x 200 mm\n13 cuts, 6 outward and 10 inward folds\n"
     expect run_command("scene") == CommandResult { stdout }
+  })
+}
+
+test "a deeper block's cut may carry on from a gable's foot" with scenarios {
+  wing = "roof on hall x 10 width 40 height 10\nblock wing x 35 width 10 height 40 depth 40"
+  with_scene(small_card + hall + wing, () => {
+    stdout = "Pop-up card: a sheet of 120 x 200 mm\n5 cuts, 2 outward and 5 inward folds\n"
+    expect run_command("scene") == CommandResult { stdout }
+  })
+}
+
+test "a grid of windows is cut in both images of a block" with scenarios {
+  scene = """
+    title Cloisters
+    card width 120 height 100 thinnest 1
+    block wing x 30 width 40 height 40 depth 20 mirrored
+    window on wing x 4 up 5 width 10 height 14 across 2 rows 2 gap 2 pointed
+    window on wing x -15 up 1 width 4 height 4
+    """
+  with_scene(scene, () => {
+    stdout = """
+      Cloisters: a sheet of 120 x 200 mm
+      44 cuts, 2 outward and 7 inward folds
+      Saved template.svg
+      Saved preview.svg
+
+      """
+    expect run_command("scene out") == CommandResult { stdout }
   })
 }
 
@@ -219,6 +247,50 @@ test "a refused scene exits with 1, and writes nothing" with scenarios {
   with_scene(hut_scene + "block shed x 45 width 20 height 10 depth 10", () => {
     stderr = "popup: block \"shed\" would stick 5 mm out of the side of the card\n"
     expect run_command("scene out") == CommandResult { exit_code: 1, stderr }
+    expect read_file("out/template.svg") is none
+  })
+}
+
+test "a refusal tells just the first round of problems" with scenarios {
+  (scene, message) = each(
+    (
+      small_card + """
+        block nave width 50 height 40 depth 25
+        block tower on nave width 18 height 50 depth 14
+        """,
+      `block "tower" would stick 4 mm out of the closed card: make it lower or shallower`,
+    ),
+    (
+      "card width 200 height 100 corners 50\nblock tower x 70 width 20 height 50.01 depth 40",
+      `block "tower" would stick 0.009 mm out of the closed card at a corner: move it, or round the corners less`,
+    ),
+    (
+      small_card + hall + """
+        block porch width 20 height 10 depth 40
+        window on hall up 9 width 10 height 10
+        """,
+      `block "porch" stands in front of a window from line 4`,
+    ),
+    (
+      """
+        card width 200 height 200 thinnest 0.01
+        block hall width 100 height 100 depth 20
+        window on hall up 5 width 0.01 height 0.01 gap 0.01 across 2500
+        window on hall up 10 width 0.01 height 0.01 gap 0.01 rows 2500
+        """,
+      "the scene is too intricate to work out: use fewer blocks or windows",
+    ),
+    (
+      // The sill is too thin as well.
+      small_card + hut + """
+        window on hut up 20 width 10 height 10 arched
+        block sill width 10 height 10 depth 21
+        """,
+      "a curved window from line 3 touches a cut or a fold, which leaves paper too thin",
+    ),
+  )
+  with_scene(scene, () => {
+    expect run_command("scene out") == CommandResult { exit_code: 1, stderr: "popup: {message}\n" }
     expect read_file("out/template.svg") is none
   })
 }

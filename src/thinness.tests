@@ -61,6 +61,12 @@ test "a curve can't touch a fold, an edge or another window" {
     == ["a curved window from line 3 touches a cut or a fold, which leaves paper too thin"]
 }
 
+test "of two curves that touch, only the later one is named" {
+  window = "window on hut up 5 width 10 height 10 round x"
+  expect refusals("{hut}{window} -5\n{window} 5")
+    == ["a curved window from line 4 touches a cut or a fold, which leaves paper too thin"]
+}
+
 test "the paper over an arch is measured from its crown" {
   door = "{hut}window on hut width 10 {each("arched", "pointed")}"
   expect refusals("{door} height 28") == []
