@@ -1,6 +1,7 @@
 #!/bin/sh
 # Runs the built program, $PROGRAM, on as many blocks as a scene may have, before and behind gables.
 set -eu
+. "$(dirname "$0")/expect.sh"
 
 # Takes the card's limit, and the porches' height. Prints 100,000 gables, with porches before them,
 # and blocks inside their hall that are nearly as wide as it is.
@@ -22,8 +23,6 @@ grep -q 'width="10000mm" height="20000mm"' street/template.svg
 # However large the limit is, a gable is only measured to the blocks that are beside it.
 for thinnest in 0.02 10000; do
   scene $thinnest 39.99 > threads.card
-  code=0
-  "$PROGRAM" threads.card 2> report || code=$?
-  [ "$code" = 1 ]
-  grep -q 'block "porch0" leaves a gable on "hall" too thin: 0.01 mm' report
+  expect_exit 1 "$PROGRAM" threads.card
+  expect_text err 'block "porch0" leaves a gable on "hall" too thin: 0.01 mm'
 done

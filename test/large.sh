@@ -1,6 +1,7 @@
 #!/bin/sh
 # Runs the built program, $PROGRAM, on scenes far larger than anyone would cut by hand.
 set -eu
+. "$(dirname "$0")/expect.sh"
 
 awk 'BEGIN {
   print "card width 10000 height 10000"
@@ -25,10 +26,8 @@ block hall width 100 height 100 depth 20
 window on hall up 5 width 0.01 height 0.01 gap 0.01 across 2500
 window on hall up 10 width 0.01 height 0.01 gap 0.01 rows 2500
 END
-code=0
-"$PROGRAM" cross.card 2> report || code=$?
-[ "$code" = 1 ]
-grep -q 'too intricate' report
+expect_exit 1 "$PROGRAM" cross.card
+expect_text err 'too intricate'
 
 # This is as many windows as a scene may have.
 cat > mesh.card <<END
@@ -44,7 +43,5 @@ awk 'BEGIN {
   print "card width 10000 height 10000 corners 5000"
   for (i = 0; i < 5000; i++) print "block b" i, "width 10000 height", 5000 - i, "depth", 2 + i
 }' > rounded.card
-code=0
-"$PROGRAM" rounded.card 2> report || code=$?
-[ "$code" = 1 ]
-[ "$(grep -c 'out of the closed card at a corner' report)" = 5000 ]
+expect_exit 1 "$PROGRAM" rounded.card
+[ "$(grep -c 'out of the closed card at a corner' err)" = 5000 ]

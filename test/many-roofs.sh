@@ -1,6 +1,7 @@
 #!/bin/sh
 # Runs the built program, $PROGRAM, on as many roofs as a scene may have.
 set -eu
+. "$(dirname "$0")/expect.sh"
 
 # Prints a card with this many steps.
 steps() {
@@ -22,10 +23,8 @@ done >> gables.card
 grep -qx '3,000,002 cuts, 500004 outward and 7 inward folds' report
 
 echo 'roof on b0 x 4900 width 1 height 0.5' >> gables.card
-code=0
-"$PROGRAM" gables.card 2> report || code=$?
-[ "$code" = 2 ]
-grep -q 'more than 1,000,000 windows and roofs' report
+expect_exit 2 "$PROGRAM" gables.card
+expect_text err 'more than 1,000,000 windows and roofs'
 
 # The preview has to draw every other step before this roof.
 steps 5000 > stairs.card
