@@ -49,20 +49,20 @@ spec fn has_no_way_out(part: SpecSet<(Int, Int)>, sheet: Sheet, step: Int) -> Bo
   }
 }
 
-pub fn find_problems(sheet: Sheet, pieces: Panels, scene: Scene) -> List<Problem> {
-  proved require pieces.divide(sheet) and sheet.has_wall_and_floor()
+pub fn find_problems(sheet: Sheet, panels: Panels, scene: Scene) -> List<Problem> {
+  proved require panels.divide(sheet) and sheet.has_wall_and_floor()
   claim if result.is_empty() { is_all_attached(sheet) }
   claim if result.is_empty() { has_spine(sheet) }
 
-  hinges = pieces.hinges(sheet)
+  hinges = panels.hinges(sheet)
   downward = hinges.map(hinge => Link { source: hinge.upper, target: hinge.lower })
   upward = hinges.reversed().map(hinge => Link { source: hinge.lower, target: hinge.upper })
-  from_wall = chain_lengths(pieces.wall(), downward, pieces.corners.size)
-  from_floor = chain_lengths(pieces.floor(), upward, pieces.corners.size)
+  from_wall = chain_lengths(panels.wall(), downward, panels.places.size)
+  from_floor = chain_lengths(panels.floor(), upward, panels.places.size)
 
   var found = List<Problem>()
-  if not hinges.has(Hinge { upper: pieces.wall(), lower: pieces.floor() }) { found.push(:no_spine) }
-  for panel, corner in pieces.corners {
+  if not hinges.has(Hinge { upper: panels.wall(), lower: panels.floor() }) { found.push(:no_spine) }
+  for panel, place in panels.places {
     invariant if found.is_empty() {
       every done in 0..panel { from_wall[done] is not none and from_floor[done] is not none }
     }
@@ -74,12 +74,12 @@ pub fn find_problems(sheet: Sheet, pieces: Panels, scene: Scene) -> List<Problem
       (none, none) => "both the wall and the floor"
     }
 
-    found.push(:cut_off(corner.part(scene.blocks), corner.position(), cause(scene), lost))
+    found.push(:cut_off(place.part(scene.blocks), place.position(), cause(scene), lost))
   }
 
   prove if found.is_empty() { is_all_attached(sheet) } by {
-    chains_reach_all_paper(sheet, pieces, 0, 1, pieces.wall(), downward, from_wall)
-    chains_reach_all_paper(sheet, pieces, sheet.ys.size - 2, -1, pieces.floor(), upward, from_floor)
+    chains_reach_all_paper(sheet, panels, 0, 1, panels.wall(), downward, from_wall)
+    chains_reach_all_paper(sheet, panels, sheet.ys.size - 2, -1, panels.floor(), upward, from_floor)
   }
 
   found

@@ -6,11 +6,11 @@ import ./scenes { Block }
 import ./sheets { Sheet }
 
 // The names of the blocks that such panels belong to.
-pub fn loose_blocks(sheet: Sheet, pieces: Panels, blocks: [Block]) -> List<Text> {
-  braced = find_braced(pieces.corners.map(corner => corner.plane), pieces.hinges(sheet))
+pub fn loose_blocks(sheet: Sheet, panels: Panels, blocks: [Block]) -> List<Text> {
+  braced = find_braced(panels.places.map(place => place.plane), panels.hinges(sheet))
   var names = Set<Text>()
-  for panel, corner in pieces.corners {
-    if not braced.has(panel) { names.add(corner.owner(blocks)) }
+  for panel, place in panels.places {
+    if not braced.has(panel) { names.add(place.owner(blocks)) }
   }
 
   names.keys()

@@ -9,7 +9,7 @@ import ./scenes { Block, Card, Roof, Scene }
 
 // Whether a point of the sheet is this far inside a corner's curve, if it's in the box around one.
 pub spec fn clears(card: Card, x: Mm, y: Mm, margin: Mm) -> Bool {
-  (side, half, radius) = (card.side().units, card.height.units, card.corners.units)
+  (side, half, radius) = (card.side().units, card.height.units, card.corner_radius.units)
   (across, along) = (max(x.units, -x.units) - side + radius, max(y.units, -y.units) - half + radius)
   if 0 < across <= radius and 0 < along <= radius {
     is_in_circle(across, along, radius - margin.units)
@@ -62,7 +62,7 @@ pub fn room_at(card: Card, x: Mm, y: Mm) -> Mm? {
     clears(card, x, y, margin) == ((result else margin) >= margin)
   }
 
-  radius = card.corners
+  radius = card.corner_radius
   (across, along) = (x.abs() - (card.side() - radius), y.abs() - (card.height - radius))
   if 0 < across <= radius and 0 < along <= radius {
     inside_circle(across, along, radius)
@@ -168,11 +168,11 @@ fn room_around(roof: Roof, card: Card) -> Mm? {
 pub fn trim(line: Line, card: Card) -> Line? {
   if not line.is_outline(card) { return line }
   if line.x1 == line.x2 {
-    end = card.height - card.corners
+    end = card.height - card.corner_radius
     (y1, y2) = (max(line.y1, -end), min(line.y2, end))
     if y1 < y2 { Line { ..line, y1, y2 } } else { none }
   } else {
-    end = card.side() - card.corners
+    end = card.side() - card.corner_radius
     (x1, x2) = (max(line.x1, -end), min(line.x2, end))
     if x1 < x2 { Line { ..line, x1, x2 } } else { none }
   }

@@ -18,7 +18,7 @@ pub data Roof { area: Cuboid, shape: Text, rise: Int }
 
 pub data Model {
   thinnest: Int,
-  corners: Int = 0,
+  corner_radius: Int = 0,
   blocks: List<Cuboid> = [],
   windows: List<Window> = [],
   roofs: List<Roof> = [],
@@ -185,7 +185,7 @@ fn Roof.hangs_by_threads(self, paper: Set<Patch>, thinnest: Int) -> Bool {
 
 // Whether rounding takes away the point that's this far from the left side and from the spine.
 pub fn Model.is_rounded_off(self, x: F64, along: F64) -> Bool {
-  radius = F64(@corners)
+  radius = F64(@corner_radius)
   center = vec2(x.clamp(radius, F64(card_width) - radius), min(along, F64(half) - radius))
   (vec2(x, along) - center).length() > radius + 0.000_000_001
 }
@@ -199,7 +199,7 @@ fn Patch.tips(self) -> List<(Int, Int, Int)> {
 // Whether the building is inside the rounded card once it's closed, and the flat sheet has enough
 // paper between the building and each of many points along the curves.
 fn Model.corners_have_room(self) -> Bool {
-  if @corners == 0 { return true }
+  if @corner_radius == 0 { return true }
   for roof in @roofs {
     Cuboid { left, right, top, depth, .. } = roof.area
     edge = if roof.shape == "square" {
@@ -215,7 +215,7 @@ fn Model.corners_have_room(self) -> Bool {
   tips = Set.of(raised.keys().flat_map(patch => patch.tips()))
   if tips.any(((x, out, up)) => @is_rounded_off(F64(x), F64(out + up))) { return false }
 
-  radius = F64(@corners)
+  radius = F64(@corner_radius)
   curve = range(101).map(i => {
     angle = F64(i) / 200.0 * pi
     vec2(radius * (1.0 - angle.cos()), F64(half) - radius * (1.0 - angle.sin()))

@@ -92,15 +92,15 @@ pub fn plan(scene: Scene) -> Design {
   sheet = Sheet(scene, divided)
   refuse_any(caps.crowding_problems(sheet, scene))
 
-  pieces = Panels.of(sheet)
+  panels = Panels.of(sheet)
   refuse_any(
-    attachment.find_problems(sheet, pieces, scene)
-      + thinness.find_problems(sheet, pieces, scene)
+    attachment.find_problems(sheet, panels, scene)
+      + thinness.find_problems(sheet, panels, scene)
       + caps.window_problems(scene)
       + caps.block_problems(sheet, scene)
   )
 
-  loose_blocks = bracing.loose_blocks(sheet, pieces, scene.blocks)
+  loose_blocks = bracing.loose_blocks(sheet, panels, scene.blocks)
   hidden_blocks = hiding.hidden_blocks(scene, divided)
   Design {
     scene,

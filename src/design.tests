@@ -163,7 +163,8 @@ fn expect_to_fold_into(drawing: Drawing, model: Model) {
     })
   }
 
-  expect drawing.radii == List.filled(if model.corners > 0 { 4 } else { 0 }, model.corners)
+  expect drawing.radii
+    == List.filled(if model.corner_radius > 0 { 4 } else { 0 }, model.corner_radius)
 
   edges = drawing.edges
   folded = fold_up(edges)
@@ -212,9 +213,9 @@ test "a scene with rounded corners matches the model too" (
   seed: u64,
   grain: Grain,
   thinnest: Thinnest,
-  corners: Radius,
+  corner_radius: Radius,
 ) {
-  expect_to_match_the_model(seed, Sketch(grain, thinnest, has_roofs: true, corners))
+  expect_to_match_the_model(seed, Sketch(grain, thinnest, has_roofs: true, corner_radius))
 }
 
 test "a scene that grows around a gable matches the model too" (

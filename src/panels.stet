@@ -8,9 +8,9 @@ import ./sheets { Sheet }
 // Two panels that share a fold. The upper one is nearer the top of the sheet.
 pub data Hinge { upper: Size, lower: Size }
 
-// A panel is known by its position in `corners`, which has the top left corner of each.
+// A panel is known by its position in `places`, which has where each begins, at its top left.
 pub type Panels {
-  pub readonly corners: List<Place>,
+  pub readonly places: List<Place>,
   rows: List<List<Size?>>,  // The panel of each cell of the sheet.
 }
 
@@ -19,7 +19,7 @@ pub spec fn Panels.divide(self, sheet: Sheet) -> Bool {
   @rows.size == sheet.ys.size - 1
     and (every column: Int, row: Int {
       (@at(column, row) is not none) == (sheet.cell(column, row) is :paper(_))
-        and (@at(column, row) is none or (@at(column, row) else 0) < @corners.size)
+        and (@at(column, row) is none or (@at(column, row) else 0) < @places.size)
     })
     and every column: Int, row: Int, far_column: Int, far_row: Int {
       if @at(column, row) is not none and @at(column, row) == @at(far_column, far_row) {
@@ -54,7 +54,7 @@ pub fn Panels.of(sheet: Sheet) -> Panels {
   width = sheet.xs.size - 1
   var joined = join_cells(sheet), by_root = Map<Size, Size>()
   spec sets = joined
-  var corners = List<Place>(), rows = List<List<Size?>>()
+  var places = List<Place>(), rows = List<List<Size?>>()
   for row in 0..sheet.ys.size - 1 {
     invariant rows.size == row and every done in 0..row {
       rows[done].size == width and are_labels(rows[done], done, sheet, sets, by_root)
@@ -63,7 +63,7 @@ pub fn Panels.of(sheet: Sheet) -> Panels {
     var labels = List<Size?>()
     for column in 0..width {
       invariant every k: Int { joined.smallest_in_set(k) == sets.smallest_in_set(k) }
-      invariant numbers_once(by_root, corners.size)
+      invariant numbers_once(by_root, places.size)
       invariant every done in 0..row { are_labels(rows[done], done, sheet, sets, by_root) }
       invariant labels.size == column and are_labels(labels, row, sheet, sets, by_root)
 
@@ -72,9 +72,9 @@ pub fn Panels.of(sheet: Sheet) -> Panels {
         continue
       }
 
-      panel = by_root.get_or_insert(joined.find(row * width + column), corners.size)
-      if panel == corners.size {
-        corners.push(Place { plane, x: sheet.xs[column], y: sheet.ys[row] })
+      panel = by_root.get_or_insert(joined.find(row * width + column), places.size)
+      if panel == places.size {
+        places.push(Place { plane, x: sheet.xs[column], y: sheet.ys[row] })
       }
 
       labels.push(panel)
@@ -83,7 +83,7 @@ pub fn Panels.of(sheet: Sheet) -> Panels {
     rows.push(labels)
   }
 
-  Panels { corners, rows }
+  Panels { places, rows }
 }
 
 // Joins neighbors that have no line between them.

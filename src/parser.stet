@@ -2,7 +2,7 @@
 import ./fields { BadLine, Fields, bad_line }
 import ./geometry { Mm, show }
 import ./scenes {
-  Block, Card, Length, Roof, RoofShape, Scene, Shape, Window, most_blocks, most_windows,
+  Block, Card, Length, Roof, RoofShape, Scene, WindowShape, Window, most_blocks, most_windows,
 }
 import ./skylines { Skyline }
 
@@ -80,13 +80,13 @@ fn Draft.set_card(edit self, words: [Str]) {
   given = Fields.read(words, ["width", "height", "thinnest", "corners"], ["bare"])
   thinnest = if given.has("thinnest") { given.length("thinnest") } else { default_thinnest }
   (width, height) = (given.length("width"), given.length("height"))
-  corners: Mm = if given.has("corners") {
+  corner_radius: Mm = if given.has("corners") {
     given.length("corners", largest_radius(width, height))
   } else {
     0
   }
 
-  @card = Card { width, height, thinnest, corners, is_bare: given.has("bare") }
+  @card = Card { width, height, thinnest, corner_radius, is_bare: given.has("bare") }
 }
 
 // Half of the card's shorter side, rounded down to the hundredths that a scene can say.
@@ -123,8 +123,9 @@ fn Draft.add_block(edit self, name: Str, words: [Str]) {
 // One line makes a grid of windows, which is centered on its `x`.
 fn Draft.add_windows(edit self, line: Int, words: [Str]) {
   keys = ["on", "x", "up", "width", "height", "across", "rows", "gap"]
-  given = Fields.read(words, keys, Shape.all.map(shape => shape.name) + ["mirrored"])
-  shape = only_shape("window", Shape.all.filter(each => given.has(each.name))) else Shape.square
+  given = Fields.read(words, keys, WindowShape.all.map(shape => shape.name) + ["mirrored"])
+  shape = only_shape("window", WindowShape.all.filter(each => given.has(each.name)))
+    else WindowShape.square
   fronts = @copies_of(given.word("on"))
   across = Series.read(given, "across", "width")
   rows = Series.read(given, "rows", "height")

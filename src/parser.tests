@@ -240,7 +240,7 @@ test "corners may be half of the card's shorter side, and any more is told that 
     ("width 80.03 height 120", "40.01"),
     ("width 120 height 25", "12.5"),
   )
-  radius = parse("card corners {largest} {size}").card.corners
+  radius = parse("card corners {largest} {size}").card.corner_radius
   expect show(radius) == largest
   expect mistake("card {size} corners {each(show(radius + 0.01), "55", "20000")}")
     == "line 1: corners can't be more than {largest} mm"

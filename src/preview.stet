@@ -97,10 +97,10 @@ pub fn draw(planned: Design) -> Text {
   }
 
   card = planned.scene.card
-  (corner, size) = frame(card)
+  (top_left, size) = frame(card)
   folds = "{svg.lines_path(planned, :inward)} {svg.lines_path(planned, :outward)}"
   picture: Html = """
-    <svg xmlns="http://www.w3.org/2000/svg" viewBox="{pair(corner)} {pair(size)}"
+    <svg xmlns="http://www.w3.org/2000/svg" viewBox="{pair(top_left)} {pair(size)}"
       style="background: #131f36">
     <title>{planned.scene.title}: the card standing open</title>
     <defs>
@@ -116,7 +116,7 @@ pub fn draw(planned: Design) -> Text {
       <path stroke="#7d725e" d="{svg.lines_path(planned, :cut)}"/>
     </g>
     </defs>
-    <rect transform="translate({pair(corner)}) scale({pair(size)})" width="1" height="1"
+    <rect transform="translate({pair(top_left)}) scale({pair(size)})" width="1" height="1"
       fill="url(#room)"/>
     {faces}</svg>
 

@@ -20,11 +20,11 @@ expect matrix(:level(20)) == "matrix(0.940 0.128 -0.342 0.352 -6.840 -11.500)"
 
 test "the whole card is in the picture" {
   planned = design_of("block tower x 90 width 20 height 50 depth 50 mirrored")
-  (corner, size) = frame(planned.scene.card)
+  (top_left, size) = frame(planned.scene.card)
   for strip in planned.strips {
     for face in strip.profile.faces {
       for (x, y) in [(strip.left, face.start), (strip.left, face.end), (strip.right, face.end)] {
-        offset = project(face.plane, x, y) - corner
+        offset = project(face.plane, x, y) - top_left
         expect 0.0 < offset.x < size.x and 0.0 < offset.y < size.y
       }
     }
@@ -80,9 +80,9 @@ test "no paper or line is drawn at a side of a window that has no paper" (seed: 
   }
 }
 
-fn expect_to_show_the_nearest_paper(seed: u64, has_roofs: Bool, corners: Radius) {
+fn expect_to_show_the_nearest_paper(seed: u64, has_roofs: Bool, corner_radius: Radius) {
   var rng = random.new(seed)
-  sketch = growth.judged_by_model(Sketch(:huge, 1, has_roofs, corners), 40, edit rng).last
+  sketch = growth.judged_by_model(Sketch(:huge, 1, has_roofs, corner_radius), 40, edit rng).last
   painting = Painting.of(draw(design_of_scene(sketch.text)))
   (grain, middle) = (F64(Grain.huge.size), F64(card_width) / 2.0)
 
@@ -116,8 +116,8 @@ test "each point shows the nearest paper, and windows show what's behind them" (
   expect_to_show_the_nearest_paper(seed, each(false, true), 0)
 }
 
-test "each point of a rounded card shows the nearest paper too" (seed: u64, corners: Radius) {
-  expect_to_show_the_nearest_paper(seed, true, corners)
+test "each point of a rounded card shows the nearest paper too" (seed: u64, corner_radius: Radius) {
+  expect_to_show_the_nearest_paper(seed, true, corner_radius)
 }
 
 test "every face shows the template's cuts and folds" {

@@ -4,15 +4,15 @@ import ./geometry { Mm }
 pub type Length = Mm where it > 0
 
 // The size of the closed card, which is half of the sheet, and the thinnest paper that survives.
-// `corners` is the radius of the sheet's four corners, which is 0 if they're square.
+// `corner_radius` rounds the sheet's four corners, and is 0 if they're square.
 // A bare card's template has nothing around the sheet.
 pub data Card {
   width: Length,
   height: Length,
   thinnest: Length,
-  corners: Mm = 0,
+  corner_radius: Mm = 0,
   is_bare: Bool = false,
-} where 0 <= corners and corners * 2 <= width and corners * 2 <= height
+} where 0 <= corner_radius and corner_radius * 2 <= width and corner_radius * 2 <= height
 
 // How far each side of the card is from its center line.
 pub fn Card.side(self) -> Mm {
@@ -30,11 +30,18 @@ pub fn Block.outer_side(self) -> Mm {
   if -@left > @right { @left } else { @right }
 }
 
-pub type Shape = square | arched | pointed | round
+pub type WindowShape = square | arched | pointed | round
 
 // A hole in the front of a block. `line` is the line of the scene that asked for it.
-pub data Window { line: Int, shape: Shape, left: Mm, right: Mm, bottom: Mm, top: Mm, depth: Length }
-  where left < right and 0 <= bottom < top
+pub data Window {
+  line: Int,
+  shape: WindowShape,
+  left: Mm,
+  right: Mm,
+  bottom: Mm,
+  top: Mm,
+  depth: Length,
+} where left < right and 0 <= bottom < top
 
 // The height at which the window's straight sides end, and its curve begins.
 pub fn Window.spring(self) -> Mm {

@@ -183,10 +183,10 @@ pub fn Sheet.new(scene: Scene, strips: [Strip]) -> Sheet {
   }
 
   refuse_any(crowded)
-  proof corners_stand_for_cells(sheet, scene, strips)
+  proof cells_are_uniform(sheet, scene, strips)
   proof strips_only_turn_at_hinges(sheet, scene, strips)
   proof paper_stays_inside(sheet, scene, strips)
-  proof corners_are_flat(sheet, scene, strips)
+  proof ends_are_wall_and_floor(sheet, scene, strips)
   sheet
 }
 

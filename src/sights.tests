@@ -112,7 +112,7 @@ pub fn look(model: Model, surface: Set<Patch>, point: Vec3<F64>, toward: Vec3<F6
       [-0.01, 0.01].map(along => model.is_rounded_off(spot.x + x, (spot.y - spot.z).abs() + along))
     })
 
-    if model.corners > 0 and rounded_off.has(true) {
+    if model.corner_radius > 0 and rounded_off.has(true) {
       if rounded_off.has(false) { return :unclear }
       continue
     }

@@ -39,13 +39,13 @@ pub fn Sketch.new(
   grain: Grain,
   thinnest: Thinnest,
   has_roofs: Bool = false,
-  corners: Radius = 0,
+  corner_radius: Radius = 0,
 ) -> Sketch {
   size = grain.size
-  rounding = if corners > 0 { " corners {typed(size * corners)}" } else { "" }
+  rounding = if corner_radius > 0 { " corners {typed(size * corner_radius)}" } else { "" }
   text = "card width {typed(size * card_width)} height {typed(size * half)} "
     + "thinnest {typed(size * thinnest)}{rounding}\n"
-  Sketch { grain: size, has_roofs, text, model: Model { thinnest, corners } }
+  Sketch { grain: size, has_roofs, text, model: Model { thinnest, corner_radius } }
 }
 
 // Begins with a hall whose gable is as wide as it can be, since few random scenes have room for

@@ -10,7 +10,8 @@ pub fn describe(planned: Design) -> List<Text> {
   caps = planned.scene.roofs.sum(roof => cuts_in_cap(roof.shape))
   cuts =
     planned.lines.count(line => line.kind == :cut and not line.is_outline(card)) + curves + caps
-  rounding = if card.corners > 0 { ", with corners rounded to {show(card.corners)} mm" } else { "" }
+  radius = card.corner_radius
+  rounding = if radius > 0 { ", with corners rounded to {show(radius)} mm" } else { "" }
   var report: List<Text> = [
     "{planned.scene.title}: a sheet of {show(card.width)} x {show(card.height * 2)} mm{rounding}",
     "{cuts.with_noun("cut", "cuts")}, {count(planned, :outward)} outward and "

@@ -15,7 +15,7 @@ pub fn rectangle(left: Mm, top: Mm, right: Mm, bottom: Mm) -> Text {
 
 // The whole outline of the sheet.
 pub fn sheet_path(card: Card) -> Text {
-  if card.corners == 0 {
+  if card.corner_radius == 0 {
     return rectangle(-card.side(), -card.height, card.side(), card.height)
   }
 
@@ -56,7 +56,7 @@ pub fn lines_path(planned: Design, kind: Kind) -> Text {
 
 // Where each rounded corner starts, and its curve from there. They go clockwise from the top left.
 fn quarter_circles(card: Card) -> List<(Text, Text)> {
-  (side, half, radius) = (card.side(), card.height, card.corners)
+  (side, half, radius) = (card.side(), card.height, card.corner_radius)
   if radius == 0 { return [] }
   (x, y) = (side - radius, half - radius)
   [

@@ -36,7 +36,7 @@ pub fn draw(planned: Design) -> Text {
   card = planned.scene.card
   page = page_for(card)
   (width, height) = (show(page.width), show(page.height))
-  corner = "{show(-card.side() - page.margin)} {show(-card.height - page.margin)}"
+  top_left = "{show(-card.side() - page.margin)} {show(-card.height - page.margin)}"
   var layers = List<Html>()
   for pen in Pen.all {
     layers.push("<g id=\"{pen.name}\">{stroke(pen, svg.lines_path(planned, pen.kind))}</g>\n")
@@ -46,7 +46,7 @@ pub fn draw(planned: Design) -> Text {
 
   picture: Html = """
     <svg xmlns="http://www.w3.org/2000/svg" width="{width}mm" height="{height}mm"
-      viewBox="{corner} {width} {height}">
+      viewBox="{top_left} {width} {height}">
     <title>{planned.scene.title}: cutting template</title>
     {layers}</svg>
 

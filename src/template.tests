@@ -290,10 +290,11 @@ fn contents(planned: Design) -> List<(html.Tag, Text, List<Text>)> {
 test "a bare card loses its title and key, and keeps its lines, its report and its preview" (
   seed: u64,
   grain: Grain,
-  corners: Radius,
+  corner_radius: Radius,
 ) {
   var rng = random.new(seed)
-  sketch = growth.judged_by_program(Sketch(grain, 1, has_roofs: true, corners), 40, edit rng).last
+  sketch =
+    growth.judged_by_program(Sketch(grain, 1, has_roofs: true, corner_radius), 40, edit rng).last
   usual = design_of_scene(sketch.text)
   bare = design_of_scene(sketch.text.replace("card ", "card bare "))
   expect contents(bare) == contents(usual).filter(((_, _, ids)) => not ids.has("key"))

@@ -26,24 +26,24 @@ fn Findings.note(edit self, span: Span) {
 }
 
 // Reports the thinnest place in each panel that has one under the card's limit.
-pub fn find_problems(sheet: Sheet, pieces: Panels, scene: Scene) -> List<Problem> {
-  proved require pieces.divide(sheet)
+pub fn find_problems(sheet: Sheet, panels: Panels, scene: Scene) -> List<Problem> {
+  proved require panels.divide(sheet)
   claim if result.is_empty() { is_sturdy(sheet, scene.card.thinnest) }
   claim if result.is_empty() { has_room_at_curves(scene, scene.card.thinnest) }
 
   limit = scene.card.thinnest
-  var found = measure(sheet, pieces, limit)
-  found.measure_to_curves(pieces, scene)
+  var found = measure(sheet, panels, limit)
+  found.measure_to_curves(panels, scene)
   found.by_panel.values().sorted_by(span => span.panel).map(span => {
-    place = Place { plane: pieces.corners[span.panel].plane, x: span.x, y: span.y }
+    place = Place { plane: panels.places[span.panel].plane, x: span.x, y: span.y }
     Problem.too_thin(place.part(scene.blocks), place.position(), span.size, limit)
   })
 }
 
 // On the grid, a panel's edges are all square, so it's thinnest along a row, down a column, or
-// between two corners that point at each other. It can also tear off at a fold that's too short.
-fn measure(sheet: Sheet, pieces: Panels, limit: Mm) -> Findings {
-  proved require pieces.divide(sheet)
+// across a diagonal neck. It can also tear off at a fold that's too short.
+fn measure(sheet: Sheet, panels: Panels, limit: Mm) -> Findings {
+  proved require panels.divide(sheet)
   claim result.limit == limit
   claim if result.by_panel.is_empty() { is_sturdy(sheet, limit) }
 
@@ -55,8 +55,8 @@ fn measure(sheet: Sheet, pieces: Panels, limit: Mm) -> Findings {
       }
     }
 
-    found.measure_row(sheet, pieces, row)
-    found.measure_folds(sheet, pieces, row)
+    found.measure_row(sheet, panels, row)
+    found.measure_folds(sheet, panels, row)
   }
 
   for column in 0..sheet.xs.size {
@@ -66,10 +66,10 @@ fn measure(sheet: Sheet, pieces: Panels, limit: Mm) -> Findings {
       }) and every done in 0..column { is_tall(sheet, done, limit) }
     }
 
-    found.measure_column(sheet, pieces, column)
+    found.measure_column(sheet, panels, column)
     for row in 0..sheet.ys.size {
       for sideways in [1, -1] {
-        found.measure_necks(sheet, pieces, Corner { column, row, sideways, down: 1 })
+        found.measure_necks(sheet, panels, Ray { column, row, sideways, down: 1 })
       }
     }
   }
@@ -77,25 +77,25 @@ fn measure(sheet: Sheet, pieces: Panels, limit: Mm) -> Findings {
   found
 }
 
-fn Findings.measure_row(edit self, sheet: Sheet, pieces: Panels, row: Int) {
-  proved require pieces.divide(sheet)
+fn Findings.measure_row(edit self, sheet: Sheet, panels: Panels, row: Int) {
+  proved require panels.divide(sheet)
   claim @limit == old @limit
   claim if @by_panel.is_empty() { (old @by_panel).is_empty() and is_wide(sheet, row, @limit) }
 
-  for run in runs(sheet.xs, column => pieces.at(column, row)) {
+  for run in runs(sheet.xs, column => panels.at(column, row)) {
     @note(Span { panel: run.value, x: run.start, y: sheet.ys[row], size: run.end - run.start })
   }
 }
 
-fn Findings.measure_folds(edit self, sheet: Sheet, pieces: Panels, row: Int) {
-  proved require pieces.divide(sheet) and row >= 0
+fn Findings.measure_folds(edit self, sheet: Sheet, panels: Panels, row: Int) {
+  proved require panels.divide(sheet) and row >= 0
   claim @limit == old @limit
   claim if @by_panel.is_empty() {
     (old @by_panel).is_empty() and has_long_folds(sheet, row, @limit)
   }
 
-  folds = runs(sheet.xs, column => pieces.hinge_above(sheet, column, row))
-  proof folds_are_runs(sheet, pieces, row, folds, @limit)
+  folds = runs(sheet.xs, column => panels.hinge_above(sheet, column, row))
+  proof folds_are_runs(sheet, panels, row, folds, @limit)
   for fold in folds {
     @note(Span {
       panel: fold.value.lower,
@@ -106,21 +106,21 @@ fn Findings.measure_folds(edit self, sheet: Sheet, pieces: Panels, row: Int) {
   }
 }
 
-fn Findings.measure_column(edit self, sheet: Sheet, pieces: Panels, column: Int) {
-  proved require pieces.divide(sheet)
+fn Findings.measure_column(edit self, sheet: Sheet, panels: Panels, column: Int) {
+  proved require panels.divide(sheet)
   claim @limit == old @limit
   claim if @by_panel.is_empty() {
     (old @by_panel).is_empty() and is_tall(sheet, column, @limit)
   }
 
-  for run in runs(sheet.ys, row => pieces.at(column, row)) {
+  for run in runs(sheet.ys, row => panels.at(column, row)) {
     @note(Span { panel: run.value, x: sheet.xs[column], y: run.start, size: run.end - run.start })
   }
 }
 
 // The wall and the floor are nearest to the sheet's rounded corners at the outer end of a block's
 // fold.
-fn Findings.measure_to_curves(edit self, pieces: Panels, scene: Scene) {
+fn Findings.measure_to_curves(edit self, panels: Panels, scene: Scene) {
   claim if @by_panel.is_empty() {
     (old @by_panel).is_empty() and has_room_at_curves(scene, old @limit)
   }
@@ -128,20 +128,21 @@ fn Findings.measure_to_curves(edit self, pieces: Panels, scene: Scene) {
   for block in scene.blocks {
     x = block.outer_side()
     if corners.room_at(scene.card, x, block.top) is some(size) {
-      @note(Span { panel: pieces.wall(), x, y: -block.top, size })
+      @note(Span { panel: panels.wall(), x, y: -block.top, size })
     }
 
     if corners.room_at(scene.card, x, block.depth) is some(size) {
-      @note(Span { panel: pieces.floor(), x, y: block.depth, size })
+      @note(Span { panel: panels.floor(), x, y: block.depth, size })
     }
   }
 }
 
 // A crossing of the grid's lines, and a diagonal direction from it, where each step is 1 or -1.
-data Corner { column: Int, row: Int, sideways: Int, down: Int }
+data Ray { column: Int, row: Int, sideways: Int, down: Int }
 
-// The panel that the corner juts into, if one has all of the cells around it but the one behind it.
-fn Corner.juts_into(self, pieces: Panels) -> Size? {
+// The panel that the ray points into, if it starts at the tip of a notch in that panel. Then the
+// panel has three of the four cells around the crossing, and lacks the one behind the ray.
+fn Ray.notched_panel(self, panels: Panels) -> Size? {
   (column_ahead, column_behind) = if @sideways > 0 {
     (@column, @column - 1)
   } else {
@@ -149,39 +150,39 @@ fn Corner.juts_into(self, pieces: Panels) -> Size? {
   }
 
   (row_ahead, row_behind) = if @down > 0 { (@row, @row - 1) } else { (@row - 1, @row) }
-  panel = try pieces.at(column_ahead, row_ahead)
-  juts = pieces.at(column_behind, row_behind) != panel
-    and pieces.at(column_ahead, row_behind) == panel
-    and pieces.at(column_behind, row_ahead) == panel
-  if juts { panel } else { none }
+  panel = try panels.at(column_ahead, row_ahead)
+  is_at_notch = panels.at(column_behind, row_behind) != panel
+    and panels.at(column_ahead, row_behind) == panel
+    and panels.at(column_behind, row_ahead) == panel
+  if is_at_notch { panel } else { none }
 }
 
-// Measures from a corner to each nearby one that points back at it.
-fn Findings.measure_necks(edit self, sheet: Sheet, pieces: Panels, corner: Corner) {
+// Measures from the tip of a notch to each nearby one that points back at it.
+fn Findings.measure_necks(edit self, sheet: Sheet, panels: Panels, ray: Ray) {
   claim @limit == old @limit
   claim if @by_panel.is_empty() { (old @by_panel).is_empty() }
 
-  panel = corner.juts_into(pieces) else return
-  x = sheet.xs[corner.column]
-  y = sheet.ys[corner.row]
+  panel = ray.notched_panel(panels) else return
+  x = sheet.xs[ray.column]
+  y = sheet.ys[ray.row]
 
-  // Looking as far as the limit would compare every pair of corners in a fine mesh.
+  // Looking as far as the limit would compare every pair of notches in a fine mesh.
   reach = @size_to_beat(panel)
-  for row in corner.row..sheet.ys.partition_point(each => each < y + reach) {
-    var column = corner.column
+  for row in ray.row..sheet.ys.partition_point(each => each < y + reach) {
+    var column = ray.column
     while sheet.xs.get(column) is some(far_x) and (far_x - x).abs() < reach {
-      facing = Corner { column, row, sideways: -corner.sideways, down: -1 }
-      if facing.juts_into(pieces) == panel {
+      facing = Ray { column, row, sideways: -ray.sideways, down: -1 }
+      if facing.notched_panel(panels) == panel {
         @note(Span { panel, x, y, size: diagonal(far_x - x, sheet.ys[row] - y) })
       }
 
-      column += corner.sideways
+      column += ray.sideways
     }
   }
 }
 
 // Whether flat paper is at least this wide and this tall everywhere, and every fold is this long.
-// It doesn't cover a neck between two corners.
+// It doesn't cover a diagonal neck.
 pub spec fn is_sturdy(sheet: Sheet, limit: Mm) -> Bool {
   (every row in 0..sheet.ys.size {
     is_wide(sheet, row, limit) and has_long_folds(sheet, row, limit)

@@ -3,47 +3,47 @@ part of attachment
 
 proof fn chains_reach_all_paper(
   sheet: Sheet,
-  pieces: Panels,
+  panels: Panels,
   first_row: Int,
   step: Int,
   root: Size,
   links: [Link],
   lengths: [Int?],
 ) {
-  require pieces.divide(sheet) and pieces.at(0, first_row) == root
-  require every link in links { pieces.joins(sheet, link.source, link.target, step) }
-  require lengths.size == pieces.corners.size and leads_back(lengths, root, links)
+  require panels.divide(sheet) and panels.at(0, first_row) == root
+  require every link in links { panels.joins(sheet, link.source, link.target, step) }
+  require lengths.size == panels.places.size and leads_back(lengths, root, links)
   require every length in lengths { length is some(n) and n >= 0 }
   claim reaches_all_paper(sheet, first_row, step)
 
   prove every part: SpecSet<(Int, Int)> {
     if part.has((0, first_row)) and has_no_way_out(part, sheet, step) {
       every column: Int, row: Int {
-        if pieces.at(column, row) is some(panel) {
-          has_panel(part, pieces, panel) and part.has((column, row))
+        if panels.at(column, row) is some(panel) {
+          has_panel(part, panels, panel) and part.has((column, row))
         }
       }
     }
   } by {
     prove every link in links {
-      if has_panel(part, pieces, link.source) { has_panel(part, pieces, link.target) }
+      if has_panel(part, panels, link.source) { has_panel(part, panels, link.target) }
     }
 
-    prove every panel in 0..lengths.size { has_panel(part, pieces, panel) } by {
-      follow_chain(part, pieces, root, links, lengths, panel)
+    prove every panel in 0..lengths.size { has_panel(part, panels, panel) } by {
+      follow_chain(part, panels, root, links, lengths, panel)
     }
   }
 }
 
-spec fn has_panel(part: SpecSet<(Int, Int)>, pieces: Panels, panel: Size) -> Bool {
+spec fn has_panel(part: SpecSet<(Int, Int)>, panels: Panels, panel: Size) -> Bool {
   every column: Int, row: Int {
-    if pieces.at(column, row) == panel { part.has((column, row)) }
+    if panels.at(column, row) == panel { part.has((column, row)) }
   }
 }
 
 proof fn follow_chain(
   part: SpecSet<(Int, Int)>,
-  pieces: Panels,
+  panels: Panels,
   root: Size,
   links: [Link],
   lengths: [Int?],
@@ -51,12 +51,12 @@ proof fn follow_chain(
 ) {
   require panel < lengths.size and leads_back(lengths, root, links)
   require every length in lengths { length is some(n) and n >= 0 }
-  require has_panel(part, pieces, root)
+  require has_panel(part, panels, root)
   require every link in links {
-    if has_panel(part, pieces, link.source) { has_panel(part, pieces, link.target) }
+    if has_panel(part, panels, link.source) { has_panel(part, panels, link.target) }
   }
 
-  claim has_panel(part, pieces, panel)
+  claim has_panel(part, panels, panel)
   decreases lengths[panel] else 0
 
   if links.first_where(
@@ -64,6 +64,6 @@ proof fn follow_chain(
       and link.source < lengths.size
       and (lengths[link.source] else 0) < (lengths[panel] else 0)
   ) is some(link) {
-    follow_chain(part, pieces, root, links, lengths, link.source)
+    follow_chain(part, panels, root, links, lengths, link.source)
   }
 }

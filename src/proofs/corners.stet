@@ -8,7 +8,7 @@ proof fn nearer_points_clear(card: Card, x: Mm, y: Mm, far_x: Mm, far_y: Mm) {
   claim clears(card, x, y, 0)
 
   spec (center_x, center_y) =
-    (card.side().units - card.corners.units, card.height.units - card.corners.units)
+    (card.side().units - card.corner_radius.units, card.height.units - card.corner_radius.units)
   spec (across, along) = (max(x.units, -x.units) - center_x, max(y.units, -y.units) - center_y)
   if across > 0 and along > 0 {
     squares_grow(across, max(far_x.units, -far_x.units) - center_x)

@@ -2,7 +2,7 @@
 part of sheets
 
 // Nothing begins or ends inside a cell, so all of it is like its top left corner.
-proof fn corners_stand_for_cells(sheet: Sheet, scene: Scene, strips: [Strip]) {
+proof fn cells_are_uniform(sheet: Sheet, scene: Scene, strips: [Strip]) {
   require sheet.spans(scene.card)
   require has_every_side(sheet.xs, strips, scene.windows, scene.roofs)
     and has_every_level(sheet.ys, strips, scene.windows, scene.roofs)
@@ -24,12 +24,12 @@ proof fn corners_stand_for_cells(sheet: Sheet, scene: Scene, strips: [Strip]) {
     }
   } by {
     if sheet.xs[column] <= x < sheet.xs[column + 1] and sheet.ys[row] <= y < sheet.ys[row + 1] {
-      is_like_its_corner(sheet, scene, strips, column, row, x, y)
+      is_like_its_top_left(sheet, scene, strips, column, row, x, y)
     }
   }
 }
 
-proof fn is_like_its_corner(
+proof fn is_like_its_top_left(
   sheet: Sheet,
   scene: Scene,
   strips: [Strip],
@@ -83,7 +83,7 @@ proof fn strips_only_turn_at_hinges(sheet: Sheet, scene: Scene, strips: [Strip])
 }
 
 // Every strip begins with the wall and ends with the floor.
-proof fn corners_are_flat(sheet: Sheet, scene: Scene, strips: [Strip]) {
+proof fn ends_are_wall_and_floor(sheet: Sheet, scene: Scene, strips: [Strip]) {
   require fill_the_sheet(strips, scene.card) and sheet.is_made_of(scene, strips)
   require every roof in scene.roofs { have_a_top_for(strips, roof) }
   claim sheet.has_wall_and_floor()
