@@ -131,32 +131,30 @@ fn Draft.add_windows(edit self, line: Int, words: [Str]) {
   rows = Series.read(given, "rows", "height")
   up: Mm = if given.has("up") { given.offset("up") } else { 0 }
 
-  for Placed { block, origin } in fronts {
-    for center in origin.moved_by(given) {
-      first = center.x - across.span().div(2, :down)
-      sill = block.bottom + up
-      is_within_sides = block.left <= first and first + across.span() <= block.right
-      if not is_within_sides or up < 0 or not @reaches(block, sill + rows.span(), across, first) {
-        fail bad_line("a window runs off the front of \"{block.name}\"")
-      }
+  images = place_row(across, fronts, given) else fail runs_off(given.word("on"))
+  for row in images {
+    block = row.block
+    sill = block.bottom + up
+    if up < 0 or not @reaches(row, sill + rows.span()) { fail runs_off(block.name) }
+    if not @has_room_for(across.count * rows.count) {
+      fail too_many(most_windows, if @roofs.is_empty() { "windows" } else { "windows and roofs" })
+    }
 
-      @check_room_for(across.count * rows.count)
-      for (bottom, top) in rows.starting_at(sill) {
-        for (left, right) in across.starting_at(first) {
-          @add_window(Window { line, shape, left, right, bottom, top, depth: block.depth })
-        }
+    for (bottom, top) in rows.starting_at(sill) {
+      for (left, right) in row.sides() {
+        @add_window(Window { line, shape, left, right, bottom, top, depth: block.depth })
       }
     }
   }
 }
 
-// Whether the block's front, or the boxes of its roofs, reach this high at each of a row of
-// openings.
-fn Draft.reaches(self, block: Block, top: Mm, across: Series, first: Mm) -> Bool {
-  if top <= block.top { return true }
-  skyline = @skylines.get(@number_of(block)) else return false
-  across.starting_at(first)
-    .all(((left, right)) => { skyline.between(left, right).all(run => run.value >= top) })
+fn runs_off(block: Str) -> BadLine { bad_line("a window runs off the front of \"{block}\"") }
+
+// Whether the block's front, or the boxes of its roofs, reach this high at each opening of a row.
+fn Draft.reaches(self, row: Row, top: Mm) -> Bool {
+  if top <= row.block.top { return true }
+  skyline = @skylines.get(@number_of(row.block)) else return false
+  row.sides().all(((left, right)) => skyline.between(left, right).all(run => run.value >= top))
 }
 
 // One line makes a row of roofs, which is centered on its `x`.
@@ -175,37 +173,33 @@ fn Draft.add_roofs(edit self, words: [Str]) {
     )
   }
 
-  for Placed { block, origin } in fronts {
-    number = @number_of(block)
-    (bottom, top, depth) = (block.top, block.top + height, block.depth)
-    for center in origin.moved_by(given) {
-      first = center.x - across.span().div(2, :down)
-      if first < block.left or first + across.span() > block.right {
-        fail bad_line("a roof runs past the side of \"{block.name}\"")
-      }
-
-      for (left, right) in across.starting_at(first) {
-        @add_roof(Roof { block: number, shape, left, right, bottom, top, depth })
-      }
+  images = place_row(across, fronts, given)
+    else fail bad_line("a roof runs past the side of \"{given.word("on")}\"")
+  for row in images {
+    block = @number_of(row.block)
+    (bottom, depth) = (row.block.top, row.block.depth)
+    for (left, right) in row.sides() {
+      @add_roof(Roof { block, shape, left, right, bottom, top: bottom + height, depth })
     }
   }
 }
 
+// Roofs are counted one at a time, since one that its block already has doesn't count again.
 fn Draft.add_roof(edit self, roof: Roof) {
-  if not @roofs.add(roof) { return }
-  @check_room_for(0)
-  @skylines.get_or_insert(roof.block, Skyline()).add(roof)
+  if not @has_room_for(1) and not @roofs.has(roof) {
+    fail too_many(most_windows, "windows and roofs")
+  }
+
+  if @roofs.add(roof) { @skylines.get_or_insert(roof.block, Skyline()).add(roof) }
 }
 
 fn Draft.number_of(self, block: Block) -> Size {
   @blocks.position(block) else panic("every copy is one of the blocks")
 }
 
-// Fails unless the windows and roofs so far leave room for this many more.
-fn Draft.check_room_for(self, more: Int) {
-  if @windows.size + @roofs.size + more > most_windows {
-    fail too_many(most_windows, if @roofs.is_empty() { "windows" } else { "windows and roofs" })
-  }
+// Whether the scene may have this many more windows or roofs.
+fn Draft.has_room_for(self, more: Int) -> Bool {
+  @windows.size + @roofs.size + more <= most_windows
 }
 
 fn too_many(most: Int, things: Str) -> BadLine {
@@ -237,6 +231,27 @@ fn Origin.moved_by(self, given: Fields) -> List<Origin> {
   sides: List<Int> = if given.has("mirrored") { [1, -1] } else { [1] }
   sides.map(side => Origin { x: @x + x * (@direction * side), direction: @direction * side })
 }
+
+// A row of windows or roofs on one copy of a block. `left` is where the first of them begins.
+data Row { block: Block, across: Series, left: Mm }
+
+// Centers a row on the line's `x`, on every copy of its block, along with any mirror image. It's
+// none if the row runs past the block's side.
+fn place_row(across: Series, fronts: [Placed], given: Fields) -> List<Row>? {
+  var images = List<Row>()
+  for Placed { block, origin } in fronts {
+    for center in origin.moved_by(given) {
+      left = center.x - across.span().div(2, :down)
+      if left < block.left or left + across.span() > block.right { return none }
+      images.push(Row { block, across, left })
+    }
+  }
+
+  images
+}
+
+// The left and the right of each window or roof in the row.
+fn Row.sides(self) -> List<(Mm, Mm)> { @across.starting_at(@left) }
 
 // Evenly spaced openings, side by side or one above another.
 data Series { count: Int, size: Mm, gap: Mm }

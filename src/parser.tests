@@ -205,6 +205,16 @@ test "roofs count toward the million windows" {
     == "line 4: a scene can't have more than 1,000,000 windows and roofs"
 }
 
+test "a roof after a million windows is too many, unless its block already has it" {
+  roof = "roof on barn width 10 height 5\n"
+  mesh = "window on barn width 0.01 height 0.01 gap 0.01"
+  too_many = "a scene can't have more than 1,000,000 windows and roofs"
+  expect mistake("{barn_scene}{mesh} across 1000 rows 1000\n{roof}") == "line 4: {too_many}"
+
+  full = "{barn_scene}{roof}{mesh} across 999 rows 1001\n"
+  expect mistake("{full}{roof}roof on barn width 9 height 5") == "line 6: {too_many}"
+}
+
 test "a window may reach into its own block's roofs from earlier lines" {
   roofs = """
     roof on barn x -5 width 10 height 8 square
