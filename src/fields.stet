@@ -6,9 +6,15 @@ import ./scenes { Length }
 const longest: Mm = 10_000
 
 // No more than this many of the shortest length fit in the longest.
-const most = 1_000_000
+const largest_count = 1_000_000
 
+// A length as it's typed in a scene.
 type Hundredths = Decimal(2)
+
+// Drops the decimal place that a scene can't say.
+pub fn round_down_to_typed(length: Mm) -> Mm {
+  length.round(Hundredths.places, :down) else panic("rounding down can't overflow")
+}
 
 pub data BadLine { message: Text }
 
@@ -44,24 +50,32 @@ pub fn Fields.word(self, key: Str) -> Text {
 
 // A distance in either direction.
 pub fn Fields.offset(self, key: Str) -> Mm {
-  @distance(key, longest) else fail bad_line("{key} can't be less than {show(-longest)} mm")
+  :in_range(distance) =
+    @distance(key, longest) else fail bad_line("{key} can't be less than {show(-longest)} mm")
+  distance
 }
 
 pub fn Fields.length(self, key: Str, limit: Mm = longest) -> Length {
-  if @distance(key, limit) is some(distance) and distance > 0 { return distance }
+  if @distance(key, limit) is :in_range(distance) and distance > 0 { return distance }
   fail bad_line("{key} must be more than 0")
 }
 
-// This is none if it's below `-longest`, since what to say then depends on the setting.
-fn Fields.distance(self, key: Str, limit: Mm) -> Mm? {
+// A distance is too low if it's below `-longest`. What to say then depends on the setting.
+type Distance = in_range(Mm) | too_low
+
+// Fails if the setting isn't a length, or is over the limit.
+fn Fields.distance(self, key: Str, limit: Mm) -> Distance {
   word = @word(key)
   typed = Hundredths.read(word) else {
-    if is_too_low_to_read(word) { return none }
+    if is_too_low_to_read(word) { return :too_low }
     fail bad_line("{key} must be in mm, with at most two decimal places, not \"{word}\"")
   }
 
-  if Mm.from_decimal(typed, :down) is some(found) and -longest <= found <= limit { return found }
-  if typed < 0 { return none }
+  if Mm.from_decimal(typed, :down) is some(found) and -longest <= found <= limit {
+    return :in_range(found)
+  }
+
+  if typed < 0 { return :too_low }
   fail bad_line("{key} can't be more than {show(limit)} mm")
 }
 
@@ -74,6 +88,6 @@ fn is_too_low_to_read(word: Str) -> Bool {
 // How many there are of something, which is 1 unless the line says otherwise.
 pub fn Fields.count(self, key: Str) -> Int {
   if not @has(key) { return 1 }
-  if @word(key).to_int() is some(count) and 1 <= count <= most { return count }
-  fail bad_line("{key} must be a whole number from 1 to {most}")
+  if @word(key).to_int() is some(count) and 1 <= count <= largest_count { return count }
+  fail bad_line("{key} must be a whole number from 1 to {largest_count}")
 }

@@ -89,9 +89,9 @@ fn Draft.set_card(edit self, words: [Str]) {
   @card = Card { width, height, thinnest, corner_radius, is_bare: given.has("bare") }
 }
 
-// Half of the card's shorter side, rounded down to the hundredths that a scene can say.
+// Half of the card's shorter side. A message gives this limit, so a scene has to be able to say it.
 fn largest_radius(width: Length, height: Length) -> Mm {
-  Mm.units(min(width, height).units / 20 * 10)
+  fields.round_down_to_typed(min(width, height).div(2, :down))
 }
 
 fn Draft.add_block(edit self, name: Str, words: [Str]) {
