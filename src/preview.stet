@@ -49,6 +49,12 @@ fn frame(card: Card) -> (Vec2<F64>, Vec2<F64>) {
 // tiles that are just above it on the sheet, from left to right.
 data Tile { face: Face, left: Mm, right: Mm, behind: List<Size> = [] }
 
+// If the tile is level, this is how far its front edge is from the wall.
+fn Tile.depth_of_top(self) -> Mm? {
+  :level(height) = @face.plane else return none
+  height + @face.end
+}
+
 // Lists the tiles from the farthest to the nearest, which is from left to right. No face hides
 // another in its own strip, so a tile can be drawn with the first strip that has it.
 fn tiles_of(strips: [Strip]) -> List<Tile> {
@@ -76,33 +82,39 @@ fn tiles_of(strips: [Strip]) -> List<Tile> {
 }
 
 pub fn draw(planned: Design) -> Text {
-  windows = planned.scene.windows
-  by_left = windows.group_by(window => (Plane.upright(window.depth), window.left))
-  by_right = windows.group_by(window => (Plane.upright(window.depth), window.right))
   roofing = Roofing.of(planned.scene.roofs)
-  trim: Trim = if planned.scene.roofs.is_empty() { :whole } else { :without_roofs }
+  faces = draw_faces(planned, roofing)
+  page(planned, roofing.masks(planned.scene), faces).xml()
+}
+
+// Draws each tile, and then any roofs that rise from it, from the farthest to the nearest.
+fn draw_faces(planned: Design, roofing: Roofing) -> List<Html> {
+  Scene { blocks, windows, roofs, .. } = planned.scene
+  window_sides = WindowSides.of(windows)
+  trim: Trim = if roofs.is_empty() { :whole } else { :without_roofs }
   tiles = tiles_of(planned.strips)
   var faces = List<Html>()
   for at in roofing.order(tiles) {
     tile = tiles[at]
-    Tile { face, left, right, .. } = tile
-    notches = open_sides(by_left.get((face.plane, left)) else [], left - bleed, left + overlap)
-      + open_sides(by_right.get((face.plane, right)) else [], right - overlap, right + bleed)
-      + roofing.open_sides(tile)
-    faces.push(draw_tile(faces.size, tile, planned.scene.blocks, notches, trim))
+    notches = window_sides.notches_in_front(tile) + roofing.notches_in_top(tile)
+    faces.push(draw_tile(faces.size, tile, blocks, notches, trim))
     if roofing.depth_of_roofs(tile) is some(depth) {
-      roofs = Tile { face: Face { ..face, plane: :upright(depth) }, left, right }
-      faces.push(draw_tile(faces.size, roofs, planned.scene.blocks, [], :just_roofs(depth)))
+      faces.push(draw_roofs(faces.size, tile, blocks, depth))
     }
   }
 
-  card = planned.scene.card
+  faces
+}
+
+// Puts the faces before the background, along with the masks and the lines that they all refer to.
+fn page(planned: Design, roof_masks: List<Html>, faces: List<Html>) -> Html {
+  Scene { title, card, windows, .. } = planned.scene
   (top_left, size) = frame(card)
   folds = "{svg.lines_path(planned, :inward)} {svg.lines_path(planned, :outward)}"
-  picture: Html = """
+  """
     <svg xmlns="http://www.w3.org/2000/svg" viewBox="{pair(top_left)} {pair(size)}"
       style="background: #131f36">
-    <title>{planned.scene.title}: the card standing open</title>
+    <title>{title}: the card standing open</title>
     <defs>
     <radialGradient id="room" r="0.75">
       <stop offset="0" stop-color="#33527d"/><stop offset="1" stop-color="#131f36"/>
@@ -111,7 +123,7 @@ pub fn draw(planned: Design) -> Text {
       <path fill="white" d="{svg.sheet_path(card)}"/>
       <path fill="black" d="{svg.windows_path(windows)}"/>
     </mask>
-    {roofing.masks(planned.scene)}<g id="lines" fill="none" stroke-width="0.16">
+    {roof_masks}<g id="lines" fill="none" stroke-width="0.16">
       <path stroke="#a3957a" d="{folds}"/>
       <path stroke="#7d725e" d="{svg.lines_path(planned, :cut)}"/>
     </g>
@@ -121,7 +133,6 @@ pub fn draw(planned: Design) -> Text {
     {faces}</svg>
 
     """
-  picture.xml()
 }
 
 table paper_color(plane: Plane) -> Str {
@@ -131,12 +142,34 @@ table paper_color(plane: Plane) -> Str {
   :level(_)   => "#fffdf6"
 }
 
-// The areas to hide along a tile's side, where windows reach it. Otherwise the tile's overlap and
-// its neighbor's cut would be drawn across them like a frame.
-fn open_sides(windows: [Window], left: Mm, right: Mm) -> List<Text> {
+// The windows in each front, by the x of their left sides and of their right sides.
+type WindowSides {
+  by_left: Map<(Plane, Mm), List<Window>>,
+  by_right: Map<(Plane, Mm), List<Window>>,
+}
+
+fn WindowSides.of(windows: [Window]) -> WindowSides {
+  WindowSides {
+    by_left: windows.group_by(window => (Plane.upright(window.depth), window.left)),
+    by_right: windows.group_by(window => (Plane.upright(window.depth), window.right)),
+  }
+}
+
+// The areas to hide along a front's sides, where windows reach them. Otherwise the tile's overlap
+// and its neighbor's cut would be drawn across them like a frame. Each reaches `bleed` past the
+// tile, and only `overlap` into it.
+fn WindowSides.notches_in_front(self, tile: Tile) -> List<Text> {
+  Tile { face, left, right, .. } = tile
+  along_windows(@by_left.get((face.plane, left)) else [], left - bleed, left + overlap)
+    + along_windows(@by_right.get((face.plane, right)) else [], right - overlap, right + bleed)
+}
+
+// A band from `left` to `right` for each window, which is as tall as its straight sides.
+fn along_windows(windows: [Window], left: Mm, right: Mm) -> List<Text> {
   windows.map(each => svg.rectangle(left, each.y(each.spring()), right, each.y(each.bottom)))
 }
 
+// `number` keeps this drawing's ids apart from the others'.
 fn draw_tile(number: Int, tile: Tile, blocks: [Block], notches: [Text], trim: Trim) -> Html {
   Tile { face, left, right, .. } = tile
   area = svg.rectangle(left - overlap, face.start - overlap, right + overlap, face.end + overlap)
@@ -159,6 +192,7 @@ fn draw_tile(number: Int, tile: Tile, blocks: [Block], notches: [Text], trim: Tr
 
   match trim {
     :whole => {}
+    // The mask "holes" hides only the roofs. It's the mask "paper" that hides the windows.
     :without_roofs => drawing = "<g mask=\"url(#holes)\">{drawing}</g>"
     :just_roofs(depth) => drawing = "<g mask=\"url(#roofs{depth.units})\">{drawing}</g>"
   }

@@ -16,11 +16,16 @@ fn Roofing.of(roofs: [Roof]) -> Roofing {
 
 // If a tile is a top with roofs, this is how far they stand from the wall.
 fn Roofing.depth_of_roofs(self, tile: Tile) -> Mm? {
-  Tile { face, left, right, .. } = tile
-  :level(height) = face.plane else return none
-  depth = height + face.end
+  depth = try tile.depth_of_top()
   skyline = try @by_depth.get(depth)
-  if skyline.between(left, right).all(run => run.value == 0) { none } else { depth }
+  if skyline.between(tile.left, tile.right).all(run => run.value == 0) { none } else { depth }
+}
+
+// Draws a top for the second time, stood up at its roofs' depth and trimmed to them.
+fn draw_roofs(number: Int, top: Tile, blocks: [Block], depth: Mm) -> Html {
+  Tile { face, left, right, .. } = top
+  upright = Tile { face: Face { ..face, plane: :upright(depth) }, left, right }
+  draw_tile(number, upright, blocks, [], :just_roofs(depth))
 }
 
 // The positions of the tiles, in the order to draw them. Unlike a face, a roof hides what's behind
@@ -44,18 +49,18 @@ fn add_all_behind(tiles: [Tile], at: Size, edit order: Set<Size>, edit visited: 
 }
 
 // The areas to hide along a top's sides, where the holes of square roofs reach them.
-fn Roofing.open_sides(self, tile: Tile) -> List<Text> {
+fn Roofing.notches_in_top(self, tile: Tile) -> List<Text> {
   Tile { face, left, right, .. } = tile
-  :level(height) = face.plane else return []
-  depth = height + face.end
+  depth = tile.depth_of_top() else return []
   skyline = @squares_by_depth.get(depth) else return []
   [(left, skyline.height_at(left)), (right, skyline.height_before(right))]
     .filter(((_, top)) => top > 0)
     .map(((x, top)) => along_side(x, depth - top, face.end))
 }
 
-// One mask hides every roof, and one for each depth shows just its roofs. Their stroke is an
-// overlap like a tile's, which also lets the whole width of their cuts show.
+// The mask "holes" hides every roof, and so leaves their holes in the tops. It doesn't hide the
+// windows. One more mask for each depth shows just its roofs. Their stroke is an overlap like a
+// tile's, which also lets the whole width of their cuts show.
 fn Roofing.masks(self, scene: Scene) -> List<Html> {
   if scene.roofs.is_empty() { return [] }
   (side, half) = (scene.card.side() + bleed, scene.card.height + bleed)
