@@ -1,5 +1,6 @@
 // Checks the caps of roofs, which are gables' slopes and domes' half circles. The other checks only
 // see the box around a roof.
+import ./findings { Findings }
 import ./geometry { Mm, diagonal, floor, inside_circle }
 import ./places { Place }
 import ./problems { Problem }
@@ -50,18 +51,18 @@ fn has_top_all_around(sheet: Sheet, roof: Roof) -> Bool {
 // No cap may be crowded.
 pub fn window_problems(scene: Scene) -> List<Problem> {
   rows = rows_by_depth(scene.roofs.filter(roof => roof.has_cap()))
-  limit: Mm = scene.card.thinnest
-  var thinnest = Map<(Int, Size), Mm>()
+  var found = Findings<(Int, Size), ()>(scene.card.thinnest)
   for window in scene.windows {
     row = rows.get(window.depth) else continue
     for roof in nearest(row, window) {
       size = clearance(roof, window.left, window.right, window.bottom, window.top)
-      pair = (window.line, roof.block)
-      if size < (thinnest.get(pair) else limit) { thinnest[pair] = size }
+      found.note((window.line, roof.block), size, ())
     }
   }
 
-  thinnest.map((pair, size) => Problem.near_cap(pair.0, scene.blocks[pair.1].name, size, limit))
+  found.thinnest.map(((line, block), finding) => {
+    Problem.near_cap(line, scene.blocks[block].name, finding.size, found.limit)
+  })
 }
 
 // The roofs over a window, and the next one on each side. If any beyond that is too near, then the
@@ -75,8 +76,7 @@ fn nearest(row: [Roof], window: Window) -> [Roof] {
 // Reports the least paper that deeper blocks leave under each block's gables, if it's too thin. A
 // dome is nearest to such a block at one of its ends, so its box measures it truly.
 pub fn block_problems(sheet: Sheet, scene: Scene) -> List<Problem> {
-  limit: Mm = scene.card.thinnest
-  var thinnest = Map<Size, (Mm, Place)>()
+  var found = Findings<Size, Place>(scene.card.thinnest)
   for roof in scene.roofs.filter(each => each.shape == :gable) {
     foot = sheet.row_at(roof.y(roof.bottom))
     (first, last) = columns_near(sheet, roof, foot)
@@ -85,14 +85,13 @@ pub fn block_problems(sheet: Sheet, scene: Scene) -> List<Problem> {
       size = clearance(roof, place.x, sheet.xs[column + 1], 0, roof.depth - place.y)
 
       // A cut that carries on from the end of a slope has no paper between it and the slope.
-      if 0 < size < (thinnest.get(roof.block)?.0 else limit) {
-        thinnest[roof.block] = (size, place)
-      }
+      if size > 0 { found.note(roof.block, size, place) }
     }
   }
 
-  thinnest.map((block, (size, place)) => {
-    Problem.near_gable(place.owner(scene.blocks), scene.blocks[block].name, size, limit)
+  found.thinnest.map((block, finding) => {
+    other = finding.detail.owner(scene.blocks)
+    Problem.near_gable(other, scene.blocks[block].name, finding.size, found.limit)
   })
 }
 

@@ -2,6 +2,7 @@
 part proofs/thinness
 
 import ./corners
+import ./findings { Finding, Findings }
 import ./geometry { Mm, diagonal }
 import ./grid { Run, are_runs, runs }
 import ./panels { Hinge, Panels }
@@ -10,20 +11,11 @@ import ./problems { Problem }
 import ./scenes { Scene }
 import ./sheets { Sheet }
 
-// One measurement across a panel, taken from the point (x, y) on the sheet.
-data Span { panel: Size, x: Mm, y: Mm, size: Mm }
+// The point of the sheet that a measurement was taken from.
+data Start { x: Mm, y: Mm }
 
-// The thinnest place so far in each panel that has one under the limit.
-data Findings { limit: Mm, by_panel: Map<Size, Span> = Map() }
-
-fn Findings.size_to_beat(self, panel: Size) -> Mm { @by_panel.get(panel)?.size else @limit }
-
-fn Findings.note(edit self, span: Span) {
-  claim @limit == old @limit
-  claim @by_panel.is_empty() == ((old @by_panel).is_empty() and span.size >= @limit)
-
-  if span.size < @size_to_beat(span.panel) { @by_panel[span.panel] = span }
-}
+// The thinnest place so far in each panel.
+type ByPanel = Findings<Size, Start>
 
 // Reports the thinnest place in each panel that has one under the card's limit.
 pub fn find_problems(sheet: Sheet, panels: Panels, scene: Scene) -> List<Problem> {
@@ -33,43 +25,44 @@ pub fn find_problems(sheet: Sheet, panels: Panels, scene: Scene) -> List<Problem
 
   limit = scene.card.thinnest
   var found = measure(sheet, panels, limit)
-  found.measure_to_curves(panels, scene)
-  found.by_panel.values().sorted_by(span => span.panel).map(span => {
-    place = Place { plane: panels.places[span.panel].plane, x: span.x, y: span.y }
-    Problem.too_thin(place.part(scene.blocks), place.position(), span.size, limit)
+  measure_to_curves(edit found, panels, scene)
+  found.thinnest.entry_list().sorted_by(entry => entry.key).map(entry => {
+    Finding { size, detail: start } = entry.value
+    place = Place { plane: panels.places[entry.key].plane, x: start.x, y: start.y }
+    Problem.too_thin(place.part(scene.blocks), place.position(), size, limit)
   })
 }
 
 // On the grid, a panel's edges are all square, so it's thinnest along a row, down a column, or
 // across a diagonal neck. It can also tear off at a fold that's too short.
-fn measure(sheet: Sheet, panels: Panels, limit: Mm) -> Findings {
+fn measure(sheet: Sheet, panels: Panels, limit: Mm) -> ByPanel {
   proved require panels.divide(sheet)
   claim result.limit == limit
-  claim if result.by_panel.is_empty() { is_sturdy(sheet, limit) }
+  claim if result.thinnest.is_empty() { is_sturdy(sheet, limit) }
 
-  var found = Findings { limit }
+  var found = ByPanel(limit)
   for row in 0..sheet.ys.size {
-    invariant if found.by_panel.is_empty() {
+    invariant if found.thinnest.is_empty() {
       every done in 0..row {
         is_wide(sheet, done, limit) and has_long_folds(sheet, done, limit)
       }
     }
 
-    found.measure_row(sheet, panels, row)
-    found.measure_folds(sheet, panels, row)
+    measure_row(edit found, sheet, panels, row)
+    measure_folds(edit found, sheet, panels, row)
   }
 
   for column in 0..sheet.xs.size {
-    invariant if found.by_panel.is_empty() {
+    invariant if found.thinnest.is_empty() {
       (every done in 0..sheet.ys.size {
         is_wide(sheet, done, limit) and has_long_folds(sheet, done, limit)
       }) and every done in 0..column { is_tall(sheet, done, limit) }
     }
 
-    found.measure_column(sheet, panels, column)
+    measure_column(edit found, sheet, panels, column)
     for row in 0..sheet.ys.size {
       for sideways in [1, -1] {
-        found.measure_necks(sheet, panels, Ray { column, row, sideways, down: 1 })
+        measure_necks(edit found, sheet, panels, Ray { column, row, sideways, down: 1 })
       }
     }
   }
@@ -77,62 +70,59 @@ fn measure(sheet: Sheet, panels: Panels, limit: Mm) -> Findings {
   found
 }
 
-fn Findings.measure_row(edit self, sheet: Sheet, panels: Panels, row: Int) {
+fn measure_row(edit found: ByPanel, sheet: Sheet, panels: Panels, row: Int) {
   proved require panels.divide(sheet)
-  claim @limit == old @limit
-  claim if @by_panel.is_empty() { (old @by_panel).is_empty() and is_wide(sheet, row, @limit) }
+  claim found.limit == old found.limit
+  claim if found.thinnest.is_empty() {
+    (old found.thinnest).is_empty() and is_wide(sheet, row, found.limit)
+  }
 
   for run in runs(sheet.xs, column => panels.at(column, row)) {
-    @note(Span { panel: run.value, x: run.start, y: sheet.ys[row], size: run.end - run.start })
+    found.note(run.value, run.end - run.start, Start { x: run.start, y: sheet.ys[row] })
   }
 }
 
-fn Findings.measure_folds(edit self, sheet: Sheet, panels: Panels, row: Int) {
+fn measure_folds(edit found: ByPanel, sheet: Sheet, panels: Panels, row: Int) {
   proved require panels.divide(sheet) and row >= 0
-  claim @limit == old @limit
-  claim if @by_panel.is_empty() {
-    (old @by_panel).is_empty() and has_long_folds(sheet, row, @limit)
+  claim found.limit == old found.limit
+  claim if found.thinnest.is_empty() {
+    (old found.thinnest).is_empty() and has_long_folds(sheet, row, found.limit)
   }
 
   folds = runs(sheet.xs, column => panels.hinge_above(sheet, column, row))
-  proof folds_are_runs(sheet, panels, row, folds, @limit)
+  proof folds_are_runs(sheet, panels, row, folds, found.limit)
   for fold in folds {
-    @note(Span {
-      panel: fold.value.lower,
-      x: fold.start,
-      y: sheet.ys[row],
-      size: fold.end - fold.start,
-    })
+    found.note(fold.value.lower, fold.end - fold.start, Start { x: fold.start, y: sheet.ys[row] })
   }
 }
 
-fn Findings.measure_column(edit self, sheet: Sheet, panels: Panels, column: Int) {
+fn measure_column(edit found: ByPanel, sheet: Sheet, panels: Panels, column: Int) {
   proved require panels.divide(sheet)
-  claim @limit == old @limit
-  claim if @by_panel.is_empty() {
-    (old @by_panel).is_empty() and is_tall(sheet, column, @limit)
+  claim found.limit == old found.limit
+  claim if found.thinnest.is_empty() {
+    (old found.thinnest).is_empty() and is_tall(sheet, column, found.limit)
   }
 
   for run in runs(sheet.ys, row => panels.at(column, row)) {
-    @note(Span { panel: run.value, x: sheet.xs[column], y: run.start, size: run.end - run.start })
+    found.note(run.value, run.end - run.start, Start { x: sheet.xs[column], y: run.start })
   }
 }
 
 // The wall and the floor are nearest to the sheet's rounded corners at the outer end of a block's
 // fold.
-fn Findings.measure_to_curves(edit self, panels: Panels, scene: Scene) {
-  claim if @by_panel.is_empty() {
-    (old @by_panel).is_empty() and has_room_at_curves(scene, old @limit)
+fn measure_to_curves(edit found: ByPanel, panels: Panels, scene: Scene) {
+  claim if found.thinnest.is_empty() {
+    (old found.thinnest).is_empty() and has_room_at_curves(scene, old found.limit)
   }
 
   for block in scene.blocks {
     x = block.outer_side()
     if corners.room_at(scene.card, x, block.top) is some(size) {
-      @note(Span { panel: panels.wall(), x, y: -block.top, size })
+      found.note(panels.wall(), size, Start { x, y: -block.top })
     }
 
     if corners.room_at(scene.card, x, block.depth) is some(size) {
-      @note(Span { panel: panels.floor(), x, y: block.depth, size })
+      found.note(panels.floor(), size, Start { x, y: block.depth })
     }
   }
 }
@@ -158,22 +148,22 @@ fn Ray.notched_panel(self, panels: Panels) -> Size? {
 }
 
 // Measures from the tip of a notch to each nearby one that points back at it.
-fn Findings.measure_necks(edit self, sheet: Sheet, panels: Panels, ray: Ray) {
-  claim @limit == old @limit
-  claim if @by_panel.is_empty() { (old @by_panel).is_empty() }
+fn measure_necks(edit found: ByPanel, sheet: Sheet, panels: Panels, ray: Ray) {
+  claim found.limit == old found.limit
+  claim if found.thinnest.is_empty() { (old found.thinnest).is_empty() }
 
   panel = ray.notched_panel(panels) else return
   x = sheet.xs[ray.column]
   y = sheet.ys[ray.row]
 
   // Looking as far as the limit would compare every pair of notches in a fine mesh.
-  reach = @size_to_beat(panel)
+  reach = found.size_to_beat(panel)
   for row in ray.row..sheet.ys.partition_point(each => each < y + reach) {
     var column = ray.column
     while sheet.xs.get(column) is some(far_x) and (far_x - x).abs() < reach {
       facing = Ray { column, row, sideways: -ray.sideways, down: -1 }
       if facing.notched_panel(panels) == panel {
-        @note(Span { panel, x, y, size: diagonal(far_x - x, sheet.ys[row] - y) })
+        found.note(panel, diagonal(far_x - x, sheet.ys[row] - y), Start { x, y })
       }
 
       column += ray.sideways
