@@ -4,7 +4,7 @@ import ./findings { Findings }
 import ./geometry { Mm, diagonal, floor, inside_circle }
 import ./places { Place }
 import ./problems { Problem }
-import ./scenes { Length, Roof, Scene, Window }
+import ./scenes { Length, Rectangle, Roof, Scene, Window }
 import ./sheets { Cell, Sheet }
 
 // Where a cap's box touches any other line, the paper between them may taper to nothing.
@@ -47,15 +47,24 @@ fn has_top_all_around(sheet: Sheet, roof: Roof) -> Bool {
   true
 }
 
+// Reports paper that's too thin beside a cap. No cap may be crowded.
+pub fn thinness_problems(sheet: Sheet, scene: Scene) -> List<Problem> {
+  windows_too_near(scene) + blocks_too_near(sheet, scene)
+}
+
 // Reports the least paper that each line's windows leave under each block's caps, if it's too thin.
-// No cap may be crowded.
-pub fn window_problems(scene: Scene) -> List<Problem> {
+fn windows_too_near(scene: Scene) -> List<Problem> {
   rows = rows_by_depth(scene.roofs.filter(roof => roof.has_cap()))
   var found = Findings<(Int, Size), ()>(scene.card.thinnest)
   for window in scene.windows {
     row = rows.get(window.depth) else continue
     for roof in nearest(row, window) {
-      size = clearance(roof, window.left, window.right, window.bottom, window.top)
+      // A window that reaches the cap has cut through the last of the paper there.
+      size: Mm = match clearance(roof, window.box()) {
+        :apart(distance) => distance
+        :touching => 0
+      }
+
       found.note((window.line, roof.block), size, ())
     }
   }
@@ -75,17 +84,18 @@ fn nearest(row: [Roof], window: Window) -> [Roof] {
 
 // Reports the least paper that deeper blocks leave under each block's gables, if it's too thin. A
 // dome is nearest to such a block at one of its ends, so its box measures it truly.
-pub fn block_problems(sheet: Sheet, scene: Scene) -> List<Problem> {
+fn blocks_too_near(sheet: Sheet, scene: Scene) -> List<Problem> {
   var found = Findings<Size, Place>(scene.card.thinnest)
   for roof in scene.roofs.filter(each => each.shape == :gable) {
     foot = sheet.row_at(roof.y(roof.bottom))
     (first, last) = columns_near(sheet, roof, foot)
     for column in first..=last {
       place = deeper_paper(sheet, column, foot, roof.depth) else continue
-      size = clearance(roof, place.x, sheet.xs[column + 1], 0, roof.depth - place.y)
-
-      // A cut that carries on from the end of a slope has no paper between it and the slope.
-      if size > 0 { found.note(roof.block, size, place) }
+      match clearance(roof, opening_below(place, sheet.xs[column + 1], roof.depth)) {
+        :apart(distance) => found.note(roof.block, distance, place)
+        // A cut that carries on from the end of a slope has no paper between it and the slope.
+        :touching => {}
+      }
     }
   }
 
@@ -121,9 +131,24 @@ fn deeper_paper(sheet: Sheet, column: Int, first_row: Int, depth: Length) -> Pla
   none
 }
 
-// The shortest distance from an opening in a front to a cap, rounded down. It's 0 if the opening
-// crosses the cap, or lies beyond it.
-fn clearance(roof: Roof, left: Mm, right: Mm, bottom: Mm, top: Mm) -> Mm {
+// What a deeper block takes from a front, from where its paper begins down to the floor.
+fn opening_below(place: Place, right: Mm, depth: Length) -> Rectangle {
+  floor_height: Mm = 0
+  Rectangle { left: place.x, right, bottom: floor_height, top: depth - place.y, depth }
+}
+
+// An opening that crosses a cap, or lies beyond it, counts as touching it.
+type Clearance = apart(Length) | touching
+
+fn clearance(roof: Roof, opening: Rectangle) -> Clearance {
+  distance = distance_to_cap(roof, opening)
+  if distance > 0 { :apart(distance) } else { :touching }
+}
+
+// The shortest distance from an opening in a front to a cap, rounded down. It's 0 if they touch.
+fn distance_to_cap(roof: Roof, opening: Rectangle) -> Mm {
+  Rectangle { left, right, bottom, top, .. } = opening
+
   // A cap is symmetrical, so fold the opening onto its right half, and measure from the middle of
   // the cap's base.
   (half, rise) = (roof.half_width(), roof.top - roof.spring())

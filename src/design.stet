@@ -96,8 +96,7 @@ pub fn plan(scene: Scene) -> Design {
   refuse_any(
     attachment.find_problems(sheet, panels, scene)
       + thinness.find_problems(sheet, panels, scene)
-      + caps.window_problems(scene)
-      + caps.block_problems(sheet, scene)
+      + caps.thinness_problems(sheet, scene)
   )
 
   loose_blocks = bracing.loose_blocks(sheet, panels, scene.blocks)

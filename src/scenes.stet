@@ -30,6 +30,9 @@ pub fn Block.outer_side(self) -> Mm {
   if -@left > @right { @left } else { @right }
 }
 
+// An upright rectangle of the open card, at `depth` from the wall.
+pub data Rectangle { left: Mm, right: Mm, bottom: Mm, top: Mm, depth: Mm }
+
 pub type WindowShape = square | arched | pointed | round
 
 // A hole in the front of a block. `line` is the line of the scene that asked for it.
@@ -65,6 +68,10 @@ pub spec fn Window.rise(self) -> Mm {
     :pointed => Mm.units((@right.units - @left.units) * 4 / 5)
     :round => @top - @bottom
   }
+}
+
+pub fn Window.box(self) -> Rectangle {
+  Rectangle { left: @left, right: @right, bottom: @bottom, top: @top, depth: @depth }
 }
 
 // Where a height on the window's front is on the sheet.
