@@ -2,6 +2,7 @@
 // see the box around a roof.
 import ./findings { Findings }
 import ./geometry { Mm, diagonal, floor, inside_circle }
+import ./grid { Cells }
 import ./places { Place }
 import ./problems { Problem }
 import ./scenes { Length, Rectangle, Roof, Scene, Window }
@@ -33,10 +34,10 @@ fn rows_by_depth(roofs: [Roof]) -> Map<Length, List<Roof>> {
 }
 
 fn has_top_all_around(sheet: Sheet, roof: Roof) -> Bool {
-  (left, right) = (sheet.column_at(roof.left) - 1, sheet.column_at(roof.right))
-  (back, foot) = (sheet.row_at(roof.y(roof.top)) - 1, sheet.row_at(roof.y(roof.bottom)))
+  cells = sheet.cells_in(roof.box())
+  (left, right, back) = (cells.left - 1, cells.right, cells.top - 1)
   top = Cell.paper(:level(roof.bottom))
-  for row in back..foot {
+  for row in back..cells.bottom {
     if sheet.cell(left, row) != top or sheet.cell(right, row) != top { return false }
   }
 
@@ -87,10 +88,10 @@ fn nearest(row: [Roof], window: Window) -> [Roof] {
 fn blocks_too_near(sheet: Sheet, scene: Scene) -> List<Problem> {
   var found = Findings<Size, Place>(scene.card.thinnest)
   for roof in scene.roofs.filter(each => each.shape == :gable) {
-    foot = sheet.row_at(roof.y(roof.bottom))
-    (first, last) = columns_near(sheet, roof, foot)
+    cells = sheet.cells_in(roof.box())
+    (first, last) = columns_near(sheet, cells, roof.depth)
     for column in first..=last {
-      place = deeper_paper(sheet, column, foot, roof.depth) else continue
+      place = deeper_paper(sheet, column, cells.bottom, roof.depth) else continue
       match clearance(roof, opening_below(place, sheet.xs[column + 1], roof.depth)) {
         :apart(distance) => found.note(roof.block, distance, place)
         // A cut that carries on from the end of a slope has no paper between it and the slope.
@@ -107,10 +108,10 @@ fn blocks_too_near(sheet: Sheet, scene: Scene) -> List<Problem> {
 
 // The columns under a roof and the folds at its feet, and one more at each side. What's beyond
 // those has more than this front between it and the roof.
-fn columns_near(sheet: Sheet, roof: Roof, foot: Int) -> (Int, Int) {
-  var first = sheet.column_at(roof.left) - 1, last = sheet.column_at(roof.right)
-  while folds_down(sheet, first, foot, roof.depth) { first -= 1 }
-  while folds_down(sheet, last, foot, roof.depth) { last += 1 }
+fn columns_near(sheet: Sheet, roof: Cells, depth: Length) -> (Int, Int) {
+  var first = roof.left - 1, last = roof.right
+  while folds_down(sheet, first, roof.bottom, depth) { first -= 1 }
+  while folds_down(sheet, last, roof.bottom, depth) { last += 1 }
   (first, last)
 }
 

@@ -1,7 +1,7 @@
 // The lines of the sheet's grid, which are wherever a strip, a face, a window or a roof begins or
 // ends.
 import ./geometry { Mm, ascends, in_order }
-import ./scenes { Card, Roof, Window }
+import ./scenes { Card, Rectangle, Roof, Window }
 import ./strips { Strip }
 
 pub spec fn ends_at(edges: [Mm], limit: Mm) -> Bool {
@@ -95,6 +95,57 @@ fn grid_lines(positions: [Mm], limit: Mm) -> List<Mm> {
   }
 
   edges
+}
+
+// The cells in the columns `left..right` and the rows `top..bottom`.
+pub data Cells { left: Int, right: Int, top: Int, bottom: Int }
+
+pub spec fn Cells.has(self, column: Int, row: Int) -> Bool {
+  @left <= column < @right and @top <= row < @bottom
+}
+
+// The cells whose paper makes a rectangle of the open card, if its edges are on the grid's lines.
+pub fn cells_in(xs: [Mm], ys: [Mm], box: Rectangle) -> Cells {
+  proved require ascends(xs) and ascends(ys)
+  claim every column in 0..xs.size, row in 0..ys.size {
+    result.has(column, row)
+      == (box.left <= xs[column] < box.right and box.bottom < box.depth - ys[row] <= box.top)
+  }
+
+  Cells {
+    left: cell_at(xs, box.left),
+    right: cell_at(xs, box.right),
+    top: cell_at(ys, box.depth - box.top),
+    bottom: cell_at(ys, box.depth - box.bottom),
+  }
+}
+
+// The column, or the row, that begins at a line of the grid.
+fn cell_at(edges: [Mm], edge: Mm) -> Int { edges.partition_point(each => each < edge) }
+
+// Puts one value in some of the cells of a grid, which is stored a column at a time.
+pub fn fill<T: Equal + Plain>(edit columns: List<List<T>>, cells: Cells, filling: T) {
+  claim is_filled(old columns, columns, cells, filling)
+
+  for column in cells.left..cells.right {
+    // The columns so far are filled. Without this, the search doesn't always find the proof.
+    invariant is_filled(old columns, columns, Cells { ..cells, right: column }, filling)
+
+    columns[column][cells.top..cells.bottom].fill(filling)
+  }
+}
+
+pub spec fn is_filled<T: Equal + Plain>(
+  before: [List<T>],
+  after: [List<T>],
+  cells: Cells,
+  filling: T,
+) -> Bool {
+  after.size == before.size and every column in 0..after.size {
+    after[column].size == before[column].size and every row in 0..after[column].size {
+      after[column][row] == if cells.has(column, row) { filling } else { before[column][row] }
+    }
+  }
 }
 
 pub data Run<T> { value: T, start: Mm, end: Mm }

@@ -74,6 +74,10 @@ pub fn Window.box(self) -> Rectangle {
   Rectangle { left: @left, right: @right, bottom: @bottom, top: @top, depth: @depth }
 }
 
+pub fn Window.straight_box(self) -> Rectangle { Rectangle { ..@box(), top: @spring() } }
+
+pub fn Window.curve_box(self) -> Rectangle { Rectangle { ..@box(), bottom: @spring() } }
+
 // Where a height on the window's front is on the sheet.
 pub fn Window.y(self, up: Mm) -> Mm { @depth - up }
 
@@ -114,6 +118,12 @@ pub spec fn Roof.rise(self) -> Mm {
 pub fn Roof.has_cap(self) -> Bool { @shape != :square }
 
 pub fn Roof.half_width(self) -> Mm { (@right - @left).div(2, :down) }
+
+pub fn Roof.box(self) -> Rectangle {
+  Rectangle { left: @left, right: @right, bottom: @bottom, top: @top, depth: @depth }
+}
+
+pub fn Roof.cap_box(self) -> Rectangle { Rectangle { ..@box(), bottom: @spring() } }
 
 // Where a height on the roof is on the sheet.
 pub fn Roof.y(self, up: Mm) -> Mm { @depth - up }

@@ -4,10 +4,10 @@ part proofs/sheets
 
 import ./fit { roof_fits }
 import ./geometry { Mm, Plane, ascends, floor, meet_at, wall }
-import ./grid { ends_at, has_every_level, has_every_side }
+import ./grid { Cells, ends_at, has_every_level, has_every_side }
 import ./problems { Problem, Refusal, refuse_any }
 import ./profiles { Face, stays_inside }
-import ./scenes { Card, Roof, Scene, Window }
+import ./scenes { Card, Rectangle, Roof, Scene, Window }
 import ./strips { Strip, fill_the_sheet, have_a_top_for }
 
 // The grid grows with the square of a scene's detail. This many cells take about a gigabyte.
@@ -18,7 +18,8 @@ const most_cells = 25_000_000
 pub type Cell = paper(Plane) | hole | curve
 
 // `caps` marks the cells in the box around each roof's slopes or half circle. The checks count all
-// of that as the front's paper, and the roof draws its own cut there.
+// of that as the front's paper, and the roof draws its own cut there. It can't be a kind of Cell,
+// as a curve is: paper is flush just where its cells are equal, and a cap is flush with its front.
 pub type Sheet {
   pub readonly xs: List<Mm>,
   pub readonly ys: List<Mm>,
@@ -222,26 +223,10 @@ fn mark_caps(xs: [Mm], ys: [Mm], roofs: [Roof]) -> List<List<Bool>> {
 
   var caps = List.filled(xs.size - 1, List.filled(ys.size - 1, false))
   for roof in roofs {
-    (left, right) = (cell_at(xs, roof.left), cell_at(xs, roof.right))
-    (top, bottom) = (cell_at(ys, roof.y(roof.top)), cell_at(ys, roof.y(roof.spring())))
-    mark(edit caps, left, right, top, bottom)
+    grid.fill(edit caps, grid.cells_in(xs, ys, roof.cap_box()), true)
   }
 
   caps
-}
-
-fn mark(edit marks: List<List<Bool>>, left: Int, right: Int, top: Int, bottom: Int) {
-  claim adds_marks(old marks, marks, (i, j) => left <= i < right and top <= j < bottom)
-
-  for column in left..right { marks[column][top..bottom].fill(true) }
-}
-
-spec fn adds_marks(before: [List<Bool>], marks: [List<Bool>], area: fn(Int, Int) -> Bool) -> Bool {
-  marks.size == before.size and every column in 0..marks.size {
-    marks[column].size == before[column].size and every row in 0..marks[column].size {
-      marks[column][row] == (area(column, row) or before[column][row])
-    }
-  }
 }
 
 spec fn marks_just(caps: [List<Bool>], xs: [Mm], ys: [Mm], roofs: [Roof]) -> Bool {
@@ -267,25 +252,22 @@ spec fn Sheet.changes(self, before: Sheet, filling: Cell, area: fn(Mm, Mm) -> Bo
 fn Sheet.raise(edit self, roof: Roof) {
   claim @changes(old self, :paper(:upright(roof.depth)), (x, y) => in_box(roof, x, y))
 
-  (left, right) = (@column_at(roof.left), @column_at(roof.right))
-  (top, bottom) = (@row_at(roof.y(roof.top)), @row_at(roof.y(roof.bottom)))
-  @fill(left, right, top, bottom, :paper(:upright(roof.depth)))
+  grid.fill(edit @columns, @cells_in(roof.box()), :paper(:upright(roof.depth)))
 }
 
 fn Sheet.cut_straight_part(edit self, window: Window) {
   claim @changes(old self, :hole, (x, y) => in_straight_part(window, x, y))
 
-  (left, right) = (@column_at(window.left), @column_at(window.right))
-  (top, bottom) = (@row_at(window.y(window.spring())), @row_at(window.y(window.bottom)))
-  for column in left..right {
-    for row in top..bottom {
+  cells = @cells_in(window.straight_box())
+  for column in cells.left..cells.right {
+    for row in cells.top..cells.bottom {
       if @columns[column][row] is :paper(plane) and plane != :upright(window.depth) {
         panic("a window that's in view takes paper only from its own front")
       }
     }
   }
 
-  @fill(left, right, top, bottom, :hole)
+  grid.fill(edit @columns, cells, :hole)
 }
 
 // Returns false unless the curve has its own front's paper all around it. Where a curve touches any
@@ -294,45 +276,19 @@ fn Sheet.cut_curve(edit self, window: Window) -> Bool {
   claim if result { @changes(old self, :curve, (x, y) => in_curve(window, x, y)) }
 
   if window.shape == :square { return true }
-  (left, right) = (@column_at(window.left), @column_at(window.right))
-  (top, bottom) = (@row_at(window.y(window.top)), @row_at(window.y(window.spring())))
+  cells = @cells_in(window.curve_box())
   rows_below = if window.shape == :round { 1 } else { 0 }
-  for column in left - 1..right + 1 {
-    for row in top - 1..bottom + rows_below {
+  for column in cells.left - 1..cells.right + 1 {
+    for row in cells.top - 1..cells.bottom + rows_below {
       if @cell(column, row) != :paper(:upright(window.depth)) { return false }
     }
   }
 
-  @fill(left, right, top, bottom, :curve)
+  grid.fill(edit @columns, cells, :curve)
   true
 }
 
-fn Sheet.fill(edit self, left: Int, right: Int, top: Int, bottom: Int, filling: Cell) {
-  claim @xs == old @xs and @ys == old @ys
-  claim every column in 0..@xs.size - 1 {
-    every row in 0..@ys.size - 1 {
-      is_inside = left <= column < right and top <= row < bottom
-      @cell(column, row) == if is_inside { filling } else { (old self).cell(column, row) }
-    }
-  }
-
-  for column in left..right {
-    // The columns so far are filled. Without this, the search doesn't always find the proof.
-    invariant every i in 0..@xs.size - 1 {
-      every j in 0..@ys.size - 1 {
-        is_done = left <= i < column and top <= j < bottom
-        @columns[i][j] == if is_done { filling } else { (old self).columns[i][j] }
-      }
-    }
-
-    @columns[column][top..bottom].fill(filling)
-  }
-}
-
-// The column, or the row, that begins at a line of the grid.
-fn cell_at(edges: [Mm], edge: Mm) -> Int { edges.partition_point(each => each < edge) }
-pub fn Sheet.column_at(self, x: Mm) -> Int { cell_at(@xs, x) }
-pub fn Sheet.row_at(self, y: Mm) -> Int { cell_at(@ys, y) }
+pub fn Sheet.cells_in(self, box: Rectangle) -> Cells { grid.cells_in(@xs, @ys, box) }
 
 // All around the sheet is a hole, so its outline is a cut like any other. The claims read the sheet
 // through this too, so it has one of its own.
