@@ -4,12 +4,13 @@ import ./bracing
 import ./caps
 import ./corners
 import ./fit { fits, roof_fits, says_it_sticks_out, says_roof_sticks_out, stands }
+import ./grid { Grid }
 import ./hiding
 import ./lines { Line }
 import ./panels { Panels }
 import ./problems { Refusal, refuse_any }
 import ./scenes { Scene }
-import ./sheets { Sheet }
+import ./sheets { Cutting, Sheet }
 import ./strips { Strip, fill_the_sheet, follow_the_blocks, have_a_top_for }
 import ./thinness
 
@@ -77,6 +78,7 @@ pub fn plan(scene: Scene) -> Design {
   claim if succeeds { attachment.has_spine(result.sheet) }
   claim if succeeds { thinness.is_sturdy(result.sheet, scene.card.thinnest) }
 
+  // Problems come in six rounds, and each round counts on the earlier ones having found nothing.
   refuse_any(
     fit.block_problems(scene.blocks, scene.card)
       + fit.roof_problems(scene)
@@ -89,7 +91,11 @@ pub fn plan(scene: Scene) -> Design {
     strips.bare_paper_is_a_top(divided, scene.blocks, roof)
   }
 
-  sheet = Sheet(scene, divided)
+  layout = Grid.of(scene, divided)
+  refuse_any(layout.intricacy_problems())
+
+  Cutting { sheet, crowded_curves } = sheets.cut(layout, scene, divided)
+  refuse_any(crowded_curves)
   refuse_any(caps.crowding_problems(sheet, scene))
 
   panels = Panels.of(sheet)

@@ -1,8 +1,43 @@
 // The lines of the sheet's grid, which are wherever a strip, a face, a window or a roof begins or
 // ends.
 import ./geometry { Mm, ascends, in_order }
-import ./scenes { Card, Rectangle, Roof, Window }
+import ./problems { Problem }
+import ./scenes { Card, Rectangle, Roof, Scene, Window }
 import ./strips { Strip }
+
+// The grid grows with the square of a scene's detail. This many cells take about a gigabyte.
+pub const most_cells = 25_000_000
+
+// The lines that run down the sheet are at `xs`, and those that run across it are at `ys`.
+pub data Grid { xs: List<Mm>, ys: List<Mm> }
+
+pub fn Grid.of(scene: Scene, strips: [Strip]) -> Grid {
+  claim result.suits(scene, strips)
+
+  Scene { card, windows, roofs, .. } = scene
+  Grid { xs: sides(card, strips, windows, roofs), ys: levels(card, strips, windows, roofs) }
+}
+
+// Whether the grid is just the card's sheet, with its lines in order and none missing.
+pub spec fn Grid.suits(self, scene: Scene, strips: [Strip]) -> Bool {
+  ascends(@xs)
+    and ends_at(@xs, scene.card.side())
+    and has_every_side(@xs, strips, scene.windows, scene.roofs)
+    and ascends(@ys)
+    and ends_at(@ys, scene.card.height)
+    and has_every_level(@ys, strips, scene.windows, scene.roofs)
+}
+
+pub fn Grid.intricacy_problems(self) -> List<Problem> {
+  proved require @ys.size >= 2
+  claim result.is_empty() == @is_small_enough()
+
+  if @xs.size - 1 > most_cells / (@ys.size - 1) { [:too_intricate] } else { [] }
+}
+
+pub spec fn Grid.is_small_enough(self) -> Bool {
+  @ys.size >= 2 and @xs.size - 1 <= most_cells / (@ys.size - 1)
+}
 
 pub spec fn ends_at(edges: [Mm], limit: Mm) -> Bool {
   edges.size >= 2 and edges[0] == -limit and edges[edges.size - 1] == limit
@@ -30,7 +65,7 @@ pub spec fn has_every_level(ys: [Mm], strips: [Strip], windows: [Window], roofs:
     }
 }
 
-pub fn sides(card: Card, strips: [Strip], windows: [Window], roofs: [Roof]) -> List<Mm> {
+fn sides(card: Card, strips: [Strip], windows: [Window], roofs: [Roof]) -> List<Mm> {
   claim ascends(result) and ends_at(result, card.side())
   claim has_every_side(result, strips, windows, roofs)
 
@@ -52,7 +87,7 @@ pub fn sides(card: Card, strips: [Strip], windows: [Window], roofs: [Roof]) -> L
   grid_lines(found, card.side())
 }
 
-pub fn levels(card: Card, strips: [Strip], windows: [Window], roofs: [Roof]) -> List<Mm> {
+fn levels(card: Card, strips: [Strip], windows: [Window], roofs: [Roof]) -> List<Mm> {
   claim ascends(result) and ends_at(result, card.height)
   claim has_every_level(result, strips, windows, roofs)
 

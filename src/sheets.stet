@@ -4,14 +4,11 @@ part proofs/sheets
 
 import ./fit { roof_fits }
 import ./geometry { Mm, Plane, ascends, floor, meet_at, wall }
-import ./grid { Cells, ends_at, has_every_level, has_every_side }
-import ./problems { Problem, Refusal, refuse_any }
+import ./grid { Cells, Grid, ends_at, has_every_level, has_every_side, most_cells }
+import ./problems { Problem }
 import ./profiles { Face, stays_inside }
 import ./scenes { Card, Rectangle, Roof, Scene, Window }
 import ./strips { Strip, fill_the_sheet, have_a_top_for }
-
-// The grid grows with the square of a scene's detail. This many cells take about a gigabyte.
-const most_cells = 25_000_000
 
 // `curve` is the box around the curved part of a window. The checks count all of it as a hole, and
 // the window draws its own cut there.
@@ -132,25 +129,25 @@ pub spec fn Sheet.has_wall_and_floor(self) -> Bool {
     and (@cell(0, @ys.size - 2) is not :paper(_) or @cell(0, @ys.size - 2) == :paper(floor))
 }
 
-// Cuts the roofs and the windows in the strips. It's refused if the grid is too large, or if any
-// curve touches another line.
-pub fn Sheet.new(scene: Scene, strips: [Strip]) -> Sheet {
+// The sheet is only whole if no curve is crowded, since a crowded one is left uncut.
+pub data Cutting { sheet: Sheet, crowded_curves: List<Problem> }
+
+// Cuts the roofs and the windows in the strips, and reports each curve that touches another line.
+pub fn cut(take layout: Grid, scene: Scene, strips: [Strip]) -> Cutting {
+  proved require layout.suits(scene, strips) and layout.is_small_enough()
   proved require fill_the_sheet(strips, scene.card)
   proved require every roof in scene.roofs {
     have_a_top_for(strips, roof) and roof_fits(roof, scene.card)
   }
 
-  claim if succeeds { result.closes_inside(scene.card) }
-  claim if succeeds { result.is_made_of(scene, strips) }
-  claim if succeeds {
-    result.folds_meet(scene.roofs) and result.has_wall_and_floor()
+  claim if result.crowded_curves.is_empty() { result.sheet.closes_inside(scene.card) }
+  claim if result.crowded_curves.is_empty() { result.sheet.is_made_of(scene, strips) }
+  claim if result.crowded_curves.is_empty() {
+    result.sheet.folds_meet(scene.roofs) and result.sheet.has_wall_and_floor()
   }
 
-  Scene { card, windows, roofs, .. } = scene
-  xs = grid.sides(card, strips, windows, roofs)
-  ys = grid.levels(card, strips, windows, roofs)
-  if xs.size - 1 > most_cells / (ys.size - 1) { fail Refusal { problems: [:too_intricate] } }
-
+  Scene { windows, roofs, .. } = scene
+  Grid { xs, ys } = take layout
   var sheet = uncut(xs, ys, strips, roofs)
   proof overlapping_roofs_are_flush(scene, strips)
   for at, roof in roofs {
@@ -183,12 +180,14 @@ pub fn Sheet.new(scene: Scene, strips: [Strip]) -> Sheet {
     if not sheet.cut_curve(window) { crowded.push(:crowded_curve(window.line)) }
   }
 
-  refuse_any(crowded)
-  proof cells_are_uniform(sheet, scene, strips)
-  proof strips_only_turn_at_hinges(sheet, scene, strips)
-  proof paper_stays_inside(sheet, scene, strips)
-  proof ends_are_wall_and_floor(sheet, scene, strips)
-  sheet
+  if crowded.is_empty() {
+    proof cells_are_uniform(sheet, scene, strips)
+    proof strips_only_turn_at_hinges(sheet, scene, strips)
+    proof paper_stays_inside(sheet, scene, strips)
+    proof ends_are_wall_and_floor(sheet, scene, strips)
+  }
+
+  Cutting { sheet, crowded_curves: crowded }
 }
 
 fn uncut(take xs: List<Mm>, take ys: List<Mm>, strips: [Strip], roofs: [Roof]) -> Sheet {
