@@ -47,9 +47,8 @@
   shorter than the limit is too thin as well. Each flat piece reports only its thinnest place, and
   each line of windows only its nearest approach to a block's gables and domes. Of the deeper blocks
   that are too near a block's gables, only the nearest is named.
-- Loose pieces, such as steps of the same width, are made, with a note. It names one block for each
-  flat piece that could move if its folds were free hinges. It may also name blocks whose pieces only
-  lock each other by their lengths.
+- The note about loose blocks names one block for each flat piece that could move if its folds were
+  free hinges. It may also name blocks whose pieces only lock each other by their lengths.
 - The note about hidden blocks follows the one about loose blocks, and gives each name once, in the
   scene's order. Being flush saves a block only where that front shows, so a block is still hidden if
   just its top or its side is flush with a deeper one's. A roof hides no block.

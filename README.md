@@ -1,19 +1,13 @@
 # Pop-up card templates
 
-Describe a building as blocks, roofs and windows, and get the cuts and folds that make it rise out of
-one folded sheet, with no glue.
+This program turns a description of a building into a pop-up card that's cut from one sheet, with no
+glue. You describe the building as blocks, roofs and windows. The program checks that the card can be
+made, and saves a full-size template to cut and a preview of the card standing open.
 
-    stet build
-    tmp/main examples/town-hall.card tmp/town-hall
+## A first card
 
-That saves `template.svg`, to print at 100% and cut, and `preview.svg`, the card standing open.
-Leave out the folder to only check the scene. The exit code is 1 if the card can't be made, 2 for a
-mistake in the scene or the command line, and 3 if a file can't be read or saved.
-
-## Scenes
-
-One half of the open card is the floor, and the other is the wall. Lengths are in millimeters, and a
-`#` begins a comment, except on the `title` line, where it's an ordinary character.
+A description is a text file, called a scene. This one is [examples/chapel.card](examples/chapel.card).
+Its lengths are in millimeters.
 
     title Chapel
     card width 120 height 100   # closed, so the sheet is 120 x 200
@@ -25,6 +19,41 @@ One half of the open card is the floor, and the other is the wall. Lengths are i
     window on nave width 14 height 24 pointed
     window on aisle up 6 width 4 height 10 across 2 gap 3 arched
     window on tower up 20 width 10 height 10 round
+
+From the project's folder, build the program once. Then give it the scene, and a folder for the pictures.
+
+    stet build
+    tmp/main examples/chapel.card tmp/chapel
+
+It prints this report:
+
+    Chapel: a sheet of 120 x 200 mm
+    27 cuts, 4 outward and 10 inward folds
+    Saved template.svg
+    Saved preview.svg
+
+Open `tmp/chapel/preview.svg` in a web browser to see the chapel. To make it:
+
+1. Print `tmp/chapel/template.svg` on thin card at 100%, and not scaled to fit the page. Check that the
+   bar below the sheet is 50 mm long. The printed side will be the inside of the card.
+2. Score the blue and the red lines, without cutting through them.
+3. Cut the solid black lines, leaving the sheet's outline until last. Only the windows and the door
+   come away.
+4. With the printed side facing you, fold the blue dashes inward, as valleys. Fold the red dots and
+   dashes outward, as mountains, by pushing the building toward you from behind.
+5. Close the card slowly, and press it flat. When you open it to a right angle, the chapel stands up.
+
+To check a scene without saving anything, leave out the folder. If the card can't be made, the program
+says why, saves nothing and exits with code 1. The code is 2 for a mistake in the scene or the command
+line, and 3 if a file can't be read or saved. For something larger, try
+[examples/town-hall.card](examples/town-hall.card) or [examples/castle.card](examples/castle.card).
+
+## Scenes
+
+The card opens to a right angle. One half of it is the floor, and the other, of the same size, is the
+wall. Each line of a scene begins with `title`, `card`, `block`, `roof` or `window`. A block's name comes
+next, and settings follow in any order. A `#` begins a comment, except on the `title` line, where it's
+an ordinary character.
 
 | Setting | For | Meaning |
 |-|-|-|
@@ -43,7 +72,8 @@ One half of the open card is the floor, and the other is the wall. Lengths are i
 | `gable`, `dome`, `square` | roof | Its shape. It's a gable unless you say. |
 
 Blocks that touch or overlap are merged. A card is refused if a block sticks out or overhangs, if a
-window is hidden or cuts a piece loose, or if any paper is too thin. With `height 50` for the tower:
+window is hidden or cuts a piece loose, or if any paper is too thin. If the chapel's tower has
+`height 50`, the program prints:
 
     popup: block "tower" would stick 4 mm out of the closed card: make it lower or shallower
 
@@ -52,6 +82,11 @@ counted from the nave's front. The card is still made, and the report names the 
 of its mirror images is hidden:
 
     Hidden inside other blocks: "porch"
+
+Some pieces aren't pulled square as the card opens, such as two steps of the same width. These are called
+loose. The card is still made, and the report names their blocks:
+
+    Only their creases keep these square, so fold them firmly: "hall", "step"
 
 ## The template's page
 
@@ -64,8 +99,7 @@ has the same cuts and folds.
 | `card width 210 height 148` | 210 x 296 mm | 226 x 332 mm |
 | `card width 210 height 148 bare` | 210 x 296 mm | 210 x 296 mm, which fits on A4 |
 
-A bare page has no key, so: cut the solid black lines, fold the blue dashes inward, and fold the red dots
-and dashes outward.
+A bare page has no key, so cut and fold its lines as in [A first card](#a-first-card).
 
 ## Rounded corners
 
@@ -111,70 +145,83 @@ that's farther back.
 
 ## How sure it is
 
-The program divides the sheet into strips that run from the top of the wall to the front of the floor.
-It folds each over its blocks, cuts the roofs and windows, and then lists the straight cuts and folds.
-The proofs cover those steps, and not reading the scene or drawing the pictures.
+The program's checks and its plan of cuts and folds are largely proved, which means that the compiler
+has shown them to hold for every scene. Reading your scene and drawing the pictures are only tested, on
+examples and on many random scenes. No template has been tried on real paper, so look at the preview,
+and cut a trial card before you use your best paper.
 
-The proofs also see most shapes as rectangles:
+### What you can rely on
+
+For any card that the program accepts, these are proved of the plan that the template is drawn from.
+
+- **It can stand square and close flat.** Both sides of every fold meet at a right angle, at the same place
+  in the open card. All of the paper is inside the card once it's closed.
+- **It's the building that you described.** The paper follows the outside of your blocks, and apart from
+  roofs it's raised nowhere else. Every block stands on the floor or on other blocks, along its whole
+  width. Each roof stands flush with its front, and each window is cut out completely.
+- **No paper is used twice.** A roof comes from the top just behind it, so the top loses exactly what
+  the front gains. Apart from roofs and windows, no paper is moved or taken.
+- **Nothing is left hanging.** Every piece is attached to both the wall and the floor, by more than a
+  corner, and some of the spine is left. A piece may still be loose, so that only its creases keep it
+  square.
+- **No piece is too narrow.** Each flat piece is at least `thinnest` wide and tall everywhere, and every
+  fold is at least that long. Measuring diagonally, or beside a roof's slope or dome, is only tested.
+- **The horizontal and vertical lines are just those that the card needs.** There's a fold, the right
+  way in or out, wherever the paper turns. There's a cut at the sheet's edge, at a window's straight
+  edges, at a square roof's back, and between neighbors that aren't flush. Flush paper has no line.
+  Slopes and curves are only tested.
+- **Blocks keep clear of rounded corners.** No block, square roof or gable's peak shows past one in the
+  closed card. Where a block's fold on the wall or the floor ends beside one, there's at least
+  `thinnest` between that end and the curve.
+- **Hidden blocks are found.** They're all those whose whole front is behind deeper blocks, and no others.
+
+It's also proved that a block which would stick out of the closed card, or show past a rounded corner,
+is refused by name. So is a roof that would stick out past the card's end, with its block's name and by
+how much. A scene that's refused changes no file or folder.
+
+These proofs see most shapes as rectangles:
 - The box around a window's curve counts as a hole.
 - The box around a gable or a dome counts as the roof's paper, so the real roof has less. Windows and
   deeper blocks are checked against its true shape too, but that's only tested.
-- The card's corners count as square, except in the two rules about rounded corners.
+- The card's corners count as square, except where rounded corners are named above.
 
-**Proved**
-- A block that would stick out of the closed card is refused by name. So is a roof, with its block's
-  name and by how much. All of an accepted card's paper is inside the closed card.
-- Every block of an accepted card stands on the floor or on other blocks, along its whole width.
-- The strips use all of the sheet, and no paper twice.
-- Before roofs and windows are cut, each strip is unbroken from the wall to the floor. Its lengths
-  match exactly, so that it stands square and closes flat.
-- The strips follow the outside of the blocks, and are raised nowhere else.
-- A roof comes from the top just behind it, and stands flush with the front. So the top loses exactly
-  what the front gains.
-- Cutting the windows takes all of the paper inside them. Apart from the roofs, no other paper is
-  moved or taken.
-- Both sides of every fold meet at a right angle, at the same place in the open card. Apart from
-  windows, a strip is cut across only at the back of a roof.
-- The horizontal and vertical lines are just those that the card needs. There's a cut at the sheet's
-  edge, at a window's straight edges, at a square roof's back, and between neighbors that aren't flush.
-  There's a fold, the right way in or out, wherever the paper turns. Flush paper has no line.
-- Every piece of an accepted card is attached to both the wall and the floor, by more than a corner,
-  and some of the spine is left. A piece may still be loose, so that only its creases keep it square.
-- Each flat piece of an accepted card is at least `thinnest` wide and tall everywhere, and every fold
-  is at least that long. Measuring diagonally is only tested.
-- A block that would show past a rounded corner of the closed card is refused by name. On an accepted
-  card, no square roof or gable's peak shows past one.
-- Where a block's fold on the wall or the floor ends beside a rounded corner, an accepted card has at
-  least `thinnest` between that end and the curve.
-- The blocks that are found to be hidden are all those whose whole front is behind deeper blocks, and
-  no others.
-- A scene that's refused changes no file or folder.
+### What is only tested
 
-**Checked on every run:** each roof sits on its block, a window takes paper only from its own front,
-and nothing reaches past the sheet's edge when its grid is laid out.
+- Your scene is read as you meant it, including `mirrored`, rows of roofs and windows, and which roofs a
+  window may reach into.
+- A scene that can be made is accepted. A program that also refused good scenes could pass the proofs.
+- A hidden window, a curve that touches something, and a thin diagonal neck are refused.
+- A gable or a dome that meets something is refused, and so is a window or a block that's too near its
+  edge.
+- A gable's slopes and a dome stay inside a rounded corner, and no other paper is too thin beside one.
+- The outline is one unbroken cut, even with rounded corners, and its halves match.
+- Curves, slopes and half circles are cut in the right place, and no line is drawn twice.
+- The template shows the plan's lines at full size, with the right pens and key, and `bare` leaves out
+  only what it should.
+- The preview, the counts, and the wording and numbers in messages are right.
+- The report names the hidden blocks that were found, each once and in order.
+- The report names the loose blocks.
 
-**Only tested**
-- Reading scenes, including `mirrored`, rows and grids, and which roofs a window may reach into.
-- That a scene which can be made is accepted. A program that also refused good scenes could pass the
-  proofs.
-- Refusing a hidden window, a curve that touches something, or a thin diagonal neck.
-- Refusing a gable or a dome that meets something, or a window or a block that's too near its edge.
-- That a gable's slopes and a dome stay inside a rounded corner, and that no other paper is too thin
-  beside one.
-- Cutting the rounded corners, and stopping the sides at them: that the outline is unbroken, and that
-  its halves match.
-- The cuts of curves, slopes and half circles, and that no line is drawn twice.
-- Writing the template: its lines, its size, its pens and its key, and what `bare` leaves out.
-- The preview, the counts, and the wording and numbers in messages.
-- Writing the note that names hidden blocks, with each name once and in order.
-- The note that names loose blocks. Finding loose pieces is compared with the equations of random
-  linkages.
+### For programmers
 
-Two kinds of test do much of that, on random scenes with every shape of roof and window, mirrors,
+`design.plan` in [src/design.stet](src/design.stet) is the place to start, and its claims are most of
+what's proved. It divides the sheet into strips that run from the top of the wall to the front of the
+floor, and folds each over its blocks. Then it lays the strips on a grid, cuts the roofs and windows,
+and lists the straight cuts and folds. To check a change, run `stet prove --thorough` and then
+`stet test --thorough --scripts`.
+
+It's proved that the strips use all of the sheet, and no paper twice. Before roofs and windows are cut,
+each strip is unbroken from the wall to the floor, and its lengths match exactly. Apart from windows, a
+strip is cut across only at the back of a roof.
+
+Three rules are checked on every run, and not proved. Each roof sits on its block, a window takes paper
+only from its own front, and nothing reaches past the sheet's edge when its grid is laid out.
+
+Two kinds of test cover much of the rest, on random scenes with every shape of roof and window, mirrors,
 grids and rounded corners, against a model made of cubes. One reads each template back, cuts and folds
 it, and expects a scene to be refused just when the model is. Its cubes are from 0.01 to 450 mm, and
 `thinnest` is one to four of them. The other paints the preview, and expects each point to show the
 nearest paper. Those scenes seldom fit a window in a gable or a dome, so another test compares just
 that with the model. They seldom bring a dome or a floor's fold near a corner, so those have examples.
 One more test grows scenes around a gable, and measures each template from the slopes to its other lines.
-None uses a real SVG viewer, and no template has been tried on real paper.
+Finding loose pieces is compared with the equations of random linkages. No test uses a real SVG viewer.

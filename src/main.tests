@@ -28,6 +28,9 @@ const chapel = """
 
 const small_hut = "block hut width 16 height 20 depth 15\n"
 
+const readme: [u8] = embed "../README.md"
+const readme_scene: [u8] = embed "../examples/chapel.card"
+
 fn with_scene(text: Str, commands: fn()) {
   scenarios.run(main, autostart: false, files: [("scene", text)], commands)
 }
@@ -393,6 +396,16 @@ test "a file that can't be read exits with 3" with scenarios {
 }
 
 // The scenes in examples/.
+
+test "README.md shows its first scene, and that scene's report" with scenarios {
+  scene = readme_scene.utf8_lossy()
+  shown = readme.utf8_lossy().replace("\n    ", "\n")
+  with_scene(scene, () => {
+    ran = run_command("scene out")
+    expect ran.exit_code == 0 and ran.stdout.starts_with("Chapel")
+    expect shown.contains("\n\n{scene}\n") and shown.contains("\n\n{ran.stdout}\n")
+  })
+}
 
 test "the town hall can be made, with every step braced" with scenarios {
   with_scene(town_hall.utf8_lossy(), () => {
