@@ -56,6 +56,8 @@ pub fn cut(take layout: Grid, scene: Scene, strips: [Strip]) -> Cutting {
     proof cells_are_uniform(sheet, scene, strips)
     proof strips_only_turn_at_hinges(sheet, scene, strips)
     proof paper_stays_inside(sheet, scene, strips)
+
+    // The prover could do without this, but it shows a reader why the last claim holds.
     proof ends_are_wall_and_floor(sheet, scene, strips)
   }
 
